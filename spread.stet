@@ -17,6 +17,8 @@ pub data Link { from: Int, to: Int, is_one_way: Bool = false }
 
 pub data Problem { parties: List<Party>, links: List<Link> }
 
+pub data Transfer { from: Int, to: Int, piece: Int }
+
 pub data Need { party: Int, piece: Int }
 
 // The link at this index in the problem's list names a party that isn't there.

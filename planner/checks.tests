@@ -1,0 +1,62 @@
+import ../spread { Link, Party }
+
+// Party 0 has two pieces. 2 needs one of them by way of 1, and so does 3, who has no link.
+fn relay(middle: Limits = Limits {}) -> Problem {
+  Problem {
+    parties: [
+      Party { holds: [5, 6], limits: Limits { sends: 2 } },
+      Party { limits: middle },
+      Party { needs: [5] },
+      Party { needs: [5] },
+    ],
+    links: [Link { from: 1, to: 0 }, Link { from: 1, to: 2, is_one_way: true }],
+  }
+}
+
+fn pass(from: Int, to: Int, piece: Int = 5) -> Transfer { Transfer { from, to, piece } }
+
+const stranded = Need { party: 3, piece: 5 }
+
+fn fault(rounds: [List<Transfer>], middle: Limits = Limits {}) -> Fault? {
+  find_fault(relay(middle), rounds, [stranded])
+}
+
+expect fault([[pass(0, 1)], [pass(1, 2)]]) is none
+
+test "a transfer has to follow a link, in its direction" {
+  expect fault([[pass(0, 2)]]) == :no_link
+  expect fault([[pass(0, 1)], [pass(1, 2)], [pass(2, 1)]]) == :no_link
+}
+
+test "a piece can't be sent in the round that it arrives, or by a party that lacks it" {
+  expect fault([[pass(0, 1), pass(1, 2)]]) == :out_of_turn
+  expect fault([[pass(1, 2)]]) == :out_of_turn
+}
+
+test "a piece can't arrive twice, or where it started" {
+  expect fault([[pass(0, 1), pass(0, 1)], [pass(1, 2)]], Limits { receives: 2 }) == :out_of_turn
+  expect fault([[pass(0, 1)], [pass(1, 2), pass(0, 1)]]) == :out_of_turn
+  expect fault([[pass(0, 1)], [pass(1, 2)], [pass(1, 0)]]) == :out_of_turn
+}
+
+test "each of the three limits is kept" {
+  expect fault([[pass(0, 1), pass(0, 1, 6)]]) == :over_limit
+  expect fault([[pass(0, 1)], [pass(1, 2)]], Limits { sends: 0 }) == :over_limit
+  expect fault([[pass(0, 1)], [pass(1, 2), pass(0, 1, 6)]], Limits { total: 1 }) == :over_limit
+}
+
+test "a need has to be met or named, and only a need may be named" {
+  rounds: List<List<Transfer>> = [[pass(0, 1)], [pass(1, 2)]]
+  expect find_fault(relay(), rounds, []) == :need_unaccounted
+  expect find_fault(relay(), rounds, [stranded, Need { party: 3, piece: 6 }]) == :need_unaccounted
+}
+
+test "a need that could be met can't be named" {
+  named = [Need { party: 2, piece: 5 }, stranded]
+  expect find_fault(relay(), [], named) == :not_cut_off
+  expect find_fault(relay(Limits { sends: 0 }), [], named) is none
+}
+
+test "a transfer has to lead to a need" {
+  expect fault([[pass(0, 1)], [pass(1, 2), pass(0, 1, 6)]]) == :wasted
+}
