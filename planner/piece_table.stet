@@ -1,0 +1,36 @@
+// A set of pieces for each party, kept as rows of bits so that rows combine 64 pieces at a time.
+
+pub type PieceTable { pub readonly width: Size, words: List<u64> }
+
+pub fn PieceTable.new(party_count: Size, piece_count: Size) -> PieceTable {
+  width = piece_count.ceil_div(64)
+  PieceTable { width, words: List.filled(party_count * width, u64(0)) }
+}
+
+// Pieces `64 * index` and up, with the lowest in the lowest bit.
+pub inline fn PieceTable.word(self, party: Int, index: Int) -> u64 {
+  @words[party * @width + index]
+}
+
+pub inline fn PieceTable.has(self, party: Int, piece: Int) -> Bool {
+  (@word(party, piece >> 6) & bit(piece)) != 0
+}
+
+pub inline fn PieceTable.add(edit self, party: Int, piece: Int) {
+  @words[party * @width + (piece >> 6)] |= bit(piece)
+}
+
+pub inline fn PieceTable.remove(edit self, party: Int, piece: Int) {
+  @words[party * @width + (piece >> 6)] &= ~bit(piece)
+}
+
+// Visits the pieces of a row's word at `index`.
+pub inline fn each_piece(index: Int, word: u64, visit: fn(Int)) {
+  var rest = word
+  while rest != 0 {
+    visit(index * 64 + rest.trailing_zeros())
+    rest &= rest - 1
+  }
+}
+
+inline fn bit(piece: Int) -> u64 { u64(1) << (piece & 63) }
