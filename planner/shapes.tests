@@ -1,5 +1,6 @@
 // Problems of familiar shapes, for the other tests.
 
+import random { Rng }
 import ../spread { Limits, Link, Party, Problem }
 
 pub fn links(pairs: [(Int, Int)]) -> List<Link> { pairs.map(((from, to)) => Link { from, to }) }
@@ -25,4 +26,56 @@ pub fn delivery(party_count: Size, take links: List<Link>, needers: [Int]) -> Pr
   parties[0].holds.push(0)
   for party in needers { parties[party].needs.push(0) }
   Problem { parties, links }
+}
+
+pub fn star(size: Size) -> List<Link> { List.filled_by(size - 1, i => Link { from: 0, to: i + 1 }) }
+
+pub fn complete(size: Size) -> List<Link> {
+  var all = List<Link>()
+  for from in 0..size {
+    for to in 0..from { all.push(Link { from, to }) }
+  }
+
+  all
+}
+
+// Any small problem, with odd limits, one-way links, repeats and needs that can't be met.
+pub fn any_problem(edit rng: Rng, party_count: Size, piece_count: Size) -> Problem {
+  var all = List<Link>()
+  for _ in 0..rng.between(party_count - 1, 3 * party_count) {
+    from = rng.below(party_count)
+    all.push(Link { from, to: rng.below(party_count), is_one_way: rng.chance(0.2) })
+  }
+
+  Problem { parties: any_parties(edit rng, party_count, piece_count), links: all }
+}
+
+pub fn any_parties(edit rng: Rng, party_count: Size, piece_count: Size) -> List<Party> {
+  var parties = List.filled_by(party_count, _ => Party {
+    limits: Limits {
+      sends: any_limit(edit rng),
+      receives: any_limit(edit rng),
+      total: if rng.chance(0.3) { any_limit(edit rng) } else { none },
+    },
+  })
+
+  for index in 0..piece_count {
+    piece = 10 * index - 10
+    for _ in 0..rng.between(1, 3) { parties[rng.below(party_count)].holds.push(piece) }
+    share = 0.3 + rng.float()
+    for edit party in parties {
+      if rng.chance(share) { party.needs.push(piece) }
+    }
+  }
+
+  parties
+}
+
+fn any_limit(edit rng: Rng) -> Size {
+  match rng.below(30) {
+    0 => 0
+    1 => 1 << 56
+    2..=6 => 2
+    else => 1
+  }
 }

@@ -1,0 +1,95 @@
+// Works out a number of rounds that no schedule can beat.
+
+import ./network { Network }
+
+pub fn lower_bound(network: Network) -> Int {
+  doubling = Doubling.new(network)
+  alone = network.pieces.map(piece => {
+    farthest = piece.needers.max_by(needer => needer.distance) else panic("a piece has a needer")
+    max(farthest.distance, doubling.rounds(network, piece.holders, piece.needers.size))
+  })
+
+  var holders = Set<Int>()
+  for piece in network.pieces { holders.extend(piece.holders) }
+  need_count = network.pieces.sum(piece => piece.needers.size)
+  together = doubling.rounds(network, holders.keys(), need_count)
+
+  max(max(alone.max() else 0, together), max(release_bound(network, alone), arrival_bound(network)))
+}
+
+// The parties in order of how much they can send, and the most transfers that fit in any round.
+type Doubling { fastest_first: List<Int>, most_per_round: Int }
+
+fn Doubling.new(network: Network) -> Doubling {
+  parties = List.filled_by(network.party_count(), party => Int(party))
+  Doubling {
+    fastest_first: parties.sorted_by(party => -network.room[party].sends),
+    most_per_round: min(
+      network.room.sum(room => room.receives),
+      network.room.sum(room => room.total) / 2,
+    ),
+  }
+}
+
+// The rounds that it would take to make this many transfers if everybody were linked, and each
+// transfer made a sender of the fastest party that wasn't one yet.
+fn Doubling.rounds(self, network: Network, holders: [Int], transfer_count: Int) -> Int {
+  is_holder = Set.of(holders)
+  recruits = @fastest_first.filter(party => not is_holder.has(party))
+  var capacity = holders.sum(holder => network.room[holder].sends), made = 0, rounds = 0
+  while made < transfer_count {
+    in_round = min(capacity, @most_per_round)
+    if in_round == 0 { panic("a network only has needs that can be met") }
+    for at in made..min(made + in_round, recruits.size) {
+      capacity += network.room[recruits[at]].sends
+    }
+
+    made += in_round
+    rounds += 1
+  }
+
+  rounds
+}
+
+// A piece with one holder can't start to spread until that holder has had a turn to send it.
+// `alone` is each piece's bound if it could start at once.
+fn release_bound(network: Network, alone: [Int]) -> Int {
+  var queues = List.filled(network.party_count(), List<Int>())
+  for index, piece in network.pieces {
+    if piece.holders is [holder] { queues[holder].push(alone[index]) }
+  }
+
+  slowest_queue(queues, party => network.room[party].sends)
+}
+
+// A piece can't arrive sooner than its distance allows, and then has to wait for the needer to have
+// room. If only one neighbor can send to the needer, it has to wait for that one too.
+fn arrival_bound(network: Network) -> Int {
+  var to_receive = List.filled(network.party_count(), List<Int>())
+  var to_send = List.filled(network.party_count(), List<Int>())
+  for piece in network.pieces {
+    for needer in piece.needers {
+      to_receive[needer.party].push(needer.distance)
+      if network.incoming.successors(needer.party) is [supplier] {
+        to_send[supplier].push(needer.distance)
+      }
+    }
+  }
+
+  max(
+    slowest_queue(to_receive, party => network.room[party].receives),
+    slowest_queue(to_send, party => network.room[party].sends),
+  )
+}
+
+// Each party has a queue of transfers, each with a bound of its own. Of any n of them, one comes at
+// least (n - 1) / per_round rounds later than the least of their bounds.
+fn slowest_queue(take queues: List<List<Int>>, per_round: fn(Int) -> Int) -> Int {
+  var bound = 0
+  for party in 0..queues.size {
+    queues[party].sort_by(rounds => -rounds)
+    for ahead, rounds in queues[party] { bound = max(bound, rounds + ahead / per_round(party)) }
+  }
+
+  bound
+}

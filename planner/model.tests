@@ -1,0 +1,68 @@
+// Finds the fewest rounds by trying every set of transfers in every round. It's written from the
+// spec alone, and calls nothing of the package's.
+
+import ../spread { Problem }
+
+// A party and a piece.
+type Pair = (Int, Int)
+
+data Pass { from: Int, to: Int, piece: Int }
+
+// The fewest rounds in which every need that can ever be met is met.
+pub fn fewest_rounds(problem: Problem) -> Int {
+  var start = List<Pair>()
+  for index, party in problem.parties {
+    for piece in party.holds { start.push_unique((index, piece)) }
+  }
+
+  var states: List<List<Pair>> = [start.sorted()], seen = Set<List<Pair>>()
+  var round = 0, most_met = -1, fewest = 0
+  while not states.is_empty() {
+    var after = List<List<Pair>>()
+    for state in states {
+      met = state.count(((party, piece)) => problem.parties[party].needs.has(piece))
+      if met > most_met { (most_met, fewest) = (met, round) }
+      for passes in possible_rounds(problem, state) {
+        next = (state + passes.map(pass => (pass.to, pass.piece))).sorted()
+        if seen.add(next) { after.push(next) }
+      }
+    }
+
+    states = after
+    round += 1
+  }
+
+  fewest
+}
+
+fn possible_rounds(problem: Problem, state: [Pair]) -> List<List<Pass>> {
+  var rounds: List<List<Pass>> = [[]]
+  for (from, piece) in state {
+    for to in 0..problem.parties.size {
+      if state.has((to, piece)) or not is_linked(problem, from, to) { continue }
+      for at in 0..rounds.size {
+        if rounds[at].any(pass => pass.to == to and pass.piece == piece) { continue }
+        longer = rounds[at] + [Pass { from, to, piece }]
+        if fits(problem, longer, from) and fits(problem, longer, to) { rounds.push(longer) }
+      }
+    }
+  }
+
+  rounds
+}
+
+fn is_linked(problem: Problem, from: Int, to: Int) -> Bool {
+  problem.links.any(link => {
+    (link.from, link.to) == (from, to)
+      or ((link.to, link.from) == (from, to) and not link.is_one_way)
+  })
+}
+
+fn fits(problem: Problem, passes: [Pass], party: Int) -> Bool {
+  limits = problem.parties[party].limits
+  sent = passes.count(pass => pass.from == party)
+  received = passes.count(pass => pass.to == party)
+  sent <= limits.sends
+    and received <= limits.receives
+    and sent + received <= (limits.total else Int.max_value())
+}
