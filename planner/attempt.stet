@@ -1,0 +1,205 @@
+// Builds one schedule, a round at a time. This file decides who comes first, and matching.stet
+// finds them senders.
+
+part matching
+
+import random { Rng }
+import ../spread { Transfer }
+import ./network { Network }
+import ./piece_table { each_piece }
+import ./progress { Progress }
+import ./routes { Routes }
+
+// What an attempt favors. Each number weighs something that's measured in rounds.
+pub data Style {
+  // Pieces that have a long way still to go.
+  distance: F64 = 1.0,
+  // Pieces whose copies have to double many more times.
+  rarity: F64 = 1.0,
+  // Parties that have a lot still to receive.
+  backlog: F64 = 1.0,
+  // Parties that can pass a lot on.
+  strength: F64 = 1.0,
+  // Chance, which also settles ties.
+  noise: F64 = 0.001,
+  // A helper is a party that's on none of a piece's routes. Usually it only gets the piece if
+  // there's room to spare, but with this it competes with the others.
+  recruits_helpers: Bool = false,
+  merges_routes: Bool = false,
+}
+
+// Redrawing every route in every round would swamp a large problem. So each round earns as many
+// steps for that as it took itself, and these besides, which keep a small problem's routes fresh.
+const drawing_steps_per_round = 1_000
+
+pub type Attempt {
+  network: read Network,
+  style: Style,
+  rng: Rng,
+  progress: Progress,
+  routes: Routes,
+  rounds: List<List<Transfer>>,
+  round: Round,
+  // For each piece, how many more times its copies have to double.
+  rarity: List<F64>,
+  // The parties that may have something to receive, so that a round needn't look at the others.
+  waiting: List<Int> = [],
+  is_waiting: List<Bool>,
+  // A party's is kept until its choices change.
+  priority: List<F64?>,
+  // The pieces that have moved since their routes were drawn, oldest first.
+  stale: Deque<Int> = Deque(),
+  is_stale: List<Bool>,
+  drawing_credit: Int = 0,
+  // A measure of the work done, which is the same on every machine.
+  pub readonly steps: Int = 0,
+}
+
+pub fn Attempt.new(network: Network, style: Style, seed: u64) -> Attempt {
+  party_count = network.party_count()
+  Attempt {
+    network,
+    style,
+    rng: random.new(seed),
+    progress: Progress.new(network),
+    routes: Routes.new(network, style.merges_routes),
+    rounds: [],
+    round: Round.new(party_count),
+    rarity: List.filled(network.pieces.size, 0.0),
+    is_waiting: List.filled(party_count, false),
+    priority: List.filled(party_count, none),
+    is_stale: List.filled(network.pieces.size, false),
+  }
+}
+
+// Plans rounds until every need is met, and returns them without the transfers that led nowhere.
+pub fn Attempt.finish(edit self) -> List<List<Transfer>> {
+  for party in 0..@network.party_count() { @wake(party) }
+  for piece in 0..@network.pieces.size {
+    @update_rarity(piece)
+    _ = @draw_routes(piece)
+  }
+
+  while @progress.needs_left > 0 {
+    steps_before = @steps
+    @rank_waiting()
+    transfers = @choose_transfers()
+    if transfers.is_empty() { panic("a need that can be met always has a next step") }
+    @end_round(transfers)
+    @drawing_credit += @steps - steps_before + drawing_steps_per_round
+    @redraw_stale_routes()
+  }
+
+  @progress.prune(replace(edit @rounds, []))
+}
+
+fn Attempt.end_round(edit self, take transfers: List<Transfer>) {
+  var woken = List<Int>()
+  for transfer in transfers {
+    @progress.deliver(@network, transfer.to, transfer.piece, party => woken.push(party))
+    @priority[transfer.to] = none
+    @steps += 1 + @network.outgoing.successors(transfer.to).size
+    if not replace(edit @is_stale[transfer.piece], true) { @stale.push_back(transfer.piece) }
+  }
+
+  for party in woken { @wake(party) }
+  @rounds.push(transfers)
+}
+
+fn Attempt.wake(edit self, party: Int) {
+  @priority[party] = none
+  if not replace(edit @is_waiting[party], true) { @waiting.push(party) }
+}
+
+fn Attempt.redraw_stale_routes(edit self) {
+  var has_redrawn = false
+  while @drawing_credit > 0 and @stale.pop_front() is some(piece) {
+    @is_stale[piece] = false
+    @drawing_credit -= @draw_routes(piece)
+    has_redrawn = true
+  }
+
+  if has_redrawn {
+    for party in @waiting { @priority[party] = none }
+  }
+}
+
+fn Attempt.draw_routes(edit self, piece: Int) -> Int {
+  steps = @routes.draw(@network, @progress, piece, edit @rng)
+  @steps += steps
+  steps
+}
+
+fn Attempt.update_rarity(edit self, piece: Int) {
+  copies = @progress.copies_of_piece[piece]
+  @rarity[piece] = (F64(copies + @progress.needs_of_piece[piece]) / F64(copies)).log2()
+}
+
+// Puts the waiting parties in order of priority, and drops those with nothing to receive.
+fn Attempt.rank_waiting(edit self) {
+  var ranked = List<(F64, Int)>()
+  for party in replace(edit @waiting, []) {
+    if @priority[party] is none { @priority[party] = @find_priority(party) }
+    if @priority[party] is some(priority) {
+      ranked.push((-priority, party))
+    } else {
+      @is_waiting[party] = false
+    }
+  }
+
+  ranked.sort_by(entry => entry.0)
+  @waiting = ranked.map(entry => entry.1)
+  @steps += ranked.size
+}
+
+fn Attempt.find_priority(edit self, party: Int) -> F64? {
+  @list_choices(party, :either)
+  best = try @best_choice(party)
+  room = @network.room[party]
+  backlog = F64(@progress.needs_of_party[party]) / F64(room.receives)
+  best.score + @style.backlog * backlog + @style.strength * F64(1 + room.sends).log2()
+}
+
+// Which of a party's open pieces to consider.
+type Scope = on_route | off_route | either
+
+// Sets the round's `choices` to the pieces that a party could receive, and says if there are any.
+fn Attempt.list_choices(edit self, party: Int, scope: Scope) -> ignorable Bool {
+  @round.choices.clear()
+  for index in 0..@progress.held.width {
+    open = @progress.open(party, index)
+    on_route = @routes.on_route.word(party, index)
+    word = match scope {
+      :on_route => open & on_route
+      :off_route => open & ~on_route
+      :either => open
+    }
+
+    if word != 0 {
+      @round.choices.push(Choices { index, pieces: word, supplied: word })
+    }
+  }
+
+  @steps += @progress.held.width
+  not @round.choices.is_empty()
+}
+
+data Choice { piece: Int, score: F64 }
+
+// The best of the round's `choices` that are supplied.
+fn Attempt.best_choice(edit self, party: Int) -> Choice? {
+  var best: Choice? = none
+  for choices in @round.choices {
+    @steps += choices.supplied.count_ones()
+    each_piece(choices.index, choices.supplied, piece => {
+      score = @style.distance * F64(@routes.urgency(party, piece))
+        + @style.rarity * @rarity[piece]
+        + @style.noise * @rng.float()
+
+      if best is some(other) and other.score >= score { return }
+      best = Choice { piece, score }
+    })
+  }
+
+  best
+}

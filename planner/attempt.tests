@@ -1,0 +1,53 @@
+import ../spread { Limits, Link, Party, Problem }
+import ./shapes { broadcast, complete, delivery, line, links }
+
+fn rounds_of(problem: Problem, style: Style = Style {}) -> List<List<Transfer>> {
+  network = Network.of(problem)
+  var attempt = Attempt.new(network, style, 1)
+  attempt.finish()
+}
+
+test "receivers become senders" {
+  expect rounds_of(broadcast(16, complete(16))).map(round => round.size) == [1, 2, 4, 8]
+}
+
+test "pieces follow each other down a line, with more of them than fit in a word" {
+  expect rounds_of(broadcast(5, line(5), 70)).size == 70 + 3
+}
+
+test "a distant need comes before a near one" {
+  problem = delivery(5, links([(0, 1), (0, 2), (2, 3), (3, 4)]), [1, 4])
+  expect rounds_of(problem)[0] == [Transfer { from: 0, to: 2, piece: 0 }]
+}
+
+test "a rare piece comes before a common one" {
+  rare = each(0, 1)
+  parties: List<Party> = [
+    Party { holds: [0, 1] },
+    Party { needs: [0, 1] },
+    Party { holds: [1 - rare] },
+  ]
+
+  expect rounds_of(Problem { parties, links: line(3) })[0][0].piece == rare
+}
+
+test "spare room carries pieces the long way round" {
+  wide = Limits { sends: 2, receives: 2 }
+  pieces = List.filled_by(20, piece => Int(piece))
+  var parties = List.filled(5, Party {})
+  parties[0] = Party { holds: pieces, limits: wide }
+  parties[4] = Party { needs: pieces, limits: wide }
+  problem = Problem { parties, links: links([(0, 1), (1, 4), (0, 2), (2, 3), (3, 4)]) }
+  expect rounds_of(problem).size == 12  // The short way alone would take 21.
+}
+
+test "a fast helper can be served before those who need the piece" {
+  var problem = delivery(10, [Link { from: 0, to: 1 }], [2, 3, 4, 5, 6, 7, 8, 9])
+  problem.parties[1].limits.sends = 8
+  for party in 2..10 {
+    problem.parties[party].limits.sends = 0
+    problem.links.extend(links([(0, party), (1, party)]))
+  }
+
+  expect rounds_of(problem, Style { recruits_helpers: true }).size == 2
+}
