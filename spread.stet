@@ -4,6 +4,11 @@
 
 pub module
 
+import ./planner/attempt { Attempt, Style }
+import ./planner/bounds
+import ./planner/checks
+import ./planner/network { Network }
+
 // How many transfers a party can take part in during one round. Each transfer carries one piece.
 // `total` counts those sent and those received together, so 1 suits a person with a telephone.
 pub data Limits { sends: Size = 1, receives: Size = 1, total: Size? = none }
@@ -21,9 +26,43 @@ pub data Transfer { from: Int, to: Int, piece: Int }
 
 pub data Need { party: Int, piece: Int }
 
+pub data Plan {
+  // `rounds[0]` is the first round. Each is in order of sender, receiver and piece.
+  rounds: List<List<Transfer>>,
+  // The needs that no schedule could meet, in order of party and piece.
+  unreachable: List<Need>,
+  // No schedule meets the other needs in fewer rounds than this.
+  lower_bound: Int,
+}
+
+// Whether the plan is known to take the fewest rounds. If not, it still may.
+pub fn Plan.is_optimal(self) -> Bool { @rounds.size == @lower_bound }
+
 // The link at this index in the problem's list names a party that isn't there.
 pub data UnknownParty { link: Int, party: Int }
 
 UnknownParty is Shown {
   fn text(self) -> Text { "link {@link} names party {@party}, which doesn't exist" }
+}
+
+// Plans the transfers that meet every need that can be met.
+pub fn plan(problem: Problem) -> Plan fails UnknownParty {
+  network = Network.of(problem)
+  lower_bound = bounds.lower_bound(network)
+  var attempt = Attempt.new(network, Style {}, 0)
+  found = attempt.finish()
+
+  rounds = found.map(round => for_caller(network, round))
+  if checks.find_fault(problem, rounds, network.unreachable) is some(fault) {
+    panic("the planner made a schedule that breaks a rule: {fault}")
+  }
+
+  Plan { rounds, unreachable: network.unreachable, lower_bound }
+}
+
+// Gives the pieces the caller's numbers again, and sorts the round.
+fn for_caller(network: Network, round: [Transfer]) -> List<Transfer> {
+  var transfers = round.map(each => Transfer { ..each, piece: network.pieces[each.piece].id })
+  transfers.sort_by(each => (each.from, each.to, each.piece))
+  transfers
 }

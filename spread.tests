@@ -1,0 +1,97 @@
+import random
+import ./planner/model { fewest_rounds }
+import ./planner/shapes { any_problem, broadcast, line, links }
+
+test "a plan uses the caller's numbers, and names what can't be reached" {
+  found = plan(Problem {
+    parties: [Party { holds: [-7] }, Party {}, Party { needs: [-7, 3] }, Party { needs: [-7] }],
+    links: links([(0, 1), (1, 2)]),
+  })
+
+  expect found == Plan {
+    rounds: [[Transfer { from: 0, to: 1, piece: -7 }], [Transfer { from: 1, to: 2, piece: -7 }]],
+    unreachable: [Need { party: 2, piece: 3 }, Need { party: 3, piece: -7 }],
+    lower_bound: 2,
+  }
+
+  expect found.is_optimal()
+}
+
+test "with nothing to move, there are no rounds" {
+  parties = each(List<Party>(), [Party {}], [Party { holds: [1], needs: [1] }])
+  expect plan(Problem { parties, links: [] })
+    == Plan { rounds: [], unreachable: [], lower_bound: 0 }
+}
+
+test "the largest limits don't overflow" {
+  limits = Limits { sends: 1 << 56, receives: 1 << 56, total: each(none, some(1 << 56)) }
+  expect plan(broadcast(200, line(200), 2, limits)).rounds.size == 199
+}
+
+test "any input gets a plan, unless a link names a party that isn't there" (problem: Problem) {
+  ends = problem.links.flat_map(link => [link.from, link.to])
+  if ends.all(party => 0 <= party < problem.parties.size) {
+    expect_rules(problem, plan(problem))
+  } else {
+    expect plan(problem) fails UnknownParty { .. }
+  }
+}
+
+test "a plan keeps every rule" (seed: u32) {
+  var rng = random.new(seed)
+  piece_count = if rng.chance(0.1) { 70 } else { rng.between(1, 6) }
+  party_count = rng.between(2, if piece_count > 6 { 5 } else { 20 })
+  problem = any_problem(edit rng, party_count, piece_count)
+  expect_rules(problem, plan(problem))
+}
+
+test "the fewest rounds lie between a plan's bound and its length" (seed: u32) {
+  var rng = random.new(seed)
+  problem = any_problem(edit rng, 4, 2)
+  found = plan(problem)
+  expect found.lower_bound <= fewest_rounds(problem) <= found.rounds.size
+}
+
+// The spec's rules, followed plainly and without the package's own check.
+fn expect_rules(problem: Problem, found: Plan) {
+  var held = problem.parties.map(party => party.holds)
+  for round in found.rounds {
+    expect not round.is_empty()
+    for transfer in round {
+      expect held[transfer.from].has(transfer.piece)
+      expect problem.links.has(Link { from: transfer.from, to: transfer.to })
+        or problem.links.has(Link { from: transfer.to, to: transfer.from })
+        or problem.links.has(Link { from: transfer.from, to: transfer.to, is_one_way: true })
+    }
+
+    for transfer in round {
+      expect not held[transfer.to].has(transfer.piece)
+      held[transfer.to].push(transfer.piece)
+    }
+
+    for index, party in problem.parties {
+      sent = round.count(transfer => transfer.from == index)
+      received = round.count(transfer => transfer.to == index)
+      expect sent <= party.limits.sends and received <= party.limits.receives
+      if party.limits.total is some(total) { expect sent + received <= total }
+    }
+  }
+
+  var unmet = List<Need>(), leads_to_need = Set<Need>()
+  for index, party in problem.parties {
+    for piece in party.needs.sorted() {
+      leads_to_need.add(Need { party: index, piece })
+      if not held[index].has(piece) { unmet.push_unique(Need { party: index, piece }) }
+    }
+  }
+
+  expect found.unreachable == unmet
+  for round in reverse found.rounds {
+    for transfer in round {
+      expect leads_to_need.has(Need { party: transfer.to, piece: transfer.piece })
+      leads_to_need.add(Need { party: transfer.from, piece: transfer.piece })
+    }
+  }
+
+  expect found.lower_bound <= found.rounds.size
+}
