@@ -8,6 +8,7 @@ import ./planner/attempt { Attempt, Style }
 import ./planner/bounds
 import ./planner/checks
 import ./planner/network { Network }
+import ./planner/trees
 
 // How many transfers a party can take part in during one round. Each transfer carries one piece.
 // `total` counts those sent and those received together, so 1 suits a person with a telephone.
@@ -48,16 +49,20 @@ UnknownParty is Shown {
 // Plans the transfers that meet every need that can be met.
 pub fn plan(problem: Problem) -> Plan fails UnknownParty {
   network = Network.of(problem)
-  lower_bound = bounds.lower_bound(network)
-  var attempt = Attempt.new(network, Style {}, 0)
-  found = attempt.finish()
-
+  (found, lower_bound) = schedule(network)
   rounds = found.map(round => for_caller(network, round))
   if checks.find_fault(problem, rounds, network.unreachable) is some(fault) {
     panic("the planner made a schedule that breaks a rule: {fault}")
   }
 
   Plan { rounds, unreachable: network.unreachable, lower_bound }
+}
+
+// Returns the rounds, and a lower bound on how many there have to be.
+fn schedule(network: Network) -> (List<List<Transfer>>, Int) {
+  if trees.solve(network) is some(shortest) { return (shortest, shortest.size) }
+  var attempt = Attempt.new(network, Style {}, 0)
+  (attempt.finish(), bounds.lower_bound(network))
 }
 
 // Gives the pieces the caller's numbers again, and sorts the round.

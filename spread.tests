@@ -23,6 +23,11 @@ test "with nothing to move, there are no rounds" {
     == Plan { rounds: [], unreachable: [], lower_bound: 0 }
 }
 
+test "one piece on a tree is known to be optimal, even if distance and doubling can't show it" {
+  found = plan(broadcast(7, links([(0, 1), (0, 2), (1, 3), (1, 4), (2, 5), (2, 6)])))
+  expect found.rounds.size == 4 and found.is_optimal()
+}
+
 test "the largest limits don't overflow" {
   limits = Limits { sends: 1 << 56, receives: 1 << 56, total: each(none, some(1 << 56)) }
   expect plan(broadcast(200, line(200), 2, limits)).rounds.size == 199

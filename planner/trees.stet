@@ -1,0 +1,157 @@
+// Finds the shortest schedule for one piece on a tree or a forest, with any number of holders.
+//
+// For a given last round, one pass from the leaves up settles whether that's enough time. A subtree
+// that can serve itself always should, and then all that matters is how soon it could serve its
+// parent too. For any other, all that matters is how late the piece may come from the parent.
+
+import graph { Graph }
+import ../spread { Transfer }
+import ./network { Network, Piece }
+
+// Returns none unless one piece has to move, and the links that could help it form no cycle.
+pub fn solve(network: Network) -> List<List<Transfer>>? {
+  [piece] = network.pieces else return none
+  forest = try Forest.of(network, piece)
+
+  // Every round of a shortest schedule reaches someone new, so `enough` starts out true.
+  var too_few = 0, enough = Int(network.party_count())
+  while enough - too_few > 1 {
+    middle = (too_few + enough) / 2
+    if forest.assign(middle) is none { too_few = middle } else { enough = middle }
+  }
+
+  forest.schedule(forest.assign(enough) else panic("a network only has needs that can be met"))
+}
+
+data Node {
+  sends: Int,
+  is_holder: Bool = false,
+  is_needer: Bool = false,
+  parent: Int? = none,
+  can_send_to_parent: Bool = false,
+  can_receive_from_parent: Bool = false,
+}
+
+// `order` has each parent before its children.
+type Forest { nodes: List<Node>, order: List<Int> }
+
+// A party has to send the piece to `to`, in round `by` or sooner.
+data Duty { by: Int, to: Int }
+
+// A child could send the piece up in this round, and no sooner, without failing its other duties.
+data Offer { round: Int, from: Int }
+
+fn Forest.of(network: Network, piece: Piece) -> Forest? {
+  var nodes = network.room.map(room => Node { sends: room.sends })
+  for holder in piece.holders { nodes[holder].is_holder = true }
+  for needer in piece.needers { nodes[needer.party].is_needer = true }
+  downstream = helpful_links(network, piece, nodes)
+  upstream = downstream.reversed()
+
+  var order = List<Int>(), is_placed = List.filled(nodes.size, false), at = 0
+  for root in piece.holders {
+    if not replace(edit is_placed[root], true) { order.push(root) }
+    while at < order.size {
+      party = order[at]
+      at += 1
+      for (links, is_down) in [
+        (downstream.successors(party), true),
+        (upstream.successors(party), false),
+      ] {
+        for child in links {
+          if nodes[party].parent == Int(child) { continue }
+          if not replace(edit is_placed[child], true) {
+            nodes[child].parent = party
+            order.push(child)
+          }
+
+          edit node = nodes[child]
+          if node.parent != party { return none }
+          if is_down { node.can_receive_from_parent = true } else { node.can_send_to_parent = true }
+        }
+      }
+    }
+  }
+
+  Forest { nodes, order }
+}
+
+// The links that the piece could reach, and that lead on to a need without passing a holder.
+fn helpful_links(network: Network, piece: Piece, nodes: [Node]) -> Graph {
+  is_reached = network.outgoing.reached(piece.holders)
+  needers = piece.needers.map(needer => needer.party)
+  leads_to_need = network.incoming.reached_along(needers, (_, from) => not nodes[from].is_holder)
+  network.outgoing.filter_edges((from, edge) => is_reached[from] and leads_to_need[edge.target])
+}
+
+// Gives each party its duties, so that every need is met by `last_round`, if that's possible.
+fn Forest.assign(self, last_round: Int) -> List<List<Duty>>? {
+  var duties = List.filled(@nodes.size, List<Duty>())
+  var best_offer = List<Offer?>.filled(@nodes.size, none)
+  for party in reverse @order {
+    node = @nodes[party]
+    duties[party].sort_by(duty => duty.by)
+    due = latest_arrival(node, duties[party], last_round)
+    from_below = if node.is_holder { some(0) } else { best_offer[party]?.round }
+
+    if due is some(by) and (from_below else Int.max_value()) > by {
+      if node.is_holder or not node.can_receive_from_parent { return none }
+      duties[try node.parent].push(Duty { by, to: party })
+      best_offer[party] = none
+    } else if from_below is some(arrival)
+        and node.can_send_to_parent
+        and node.parent is some(parent) {
+      round = first_spare_round(node, duties[party], arrival)
+      if round < (best_offer[parent]?.round else Int.max_value()) {
+        best_offer[parent] = Offer { round, from: party }
+      }
+    }
+  }
+
+  // An offer is only taken up by a party that has a use for the piece.
+  for party in @order {
+    if best_offer[party] is some(offer)
+        and (@nodes[party].is_needer or not duties[party].is_empty()) {
+      duties[offer.from].push(Duty { by: offer.round, to: party })
+    }
+  }
+
+  duties
+}
+
+// The last round in which a party can get the piece, or none if it can do without. The duties are
+// in order of their deadlines.
+fn latest_arrival(node: Node, duties: [Duty], last_round: Int) -> Int? {
+  if duties.is_empty() and not node.is_needer { return none }
+  var latest = last_round
+  for ahead, duty in duties { latest = min(latest, duty.by - 1 - ahead / node.sends) }
+  latest
+}
+
+// The first round with room for one more transfer: the one after the last deadline that takes all
+// of the party's room up to then.
+fn first_spare_round(node: Node, duties: [Duty], arrival: Int) -> Int {
+  var full_until = arrival
+  for ahead, duty in duties {
+    if arrival + 1 + (ahead + 1) / node.sends > duty.by { full_until = duty.by }
+  }
+
+  full_until + 1
+}
+
+// Each party does its duties as soon as it has the piece, the most pressing first.
+fn Forest.schedule(self, take duties: List<List<Duty>>) -> List<List<Transfer>> {
+  var rounds = List<List<Transfer>>()
+  var arrivals = @order.filter(party => @nodes[party].is_holder).map(party => (party, 0))
+  while arrivals.pop() is some((from, arrival)) {
+    duties[from].sort_by(duty => duty.by)
+    for ahead, duty in duties[from] {
+      round = arrival + 1 + ahead / @nodes[from].sends
+      rounds.grow_to(round, [])
+      rounds[round - 1].push(Transfer { from, to: duty.to, piece: 0 })
+      arrivals.push((duty.to, round))
+    }
+  }
+
+  rounds
+}
