@@ -1,0 +1,99 @@
+// Plans large problems of familiar shapes, and prints each one's rounds, bound and time. With an
+// argument, it only runs those whose names contain it.
+
+import random
+import spread { Limits, Link, Party, Problem }
+
+const telephone = Limits { total: 1 }
+
+fn main() {
+  run("complete, 1,000 parties, 100 pieces", () => broadcast(complete(1_000), 100))
+  run("complete, 64 parties, 64 pieces", () => broadcast(complete(64), 64))
+  run("complete, 64 telephones, 20 pieces", () => broadcast(complete(64), 20, telephone))
+  run("complete, 100 parties, all to all", () => all_to_all(complete(100)))
+  run("hypercube, 1,024 parties, 1 piece", () => broadcast(hypercube(10), 1))
+  run("hypercube, 64 parties, 30 pieces", () => broadcast(hypercube(6), 30))
+  run("grid, 300 by 300, 1 piece", () => broadcast(grid(300), 1))
+  run("grid, 20 by 20, 30 pieces", () => broadcast(grid(20), 30))
+  run("grid, 20 by 20, 400 errands", () => errands(grid(20), 400))
+  run("grid, 10 by 10, all to all", () => all_to_all(grid(10)))
+  run("ring, 100,000 parties, 1 piece", () => broadcast(ring(100_000), 1))
+  run("ring, 50 parties, all to all", () => all_to_all(ring(50)))
+  run("star, 1,000 parties, 100 pieces", () => broadcast(star(1_000), 100))
+  run("mesh, 500 parties, 1 piece", () => broadcast(mesh(500, 2), 1))
+  run("mesh, 100,000 parties, 1 piece", () => broadcast(mesh(100_000, 4), 1))
+  run("mesh, 10,000 parties, 100 pieces", () => broadcast(mesh(10_000, 4), 100))
+  run("mesh, 1,000 parties, 1,000 pieces", () => broadcast(mesh(1_000, 4), 1_000))
+  run("mesh, 2,000 parties, 2,000 errands", () => errands(mesh(2_000, 3), 2_000))
+  run("tree, 200 parties, 20 pieces", () => broadcast(mesh(200, 1), 20))
+  run("tree, 1,000,000 parties, 1 piece", () => broadcast(mesh(1_000_000, 1), 1))
+}
+
+fn run(name: Str, make: fn() -> Problem) {
+  if Env.args() is [word] and not name.bytes.contains(word) { return }
+  problem = make()
+  start = Clock.monotonic()
+  plan = spread.plan(problem)
+  took = (Clock.monotonic() - start).float_seconds().to_fixed(2)
+  Console.print("{name.pad_end(38)} {plan.rounds.size} rounds, bound {plan.lower_bound}, {took} s")
+}
+
+data Shape { size: Size, links: List<Link> = [] }
+
+// Party 0 holds every piece, and all the others need them.
+fn broadcast(shape: Shape, piece_count: Size, limits: Limits = Limits {}) -> Problem {
+  var parties = List.filled(shape.size, Party { needs: numbers(piece_count), limits })
+  parties[0].holds = numbers(piece_count)
+  Problem { parties, links: shape.links }
+}
+
+fn all_to_all(shape: Shape) -> Problem {
+  parties = numbers(shape.size).map(party => Party { holds: [party], needs: numbers(shape.size) })
+  Problem { parties, links: shape.links }
+}
+
+// Each piece has one holder and one needer.
+fn errands(shape: Shape, piece_count: Size) -> Problem {
+  var rng = random.new(1), parties = List.filled(shape.size, Party {})
+  for piece in 0..piece_count {
+    parties[rng.below(shape.size)].holds.push(piece)
+    parties[rng.below(shape.size)].needs.push(piece)
+  }
+
+  Problem { parties, links: shape.links }
+}
+
+fn numbers(count: Size) -> List<Int> { List.filled_by(count, number => Int(number)) }
+
+// `neighbors` lists some of a party's neighbors. The others list it.
+fn shape_of(size: Size, neighbors: fn(Int) -> List<Int>) -> Shape {
+  var shape = Shape { size }
+  for from in 0..size {
+    for to in neighbors(from) { shape.links.push(Link { from, to }) }
+  }
+
+  shape
+}
+
+fn complete(size: Size) -> Shape { shape_of(size, party => numbers(party)) }
+fn ring(size: Size) -> Shape { shape_of(size, party => [(party + 1) % size]) }
+fn star(size: Size) -> Shape { shape_of(size, _ => [0]) }
+
+fn hypercube(dimensions: Size) -> Shape {
+  shape_of(1 << dimensions, party => numbers(dimensions).map(bit => party ^ (1 << bit)))
+}
+
+fn grid(side: Size) -> Shape {
+  shape_of(side * side, party => {
+    left = if party % side > 0 { party - 1 } else { -1 }
+    [left, party - side].filter(other => other >= 0)
+  })
+}
+
+// Each party links to one that came before it, which makes a tree, and then to any others.
+fn mesh(size: Size, links_each: Size) -> Shape {
+  var rng = random.new(1)
+  shape_of(size, party => {
+    List.filled_by(links_each, nth => rng.below(if nth == 0 { max(party, 1) } else { size }))
+  })
+}
