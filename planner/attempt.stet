@@ -154,7 +154,7 @@ fn Attempt.rank_waiting(edit self) {
 
 fn Attempt.find_priority(edit self, party: Int) -> F64? {
   @list_choices(party, :either)
-  best = try @best_choice(party)
+  best = try @best_choice(party, 0)
   room = @network.room[party]
   backlog = F64(@progress.needs_of_party[party]) / F64(room.receives)
   best.score + @style.backlog * backlog + @style.strength * F64(1 + room.sends).log2()
@@ -186,13 +186,15 @@ fn Attempt.list_choices(edit self, party: Int, scope: Scope) -> ignorable Bool {
 
 data Choice { piece: Int, score: F64 }
 
-// The best of the round's `choices` that are supplied.
-fn Attempt.best_choice(edit self, party: Int) -> Choice? {
+// The best of the round's `choices` that are supplied, and urgent enough.
+fn Attempt.best_choice(edit self, party: Int, least_urgency: Int) -> Choice? {
   var best: Choice? = none
   for choices in @round.choices {
     @steps += choices.supplied.count_ones()
     each_piece(choices.index, choices.supplied, piece => {
-      score = @style.distance * F64(@routes.urgency(party, piece))
+      urgency = @routes.urgency(party, piece)
+      if urgency < least_urgency { return }
+      score = @style.distance * F64(urgency)
         + @style.rarity * @rarity[piece]
         + @style.noise * @rng.float()
 

@@ -51,3 +51,12 @@ test "a fast helper can be served before those who need the piece" {
 
   expect rounds_of(problem, Style { recruits_helpers: true }).size == 2
 }
+
+test "receivers move to other senders, so that everyone is served at once" {
+  // The holders are the even parties. The last party can only hear from the one before it.
+  parties = List.filled_by(40, party => {
+    if party % 2 == 0 { Party { holds: [0] } } else { Party { needs: [0] } }
+  })
+
+  expect rounds_of(Problem { parties, links: line(40) }).size == 1
+}

@@ -2,12 +2,17 @@
 
 part of attempt
 
+// The most transfers that are moved to make room for one more. It keeps the recursion shallow.
+const longest_chain = 50
+
 // The round that's being planned. Its lists are used again for the next one.
 type Round {
   // For each party, what it sends.
   sent: List<List<Transfer>>,
   received: List<Int>,
   senders: List<Int> = [],
+  // The senders whose receivers are being moved, or couldn't be. They aren't tried again.
+  is_tried: List<Bool>,
   // The pieces that are being considered for one receiver.
   choices: List<Choices> = [],
 }
@@ -16,7 +21,11 @@ type Round {
 data Choices { index: Int, pieces: u64, supplied: u64 }
 
 fn Round.new(party_count: Size) -> Round {
-  Round { sent: List.filled(party_count, []), received: List.filled(party_count, 0) }
+  Round {
+    sent: List.filled(party_count, []),
+    received: List.filled(party_count, 0),
+    is_tried: List.filled(party_count, false),
+  }
 }
 
 inline fn Round.can_send(self, network: Network, party: Int) -> Bool {
@@ -35,6 +44,7 @@ fn Round.end(edit self) -> List<Transfer> {
   for sender in @senders {
     transfers.extend(@sent[sender])
     @sent[sender].clear()
+    @is_tried[sender] = false
   }
 
   for transfer in transfers { @received[transfer.to] = 0 }
@@ -57,20 +67,75 @@ fn Attempt.choose_transfers(edit self) -> List<Transfer> {
 fn Attempt.serve_waiting(edit self, scope: Scope) {
   var receivers = copy @waiting
   while not receivers.is_empty() {
-    receivers.retain(party => @round.can_receive(@network, party) and @serve(party, scope))
+    receivers.retain(party => {
+      @round.can_receive(@network, party) and @serve(Request { party, scope })
+    })
   }
 }
 
-// Books the best piece that a neighbor has room to send, and returns false if there's none.
-fn Attempt.serve(edit self, party: Int, scope: Scope) -> Bool {
-  if not @list_choices(party, scope) { return false }
+// A party that wants one more piece. `depth` counts the transfers that have been put aside so far
+// to make room.
+data Request { party: Int, scope: Scope, least_urgency: Int = 0, depth: Int = 0 }
+
+// Books a piece for a party. If there's no way to, it returns false and the round is as it was.
+fn Attempt.serve(edit self, request: Request) -> Bool {
+  party = request.party
+  if not @list_choices(party, request.scope) { return false }
   @find_supplied(party)
-  choice = @best_choice(party) else return false
+  choice = @best_choice(party, request.least_urgency) else return @serve_by_displacing(request)
+
   transfer = Transfer { from: @free_sender(party, choice.piece), to: party, piece: choice.piece }
   if @round.sent[transfer.from].is_empty() { @round.senders.push(transfer.from) }
   @round.sent[transfer.from].push(transfer)
   @book(transfer)
   true
+}
+
+// Takes a busy sender's turn from a receiver who can be served just as well by someone else. That's
+// an augmenting path, as in a maximum matching.
+fn Attempt.serve_by_displacing(edit self, request: Request) -> Bool {
+  if request.depth >= longest_chain { return false }
+  party = request.party
+  for sender in @network.incoming.successors(party) {
+    @steps += 1
+    if @round.sent[sender].is_empty() or @round.is_tried[sender] { continue }
+    @list_choices(party, request.scope)
+    for edit choices in @round.choices {
+      choices.supplied &= @progress.held.word(sender, choices.index)
+    }
+
+    choice = @best_choice(party, request.least_urgency) else continue
+    wanted = Transfer { from: sender, to: party, piece: choice.piece }
+    @round.is_tried[sender] = true
+    for slot in 0..@round.sent[sender].size {
+      if @round.sent[sender][slot].to == party { continue }
+      displaced = @swap_transfer(slot, wanted)
+      least_urgency = @routes.urgency(displaced.to, displaced.piece)
+      if @serve(Request {
+        party: displaced.to,
+        scope: :either,
+        least_urgency,
+        depth: request.depth + 1,
+      }) {
+        @round.is_tried[sender] = false
+        return true
+      }
+
+      _ = @swap_transfer(slot, displaced)
+    }
+  }
+
+  false
+}
+
+// Puts a transfer in one of its sender's slots, and returns the one that was there.
+fn Attempt.swap_transfer(edit self, slot: Int, transfer: Transfer) -> Transfer {
+  displaced = replace(edit @round.sent[transfer.from][slot], transfer)
+  @round.received[displaced.to] -= 1
+  @progress.cancel(displaced.to, displaced.piece)
+  @update_rarity(displaced.piece)
+  @book(transfer)
+  displaced
 }
 
 fn Attempt.book(edit self, transfer: Transfer) {
