@@ -4,10 +4,10 @@
 
 pub module
 
-import ./planner/attempt { Attempt, Style }
 import ./planner/bounds
 import ./planner/checks
 import ./planner/network { Network }
+import ./planner/search { search }
 import ./planner/trees
 
 // How many transfers a party can take part in during one round. Each transfer carries one piece.
@@ -22,6 +22,16 @@ pub data Party { holds: List<Int> = [], needs: List<Int> = [], limits: Limits = 
 pub data Link { from: Int, to: Int, is_one_way: Bool = false }
 
 pub data Problem { parties: List<Party>, links: List<Link> }
+
+// How hard to search. The first schedule is always finished, whatever these say. Then the search
+// retries for a shorter one until it reaches the lower bound or either limit.
+pub data Options {
+  retries: Size = 1_000,
+  // No retry starts once this much work has been done. The default is roughly a second's worth.
+  steps: Size = 100_000_000,
+  // Another seed makes other choices where there's a tie.
+  seed: Int = 0,
+}
 
 pub data Transfer { from: Int, to: Int, piece: Int }
 
@@ -46,10 +56,10 @@ UnknownParty is Shown {
   fn text(self) -> Text { "link {@link} names party {@party}, which doesn't exist" }
 }
 
-// Plans the transfers that meet every need that can be met.
-pub fn plan(problem: Problem) -> Plan fails UnknownParty {
+// Plans the transfers that meet every need that can be met. The same input gives the same plan.
+pub fn plan(problem: Problem, options: Options = Options {}) -> Plan fails UnknownParty {
   network = Network.of(problem)
-  (found, lower_bound) = schedule(network)
+  (found, lower_bound) = schedule(network, options)
   rounds = found.map(round => for_caller(network, round))
   if checks.find_fault(problem, rounds, network.unreachable) is some(fault) {
     panic("the planner made a schedule that breaks a rule: {fault}")
@@ -59,10 +69,10 @@ pub fn plan(problem: Problem) -> Plan fails UnknownParty {
 }
 
 // Returns the rounds, and a lower bound on how many there have to be.
-fn schedule(network: Network) -> (List<List<Transfer>>, Int) {
+fn schedule(network: Network, options: Options) -> (List<List<Transfer>>, Int) {
   if trees.solve(network) is some(shortest) { return (shortest, shortest.size) }
-  var attempt = Attempt.new(network, Style {}, 0)
-  (attempt.finish(), bounds.lower_bound(network))
+  lower_bound = bounds.lower_bound(network)
+  (search(network, lower_bound, options), lower_bound)
 }
 
 // Gives the pieces the caller's numbers again, and sorts the round.

@@ -26,6 +26,8 @@ pub data Style {
   // there's room to spare, but with this it competes with the others.
   recruits_helpers: Bool = false,
   merges_routes: Bool = false,
+  // Whether receivers move to other senders to make room. The fullest round isn't always the best.
+  displaces: Bool = true,
 }
 
 // Redrawing every route in every round would swamp a large problem. So each round earns as many
@@ -72,8 +74,17 @@ pub fn Attempt.new(network: Network, style: Style, seed: u64) -> Attempt {
   }
 }
 
-// Plans rounds until every need is met, and returns them without the transfers that led nowhere.
-pub fn Attempt.finish(edit self) -> List<List<Transfer>> {
+// Begins with these rounds of another schedule.
+pub fn Attempt.follow(edit self, rounds: [List<Transfer>]) {
+  for transfers in rounds {
+    for transfer in transfers { @progress.book(transfer.to, transfer.piece) }
+    @end_round(transfers)
+  }
+}
+
+// Plans rounds until every need is met, and returns them without the transfers that led nowhere. It
+// gives up and returns none if that takes more than `most_rounds`.
+pub fn Attempt.finish(edit self, most_rounds: Int? = none) -> List<List<Transfer>>? {
   for party in 0..@network.party_count() { @wake(party) }
   for piece in 0..@network.pieces.size {
     @update_rarity(piece)
@@ -81,6 +92,7 @@ pub fn Attempt.finish(edit self) -> List<List<Transfer>> {
   }
 
   while @progress.needs_left > 0 {
+    if most_rounds is some(most) and @rounds.size >= most { return none }
     steps_before = @steps
     @rank_waiting()
     transfers = @choose_transfers()

@@ -4,7 +4,7 @@ import ./shapes { broadcast, complete, delivery, line, links }
 fn rounds_of(problem: Problem, style: Style = Style {}) -> List<List<Transfer>> {
   network = Network.of(problem)
   var attempt = Attempt.new(network, style, 1)
-  attempt.finish()
+  attempt.finish() else panic("it has no limit")
 }
 
 test "receivers become senders" {
@@ -59,4 +59,16 @@ test "receivers move to other senders, so that everyone is served at once" {
   })
 
   expect rounds_of(Problem { parties, links: line(40) }).size == 1
+}
+
+test "an attempt carries on from the rounds that it's given, and gives up at its limit" {
+  network = Network.of(delivery(4, links([(0, 1), (0, 2), (2, 3)]), [1, 3]))
+  slow_start: List<Transfer> = [Transfer { from: 0, to: 1, piece: 0 }]
+  var attempt = Attempt.new(network, Style {}, 1)
+  attempt.follow([slow_start])
+  if each(true, false) {
+    expect attempt.finish(most_rounds: 2) is none
+  } else {
+    expect attempt.finish(most_rounds: 3) is some([first, _, _]) and first == slow_start
+  }
 }

@@ -94,7 +94,7 @@ fn Attempt.serve(edit self, request: Request) -> Bool {
 // Takes a busy sender's turn from a receiver who can be served just as well by someone else. That's
 // an augmenting path, as in a maximum matching.
 fn Attempt.serve_by_displacing(edit self, request: Request) -> Bool {
-  if request.depth >= longest_chain { return false }
+  if not @style.displaces or request.depth >= longest_chain { return false }
   party = request.party
   for sender in @network.incoming.successors(party) {
     @steps += 1

@@ -1,0 +1,54 @@
+// Searches for a short schedule. Each attempt keeps the first few rounds of the best one so far,
+// and plans the rest again with other weights, which picks other sets of transfers.
+
+import random { Rng }
+import ../spread { Options, Transfer }
+import ./attempt { Attempt, Style }
+import ./network { Network }
+
+// Stops early if it reaches `lower_bound`.
+pub fn search(network: Network, lower_bound: Int, options: Options) -> List<List<Transfer>> {
+  var rng = random.new(options.seed), best_style = Style {}
+  var first = Attempt.new(network, best_style, rng.next())
+  var best = first.finish() else panic("the first attempt has no limit"), steps = first.steps
+
+  for _ in 0..options.retries {
+    if best.size <= lower_bound or steps >= options.steps { break }
+    style = vary(best_style, edit rng)
+    kept = if rng.chance(0.4) { 0 } else { rng.below(best.size) }
+    var attempt = Attempt.new(network, style, rng.next())
+    attempt.follow(best[..kept])
+
+    // A tie is taken too, so that the search keeps moving.
+    if attempt.finish(most_rounds: best.size) is some(rounds) and cost(rounds) <= cost(best) {
+      best = rounds
+      best_style = style
+    }
+
+    steps += attempt.steps
+  }
+
+  best
+}
+
+// Of two schedules of one length, the one with less in its last round is closer to a shorter one.
+fn cost(rounds: [List<Transfer>]) -> (Int, Int) { (rounds.size, rounds.last()?.size else 0) }
+
+// Draws about half of a style's settings afresh.
+fn vary(style: Style, edit rng: Rng) -> Style {
+  var varied = style
+  if rng.chance(0.5) { varied.distance = any_weight(edit rng) }
+  if rng.chance(0.5) { varied.rarity = any_weight(edit rng) }
+  if rng.chance(0.5) { varied.backlog = any_weight(edit rng) }
+  if rng.chance(0.5) { varied.strength = any_weight(edit rng) }
+  if rng.chance(0.5) { varied.noise = any_weight(edit rng) }
+  if rng.chance(0.5) { varied.recruits_helpers = rng.chance(0.3) }
+  if rng.chance(0.5) { varied.merges_routes = rng.chance(0.5) }
+  if rng.chance(0.5) { varied.displaces = rng.chance(0.8) }
+  varied
+}
+
+// The least of these only settles ties, and the greatest overrules the other weights.
+const weights = [0.001, 0.1, 0.5, 1.0, 2.0, 4.0, 16.0]
+
+fn any_weight(edit rng: Rng) -> F64 { weights[rng.below(weights.size)] }
