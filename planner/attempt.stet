@@ -124,20 +124,14 @@ fn Attempt.wake(edit self, party: Int) {
 }
 
 fn Attempt.redraw_stale_routes(edit self) {
-  var has_redrawn = false
   while @drawing_credit > 0 and @stale.pop_front() is some(piece) {
     @is_stale[piece] = false
     @drawing_credit -= @draw_routes(piece)
-    has_redrawn = true
-  }
-
-  if has_redrawn {
-    for party in @waiting { @priority[party] = none }
   }
 }
 
 fn Attempt.draw_routes(edit self, piece: Int) -> Int {
-  steps = @routes.draw(@network, @progress, piece, edit @rng)
+  steps = @routes.draw(@network, @progress, piece, edit @rng, party => { @priority[party] = none })
   @steps += steps
   steps
 }

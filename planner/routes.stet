@@ -34,12 +34,14 @@ pub inline fn Routes.urgency(self, party: Int, piece: Int) -> Int {
 }
 
 // Draws a piece's routes afresh, and returns the steps that it took. Call it between rounds.
+// `on_change` is told of each party whose urgency changes.
 pub fn Routes.draw(
   edit self,
   network: Network,
   progress: Progress,
   piece: Int,
   edit rng: Rng,
+  on_change: fn(Int),
 ) -> Int {
   var stops = List.filled(network.party_count(), Stop {}), steps = Int(network.party_count())
   layers = find_layers(network, progress, piece, edit stops, edit steps)
@@ -60,6 +62,7 @@ pub fn Routes.draw(
     if @urgency(party, piece) == stop.urgency { continue }
     @urgencies[party * @piece_count + piece] = u32(stop.urgency)
     if stop.urgency > 0 { @on_route.add(party, piece) } else { @on_route.remove(party, piece) }
+    on_change(party)
   }
 
   steps

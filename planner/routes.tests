@@ -4,7 +4,7 @@ import ./shapes { broadcast, delivery, line, links }
 fn urgencies(problem: Problem, should_merge: Bool = false) -> List<Int> {
   network = Network.of(problem)
   var routes = Routes.new(network, should_merge), rng = random.new(1)
-  _ = routes.draw(network, Progress.new(network), 0, edit rng)
+  _ = routes.draw(network, Progress.new(network), 0, edit rng, _ => {})
   List.filled_by(network.party_count(), party => routes.urgency(party, 0))
 }
 
