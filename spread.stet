@@ -7,6 +7,7 @@ pub module
 import ./planner/bounds
 import ./planner/checks
 import ./planner/network { Network }
+import ./planner/rules
 import ./planner/search { search }
 import ./planner/trees
 
@@ -58,6 +59,15 @@ UnknownParty is Shown {
 
 // Plans the transfers that meet every need that can be met. The same input gives the same plan.
 pub fn plan(problem: Problem, options: Options = Options {}) -> Plan fails UnknownParty {
+  claim if succeeds {
+    rules.follows_links(problem, result.rounds)
+      and rules.keeps_limits(problem, result.rounds)
+      and rules.sends_in_turn(problem, result.rounds)
+      and rules.never_repeats(problem, result.rounds)
+      and rules.meets_or_names_needs(problem, result.rounds, result.unreachable)
+      and rules.wastes_nothing(problem, result.rounds)
+  }
+
   network = Network.of(problem)
   (found, lower_bound) = schedule(network, options)
   rounds = found.map(round => for_caller(network, round))

@@ -82,6 +82,8 @@ fn Attempt.serve(edit self, request: Request) -> Bool {
   party = request.party
   if not @list_choices(party, request.scope) { return false }
   @find_supplied(party)
+
+  // allow(may-not-terminate): each level adds to `depth`, which stops at `longest_chain`.
   choice = @best_choice(party, request.least_urgency) else return @serve_by_displacing(request)
 
   transfer = Transfer { from: @free_sender(party, choice.piece), to: party, piece: choice.piece }

@@ -78,8 +78,11 @@ fn Forest.of(network: Network, piece: Piece) -> Forest? {
 
 // The links that the piece could reach, and that lead on to a need without passing a holder.
 fn helpful_links(network: Network, piece: Piece, nodes: [Node]) -> Graph {
+  // allow(slow-guard): the holders are checked once, and the search takes longer.
   is_reached = network.outgoing.reached(piece.holders)
   needers = piece.needers.map(needer => needer.party)
+
+  // allow(slow-guard): so are the needers.
   leads_to_need = network.incoming.reached_along(needers, (_, from) => not nodes[from].is_holder)
   network.outgoing.filter_edges((from, edge) => is_reached[from] and leads_to_need[edge.target])
 }
