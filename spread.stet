@@ -65,6 +65,7 @@ pub fn plan(problem: Problem, options: Options = Options {}) -> Plan fails Unkno
       and rules.sends_in_turn(problem, result.rounds)
       and rules.never_repeats(problem, result.rounds)
       and rules.meets_or_names_needs(problem, result.rounds, result.unreachable)
+      and rules.names_only_hopeless_needs(problem, result.unreachable)
       and rules.wastes_nothing(problem, result.rounds)
   }
 

@@ -2,7 +2,7 @@
 // so a mistake of theirs can't hide here.
 
 import graph { Graph }
-import ../spread { Limits, Need, Problem, Transfer }
+import ../spread { Need, Problem, Transfer }
 import ./rules
 
 pub type Fault = no_link | out_of_turn | over_limit | need_unaccounted | not_cut_off | wasted
@@ -17,6 +17,7 @@ pub fn find_fault(problem: Problem, rounds: [List<Transfer>], unreachable: [Need
       and rules.sends_in_turn(problem, rounds)
       and rules.never_repeats(problem, rounds)
       and rules.meets_or_names_needs(problem, rounds, unreachable)
+      and rules.names_only_hopeless_needs(problem, unreachable)
       and rules.wastes_nothing(problem, rounds)
   }
 
@@ -67,18 +68,13 @@ fn check_limits(problem: Problem, round: [Transfer]) -> Bool {
     received.increment(transfer.to)
   }
 
-  round.all(transfer => {
-    has_room(problem, transfer.from, sent, received)
-      and has_room(problem, transfer.to, sent, received)
-  })
+  round.all(transfer => [transfer.from, transfer.to].all(party => {
+    has_room(problem, party, sent.get(party) else 0, received.get(party) else 0)
+  }))
 }
 
-fn has_room(problem: Problem, party: Int, sent: Map<Int, Int>, received: Map<Int, Int>) -> Bool {
-  0 <= party < problem.parties.size
-    and allows(problem.parties[party].limits, sent.get(party) else 0, received.get(party) else 0)
-}
-
-fn allows(limits: Limits, sent: Int, received: Int) -> Bool {
+fn has_room(problem: Problem, party: Int, sent: Int, received: Int) -> Bool {
+  limits = problem.parties.get(party)?.limits else return false
   if limits.total is some(total) and sent + received > total { return false }
   sent <= limits.sends and received <= limits.receives
 }
@@ -205,27 +201,54 @@ fn check_needs(needs: Set<Holding>, held: Set<Holding>, unreachable: [Need]) -> 
 }
 
 fn check_cut_off(problem: Problem, unreachable: [Need]) -> Bool {
+  claim if result {
+    every need in unreachable { rules.cannot_be_met(problem, need) }
+  }
+
   if unreachable.is_empty() { return true }
-
-  var ways = List<(Int, Int)>()
-  for (from, to) in all_ways(problem) {
-    sender = problem.parties.get(from) else return false
-    receiver = problem.parties.get(to) else return false
-    if allows(sender.limits, 1, 0) and allows(receiver.limits, 0, 1) { ways.push((from, to)) }
-  }
-
+  ways = usable_ways(problem)
   links = Graph.from_edges(problem.parties.size, ways) else return false
-  var holders = Map<Int, List<Int>>()
-  for index, party in problem.parties {
-    for piece in party.holds { holders.get_or_insert(piece, []).push(index) }
-  }
+  held = first_holdings(problem)
 
+  var confirmed = Set<Need>()
   for piece, needs in unreachable.group_by(need => need.piece) {
-    is_reached = links.reached(holders.get(piece) else continue)
-    if not needs.all(need => is_reached.get(need.party) == false) { return false }
+    invariant every need in confirmed { rules.cannot_be_met(problem, need) }
+
+    is_holder = List.filled_by(problem.parties.size, party => held.has((party, piece)))
+    is_inside = links.descendants(is_holder)
+    if not is_enclosure(is_inside, is_holder, ways) { return false }
+    prove rules.encloses(problem, piece, is_inside)
+
+    for need in needs {
+      invariant every done in confirmed { rules.cannot_be_met(problem, done) }
+
+      if need.piece == piece and is_inside.get(need.party) == false {
+        proof rules.outsider_is_cut_off(problem, need, is_inside)
+        confirmed.add(need)
+      }
+    }
   }
 
-  true
+  unreachable.all(need => confirmed.has(need))
+}
+
+fn usable_ways(problem: Problem) -> List<(Int, Int)> {
+  claim every from: Int, to: Int {
+    if rules.can_pass(problem, from, to) { result.has((from, to)) }
+  }
+
+  all_ways(problem)
+    .keys()
+    .filter(((from, to)) => has_room(problem, from, 1, 0) and has_room(problem, to, 0, 1))
+}
+
+// Whether the holders are all inside, and no way leads out.
+fn is_enclosure(is_inside: [Bool], is_holder: [Bool], ways: [(Int, Int)]) -> Bool {
+  for party, holds in is_holder {
+    if holds and not is_inside[party] { return false }
+  }
+
+  ways.all(((from, to)) => is_inside[to] or not is_inside[from])
 }
 
 fn check_use(needs: Set<Holding>, rounds: [List<Transfer>]) -> Bool {

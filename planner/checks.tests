@@ -1,4 +1,4 @@
-import ../spread { Link, Party }
+import ../spread { Limits, Link, Party }
 
 // Party 0 has two pieces. 2 needs one of them by way of 1, and so does 3, who has no link.
 fn relay(middle: Limits = Limits {}) -> Problem {

@@ -2,6 +2,8 @@
 
 import ../spread { Link, Need, Problem, Transfer }
 
+spec fn is_party(problem: Problem, party: Int) -> Bool { 0 <= party < problem.parties.size }
+
 pub spec fn joins(link: Link, from: Int, to: Int) -> Bool {
   (link.from == from and link.to == to)
     or (link.from == to and link.to == from and not link.is_one_way)
@@ -12,11 +14,11 @@ pub spec fn is_linked(problem: Problem, from: Int, to: Int) -> Bool {
 }
 
 pub spec fn starts_with(problem: Problem, party: Int, piece: Int) -> Bool {
-  0 <= party < problem.parties.size and problem.parties[party].holds.has(piece)
+  is_party(problem, party) and problem.parties[party].holds.has(piece)
 }
 
 pub spec fn needs(problem: Problem, party: Int, piece: Int) -> Bool {
-  0 <= party < problem.parties.size and problem.parties[party].needs.has(piece)
+  is_party(problem, party) and problem.parties[party].needs.has(piece)
 }
 
 pub spec fn receives(round: [Transfer], party: Int, piece: Int) -> Bool {
@@ -34,7 +36,7 @@ pub spec fn has(problem: Problem, rounds: [List<Transfer>], party: Int, piece: I
 
 // Whether a party's limits let it send and receive this many pieces in one round.
 pub spec fn may_handle(problem: Problem, party: Int, sent: Int, received: Int) -> Bool {
-  if not 0 <= party < problem.parties.size { return false }
+  if not is_party(problem, party) { return false }
   limits = problem.parties[party].limits
   if limits.total is some(total) and sent + received > total { return false }
   sent <= limits.sends and received <= limits.receives
@@ -47,6 +49,10 @@ pub spec fn follows_links(problem: Problem, rounds: [List<Transfer>]) -> Bool {
 }
 
 pub spec fn is_within_limits(problem: Problem, round: [Transfer]) -> Bool {
+  if not round.all(each => is_party(problem, each.from) and is_party(problem, each.to)) {
+    return false
+  }
+
   every party in 0..problem.parties.size {
     may_handle(
       problem,
@@ -98,5 +104,76 @@ pub spec fn wastes_nothing(problem: Problem, rounds: [List<Transfer>]) -> Bool {
       needs(problem, transfer.to, transfer.piece)
         or any other in rounds { sends(other, transfer.to, transfer.piece) }
     }
+  }
+}
+
+// Whether a schedule could be carried out, however slow or wasteful it is.
+pub spec fn is_possible(problem: Problem, rounds: [List<Transfer>]) -> Bool {
+  follows_links(problem, rounds)
+    and keeps_limits(problem, rounds)
+    and sends_in_turn(problem, rounds)
+}
+
+pub spec fn cannot_be_met(problem: Problem, need: Need) -> Bool {
+  every rounds: List<List<Transfer>> {
+    if is_possible(problem, rounds) { not has(problem, rounds, need.party, need.piece) }
+  }
+}
+
+pub spec fn names_only_hopeless_needs(problem: Problem, unreachable: [Need]) -> Bool {
+  every need in unreachable {
+    needs(problem, need.party, need.piece) and cannot_be_met(problem, need)
+  }
+}
+
+pub spec fn can_pass(problem: Problem, from: Int, to: Int) -> Bool {
+  is_linked(problem, from, to) and may_handle(problem, from, 1, 0) and may_handle(problem, to, 0, 1)
+}
+
+// The flagged parties include all of the piece's holders, and none can pass anything to an
+// outsider.
+pub spec fn encloses(problem: Problem, piece: Int, is_inside: [Bool]) -> Bool {
+  is_inside.size == problem.parties.size
+    and (every party in 0..is_inside.size {
+      if starts_with(problem, party, piece) { is_inside[party] }
+    })
+    and every from in 0..is_inside.size {
+      every to in 0..is_inside.size {
+        if is_inside[from] and can_pass(problem, from, to) { is_inside[to] }
+      }
+    }
+}
+
+pub proof fn outsider_is_cut_off(problem: Problem, need: Need, is_inside: [Bool]) {
+  require encloses(problem, need.piece, is_inside)
+  require 0 <= need.party < is_inside.size, not is_inside[need.party]
+  claim cannot_be_met(problem, need)
+
+  prove every rounds: List<List<Transfer>> {
+    if is_possible(problem, rounds) { not has(problem, rounds, need.party, need.piece) }
+  } by {
+    if is_possible(problem, rounds) {
+      piece_stays_inside(problem, need.piece, is_inside, rounds, rounds.size)
+    }
+  }
+}
+
+proof fn piece_stays_inside(
+  problem: Problem,
+  piece: Int,
+  is_inside: [Bool],
+  rounds: [List<Transfer>],
+  done: Int,
+) {
+  require encloses(problem, piece, is_inside),
+    is_possible(problem, rounds),
+    0 <= done <= rounds.size
+  claim every party in 0..is_inside.size {
+    if has(problem, rounds[..done], party, piece) { is_inside[party] }
+  }
+
+  if done > 0 {
+    piece_stays_inside(problem, piece, is_inside, rounds, done - 1)
+    prove every transfer in rounds[done - 1] { can_pass(problem, transfer.from, transfer.to) }
   }
 }
