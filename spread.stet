@@ -59,6 +59,10 @@ UnknownParty is Shown {
 
 // Plans the transfers that meet every need that can be met. The same input gives the same plan.
 pub fn plan(problem: Problem, options: Options = Options {}) -> Plan fails UnknownParty {
+  claim fails == any link in problem.links {
+    not (0 <= link.from < problem.parties.size and 0 <= link.to < problem.parties.size)
+  }
+
   claim if succeeds {
     rules.follows_links(problem, result.rounds)
       and rules.keeps_limits(problem, result.rounds)
