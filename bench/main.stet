@@ -20,6 +20,13 @@ fn main() {
   run("ring, 100,000 parties, 1 piece", () => broadcast(ring(100_000), 1))
   run("ring, 50 parties, all to all", () => all_to_all(ring(50)))
   run("star, 1,000 parties, 100 pieces", () => broadcast(star(1_000), 100))
+  run("star, 3,000 parties, all to one", () => all_to_one(star(3_000)))
+  run("complete, 20 parties, 20,000 pieces", () => broadcast(complete(20), 20_000))
+  run("complete, 300 fast parties, 300 pieces", () => broadcast(complete(300), 300, Limits {
+    sends: 50,
+    receives: 50,
+  }))
+
   run("mesh, 500 parties, 1 piece", () => broadcast(mesh(500, 2), 1))
   run("mesh, 100,000 parties, 1 piece", () => broadcast(mesh(100_000, 4), 1))
   run("mesh, 10,000 parties, 100 pieces", () => broadcast(mesh(10_000, 4), 100))
@@ -49,6 +56,12 @@ fn broadcast(shape: Shape, piece_count: Size, limits: Limits = Limits {}) -> Pro
 
 fn all_to_all(shape: Shape) -> Problem {
   parties = numbers(shape.size).map(party => Party { holds: [party], needs: numbers(shape.size) })
+  Problem { parties, links: shape.links }
+}
+
+fn all_to_one(shape: Shape) -> Problem {
+  var parties = numbers(shape.size).map(party => Party { holds: [party] })
+  parties[0].needs = numbers(shape.size)
   Problem { parties, links: shape.links }
 }
 
