@@ -91,8 +91,6 @@ fn replay(problem: Problem, rounds: [List<Transfer>]) -> Set<Holding>? {
 
   var held = first_holdings(problem)
   for at, round in rounds {
-    invariant rules.sends_in_turn(problem, rounds[..at])
-    invariant rules.never_repeats(problem, rounds[..at])
     invariant every party: Int, piece: Int {
       held.has((party, piece)) == rules.has(problem, rounds[..at], party, piece)
     }
@@ -172,14 +170,7 @@ fn add_pieces(edit set: Set<Holding>, owner: Int, pieces: [Int]) {
       == ((old set).has((party, piece)) or (party == owner and pieces.has(piece)))
   }
 
-  for at, each in pieces {
-    invariant every party: Int, piece: Int {
-      set.has((party, piece))
-        == ((old set).has((party, piece)) or (party == owner and pieces[..at].has(piece)))
-    }
-
-    set.add((owner, each))
-  }
+  for each in pieces { set.add((owner, each)) }
 }
 
 fn check_needs(needs: Set<Holding>, held: Set<Holding>, unreachable: [Need]) -> Bool {

@@ -174,6 +174,8 @@ proof fn piece_stays_inside(
 
   if done > 0 {
     piece_stays_inside(problem, piece, is_inside, rounds, done - 1)
+
+    // The last round only uses ways that the enclosure covers.
     prove every transfer in rounds[done - 1] { can_pass(problem, transfer.from, transfer.to) }
   }
 }
