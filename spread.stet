@@ -39,7 +39,8 @@ pub data Transfer { from: Int, to: Int, piece: Int }
 pub data Need { party: Int, piece: Int }
 
 pub data Plan {
-  // `rounds[0]` is the first round. Each is in order of sender, receiver and piece.
+  // `rounds[0]` is the first round. None is empty, and each is in order of sender, receiver and
+  // piece.
   rounds: List<List<Transfer>>,
   // The needs that no schedule could meet, in order of party and piece.
   unreachable: List<Need>,
@@ -71,6 +72,7 @@ pub fn plan(problem: Problem, options: Options = Options {}) -> Plan fails Unkno
       and rules.meets_or_names_needs(problem, result.rounds, result.unreachable)
       and rules.names_only_hopeless_needs(problem, result.unreachable)
       and rules.wastes_nothing(problem, result.rounds)
+      and rules.is_tidy(result.rounds, result.unreachable)
   }
 
   network = Network.of(problem)

@@ -5,7 +5,14 @@ import graph { Graph }
 import ../spread { Need, Problem, Transfer }
 import ./rules
 
-pub type Fault = no_link | out_of_turn | over_limit | need_unaccounted | not_cut_off | wasted
+pub type Fault =
+  | no_link
+  | out_of_turn
+  | over_limit
+  | need_unaccounted
+  | not_cut_off
+  | wasted
+  | untidy
 
 // A party and a piece.
 type Holding = (Int, Int)
@@ -19,6 +26,7 @@ pub fn find_fault(problem: Problem, rounds: [List<Transfer>], unreachable: [Need
       and rules.meets_or_names_needs(problem, rounds, unreachable)
       and rules.names_only_hopeless_needs(problem, unreachable)
       and rules.wastes_nothing(problem, rounds)
+      and rules.is_tidy(rounds, unreachable)
   }
 
   if not check_links(problem, rounds) { return :no_link }
@@ -28,6 +36,7 @@ pub fn find_fault(problem: Problem, rounds: [List<Transfer>], unreachable: [Need
   if not check_needs(needs, held, unreachable) { return :need_unaccounted }
   if not check_cut_off(problem, unreachable) { return :not_cut_off }
   if not check_use(needs, rounds) { return :wasted }
+  if not check_tidy(rounds, unreachable) { return :untidy }
   none
 }
 
@@ -262,4 +271,16 @@ fn all_sent(rounds: [List<Transfer>]) -> Set<Holding> {
   }
 
   sent
+}
+
+fn check_tidy(rounds: [List<Transfer>], unreachable: [Need]) -> Bool {
+  claim result == rules.is_tidy(rounds, unreachable)
+
+  rounds.all(round => {
+    not round.is_empty() and is_rising(round, each => (each.from, each.to, each.piece))
+  }) and is_rising(unreachable, need => (need.party, need.piece))
+}
+
+fn is_rising<T, K: Ordered>(items: [T], key: fn(T) -> K) -> Bool {
+  every at in 1..items.size { key(items[at - 1]) < key(items[at]) }
 }

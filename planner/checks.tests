@@ -60,3 +60,36 @@ test "a need that could be met can't be named" {
 test "a transfer has to lead to a need" {
   expect fault([[pass(0, 1)], [pass(1, 2), pass(0, 1, 6)]]) == :wasted
 }
+
+test "no round may be empty" {
+  var rounds: List<List<Transfer>> = [[pass(0, 1)], [pass(1, 2)]]
+  rounds.insert(each(0..=2), [])
+  expect fault(rounds) == :untidy
+}
+
+test "a round is in order of sender, receiver and piece" {
+  wide = Limits { sends: 3, receives: 2 }
+  holder = Party { holds: [5, 6], limits: wide }
+  needer = Party { needs: [5, 6], limits: wide }
+  problem = Problem {
+    parties: [holder, holder, needer, needer],
+    links: [Link { from: 0, to: 2 }, Link { from: 0, to: 3 }, Link { from: 1, to: 2 }],
+  }
+
+  var round: List<Transfer> = [pass(0, 2, 6), pass(0, 3, 5), pass(0, 3, 6), pass(1, 2, 5)]
+  expect find_fault(problem, [round], []) is none
+
+  at = each(0..3)
+  round.swap(at, at + 1)
+  expect find_fault(problem, [round], []) == :untidy
+}
+
+test "unreachable needs are in order of party and piece, each just once" {
+  problem = Problem { parties: [Party { needs: [6, 5] }, Party { needs: [5] }], links: [] }
+  var named = [(0, 5), (0, 6), (1, 5)].map(((party, piece)) => Need { party, piece })
+  expect find_fault(problem, [], named) is none
+
+  at = each(0..2)
+  if each(true, false) { named.swap(at, at + 1) } else { named.insert(at, named[at]) }
+  expect find_fault(problem, [], named) == :untidy
+}

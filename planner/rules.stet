@@ -107,6 +107,20 @@ pub spec fn wastes_nothing(problem: Problem, rounds: [List<Transfer>]) -> Bool {
   }
 }
 
+// No round is empty, and the transfers and needs are in the order that Plan gives, each just once.
+pub spec fn is_tidy(rounds: [List<Transfer>], unreachable: [Need]) -> Bool {
+  (every round in rounds {
+    round.size > 0 and every at in 1..round.size {
+      (round[at - 1].from, round[at - 1].to, round[at - 1].piece)
+        < (round[at].from, round[at].to, round[at].piece)
+    }
+  })
+    and every at in 1..unreachable.size {
+      (unreachable[at - 1].party, unreachable[at - 1].piece)
+        < (unreachable[at].party, unreachable[at].piece)
+    }
+}
+
 // Whether a schedule could be carried out, however slow or wasteful it is.
 pub spec fn is_possible(problem: Problem, rounds: [List<Transfer>]) -> Bool {
   follows_links(problem, rounds)

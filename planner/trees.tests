@@ -50,6 +50,9 @@ test "a tree's schedule keeps the rules, and is as short as any" (seed: u32) {
   found = solve(network) else panic("it's a tree")
   expect found.size == fewest_rounds(problem)
 
-  rounds = found.map(round => round.map(each => Transfer { ..each, piece: piece.id }))
+  rounds = found.map(round => {
+    round.map(each => Transfer { ..each, piece: piece.id }).sorted_by(each => (each.from, each.to))
+  })
+
   expect checks.find_fault(problem, rounds, network.unreachable) is none
 }
