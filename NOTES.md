@@ -19,4 +19,4 @@ SPEC.md leaves these open. Each has the answer that the package uses today.
 - A piece's number may be repeated in a list, and a link may be repeated or join a party to itself. None of those changes the plan.
 - A need for a piece that the party holds is already met. A need for a piece that nobody holds is unreachable, and so is one that's cut off by a limit of 0.
 - A plan has no empty rounds. Only the number of rounds is made small, so a transfer may come later than it could have.
-- A problem counts as one piece on a tree if just one piece has to move, and the links that could help it form no cycle. Its lower bound is then the exact number of rounds.
+- A problem counts as one piece on a tree if just one piece has to move, and the links that could help it form no cycle. A link could help if it's on a path from a holder to a need that visits nobody twice, and no other holder. The lower bound is then the exact number of rounds. With several holders and one-way links together, a cycle that can't help may not be recognized, and the problem is then searched like any other.

@@ -1,6 +1,6 @@
 import random
 import ./planner/model { fewest_rounds }
-import ./planner/shapes { any_problem, broadcast, line, links }
+import ./planner/shapes { any_problem, broadcast, delivery, line, links }
 
 test "a plan uses the caller's numbers, and names what can't be reached" {
   found = plan(Problem {
@@ -25,6 +25,12 @@ test "with nothing to move, there are no rounds" {
 
 test "one piece on a tree is known to be optimal, even if distance and doubling can't show it" {
   found = plan(broadcast(7, links([(0, 1), (0, 2), (1, 3), (1, 4), (2, 5), (2, 6)])))
+  expect found.rounds.size == 4 and found.is_optimal()
+}
+
+test "a cycle that leads to no need doesn't stop a plan from being known to be optimal" {
+  tree = links([(0, 1), (0, 2), (1, 3), (1, 4), (2, 5), (2, 6)])
+  found = plan(delivery(9, tree + links([(6, 7), (7, 8), (8, 6)]), [1, 2, 3, 4, 5, 6]))
   expect found.rounds.size == 4 and found.is_optimal()
 }
 

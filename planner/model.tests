@@ -66,3 +66,27 @@ fn fits(problem: Problem, passes: [Pass], party: Int) -> Bool {
     and received <= limits.receives
     and sent + received <= (limits.total else Int.max_value())
 }
+
+// The pairs of parties that some schedule passes a piece between, on its way to a need. It follows
+// every path from a holder that visits nobody twice.
+pub fn helpful_pairs(problem: Problem, piece: Int) -> Set<(Int, Int)> {
+  everyone = List.filled_by(problem.parties.size, party => Int(party))
+  holders = everyone.filter(party => problem.parties[party].holds.has(piece))
+  var paths = holders.map(holder => List.filled(1, holder)), pairs = Set<(Int, Int)>()
+  while paths.pop() is some(path) {
+    from = path[path.size - 1]
+    if problem.parties[from].needs.has(piece) {
+      for at in 1..path.size {
+        pairs.add((min(path[at - 1], path[at]), max(path[at - 1], path[at])))
+      }
+    }
+
+    for to in everyone {
+      if path.has(to) or holders.has(to) or not is_linked(problem, from, to) { continue }
+      pass = Pass { from, to, piece }
+      if fits(problem, [pass], from) and fits(problem, [pass], to) { paths.push(path + [to]) }
+    }
+  }
+
+  pairs
+}

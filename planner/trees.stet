@@ -6,6 +6,7 @@
 
 import graph { Graph }
 import ../spread { Transfer }
+import ./gates { Gates }
 import ./network { Network, Piece }
 
 // Returns none unless one piece has to move, and the links that could help it form no cycle.
@@ -76,15 +77,15 @@ fn Forest.of(network: Network, piece: Piece) -> Forest? {
   Forest { nodes, order }
 }
 
-// The links that the piece could reach, and that lead on to a need without passing a holder.
+// The links that could take the piece somewhere new, and that lead on to a need by such links.
 fn helpful_links(network: Network, piece: Piece, nodes: [Node]) -> Graph {
-  // allow(slow-guard): the holders are checked once, and the search takes longer.
-  is_reached = network.outgoing.reached(piece.holders)
-  needers = piece.needers.map(needer => needer.party)
+  gates = Gates.of(network.outgoing, piece.holders)
+  onward = network.outgoing.filter_edges((from, edge) => {
+    not nodes[edge.target].is_holder and gates.is_onward(from, edge.target)
+  })
 
-  // allow(slow-guard): so are the needers.
-  leads_to_need = network.incoming.reached_along(needers, (_, from) => not nodes[from].is_holder)
-  network.outgoing.filter_edges((from, edge) => is_reached[from] and leads_to_need[edge.target])
+  leads_to_need = onward.ancestors(nodes.map(node => node.is_needer))
+  onward.filter_edges((_, edge) => leads_to_need[edge.target])
 }
 
 // Gives each party its duties, so that every need is met by `last_round`, if that's possible.

@@ -1,7 +1,7 @@
 import random
 import ../spread { Limits, Link, Problem }
 import ./checks
-import ./model { fewest_rounds }
+import ./model { fewest_rounds, helpful_pairs }
 import ./shapes { any_parties, broadcast, complete, delivery, line, links, star }
 
 fn length(problem: Problem) -> Int? { (try solve(Network.of(problem))).size }
@@ -31,6 +31,18 @@ test "a cycle that the piece can't reach doesn't matter" {
   expect length(delivery(5, links([(0, 1), (2, 3), (3, 4), (4, 2)]), [1, 4])) == 1
 }
 
+test "a cycle that only leads back to where the piece has been doesn't matter" {
+  anchor = each(0..3)
+  cycle = links([(anchor, 3), (3, 4), (4, anchor)])
+  expect length(delivery(5, line(3) + cycle, [2])) == 2
+  expect length(delivery(5, line(3) + cycle, [2, 4])) is none
+}
+
+test "a one-way ring is a line, wherever the piece joins it" {
+  ring = [(1, 2), (2, 3), (3, 1)].map(((from, to)) => Link { from, to, is_one_way: true })
+  expect length(broadcast(4, ring + [Link { from: 0, to: each(1..=3) }])) == 3
+}
+
 test "a long line doesn't overflow the stack" {
   expect length(broadcast(20_000, line(20_000))) == 19_999
 }
@@ -55,4 +67,37 @@ test "a tree's schedule keeps the rules, and is as short as any" (seed: u32) {
   })
 
   expect checks.find_fault(problem, rounds, network.unreachable) is none
+}
+
+test "a problem is solved just when the links that could help form no cycle" (seed: u32) {
+  var rng = random.new(seed)
+  for _ in 0..20 {
+    party_count = rng.between(3, 8)
+    var problem = Problem { parties: any_parties(edit rng, party_count, 1), links: [] }
+    for edit party in problem.parties { party.needs.retain(_ => rng.chance(0.4)) }
+    for _ in 0..party_count + rng.below(3) {
+      from = rng.below(party_count)
+      problem.links.push(Link { from, to: rng.below(party_count), is_one_way: rng.chance(0.2) })
+    }
+
+    [piece] = Network.of(problem).pieces else continue
+    is_forest = not has_cycle(party_count, helpful_pairs(problem, piece.id))
+    if length(problem) is some(rounds) {
+      expect is_forest and rounds == fewest_rounds(problem)
+    } else if is_forest {
+      // NOTES.md allows this one case.
+      expect piece.holders.size > 1 and problem.links.any(link => link.is_one_way)
+    }
+  }
+}
+
+fn has_cycle(party_count: Size, pairs: Set<(Int, Int)>) -> Bool {
+  var groups = List.filled_by(party_count, party => Int(party))
+  for (one, other) in pairs {
+    (kept, merged) = (groups[one], groups[other])
+    if kept == merged { return true }
+    groups = groups.map(group => if group == merged { kept } else { group })
+  }
+
+  false
 }
