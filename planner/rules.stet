@@ -4,6 +4,12 @@ import ../spread { Link, Need, Problem, Transfer }
 
 spec fn is_party(problem: Problem, party: Int) -> Bool { 0 <= party < problem.parties.size }
 
+pub spec fn has_unknown_party(problem: Problem) -> Bool {
+  any link in problem.links {
+    not is_party(problem, link.from) or not is_party(problem, link.to)
+  }
+}
+
 pub spec fn joins(link: Link, from: Int, to: Int) -> Bool {
   (link.from == from and link.to == to)
     or (link.from == to and link.to == from and not link.is_one_way)
