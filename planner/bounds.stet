@@ -1,6 +1,10 @@
 // Works out a number of rounds that no schedule can beat.
 
-import ./network { Network }
+part bounds_proofs
+
+import ./counting
+import ./network { Needer, Network, Piece, Room }
+import ./timing { Move, Timing, takes_at_least }
 
 pub fn lower_bound(network: Network) -> Int {
   doubling = Doubling.new(network)
@@ -65,15 +69,38 @@ fn release_bound(network: Network, alone: [Int]) -> Int {
 // A piece can't arrive sooner than its distance allows, and then has to wait for the needer to have
 // room. If only one neighbor can send to the needer, it has to wait for that one too.
 fn arrival_bound(network: Network) -> Int {
+  claim takes_at_least(network, result)
+
   var to_receive = List.filled(network.party_count(), List<Int>())
   var to_send = List.filled(network.party_count(), List<Int>())
-  for piece in network.pieces {
-    for needer in piece.needers {
+  for index, piece in network.pieces {
+    invariant are_queued(network, to_receive, to_send, network.pieces[..index], [])
+
+    for at, needer in piece.needers {
+      invariant are_queued(
+        network,
+        to_receive,
+        to_send,
+        network.pieces[..index],
+        piece.needers[..at],
+      )
+
       to_receive[needer.party].push(needer.distance)
       if network.incoming.successors(needer.party) is [supplier] {
         to_send[supplier].push(needer.distance)
       }
     }
+  }
+
+  prove every timing: Timing {
+    every party, room in network.room {
+      if timing.solves(network) {
+        is_cleared(to_receive[party], room.receives, timing.length)
+          and is_cleared(to_send[party], room.sends, timing.length)
+      }
+    }
+  } by {
+    clears_arrivals(network, timing, to_receive, to_send, party)
   }
 
   max(
@@ -85,10 +112,33 @@ fn arrival_bound(network: Network) -> Int {
 // Each party has a queue of transfers, each with a bound of its own. Of any n of them, one comes at
 // least (n - 1) / per_round rounds later than the least of their bounds.
 fn slowest_queue(take queues: List<List<Int>>, per_round: fn(Int) -> Int) -> Int {
+  claim every length: Size {
+    if every party, queue in old queues { is_cleared(queue, per_round(party), length) } {
+      result <= length
+    }
+  }
+
   var bound = 0
-  for party in 0..queues.size {
-    queues[party].sort_by(rounds => -rounds)
-    for ahead, rounds in queues[party] { bound = max(bound, rounds + ahead / per_round(party)) }
+  for party, queue in take queues { bound = max(bound, queue_bound(queue, per_round(party))) }
+  bound
+}
+
+fn queue_bound(take queue: List<Int>, per_round: Int) -> Int {
+  claim every length: Size {
+    if is_cleared(old queue, per_round, length) { result <= length }
+  }
+
+  queue.sort_by(rounds => -rounds)
+  var bound = 0
+  for ahead, rounds in queue {
+    invariant every length: Size {
+      if is_cleared(old queue, per_round, length) { bound <= length }
+    }
+
+    prove queue[..ahead + 1].count(other => other >= rounds) == ahead + 1
+    prove queue.count(other => other >= rounds) > ahead
+    prove (old queue).count(other => other >= rounds) > ahead
+    bound = max(bound, rounds + ahead / per_round)
   }
 
   bound
