@@ -1,30 +1,61 @@
 // Works out a number of rounds that no schedule can beat.
 
-part bounds_proofs
+part doubling_proofs, queue_proofs
 
 import ./counting
 import ./network { Needer, Network, Piece, Room }
 import ./timing { Move, Timing, takes_at_least }
 
 pub fn lower_bound(network: Network) -> Int {
+  claim takes_at_least(network, result)
+
   doubling = Doubling.new(network)
-  alone = network.pieces.map(piece => {
-    farthest = piece.needers.max_by(needer => needer.distance) else panic("a piece has a needer")
-    max(farthest.distance, doubling.rounds(network, piece.holders, piece.needers.size))
-  })
+  alone = List.filled_by(network.pieces.size, index => piece_bound(network, doubling, index))
+  together = joint_bound(network, doubling)
+  max(max(alone.max() else 0, together), max(release_bound(network, alone), arrival_bound(network)))
+}
+
+// The rounds that one piece takes from its first transfer on, even with the network to itself.
+fn piece_bound(network: Network, doubling: Doubling, index: Size) -> Int {
+  proved require doubling.is_for(network.room), index < network.pieces.size
+  claim piece_takes_at_least(network, index, result)
+
+  piece = network.pieces[index]
+  farthest = piece.needers.max_by(needer => needer.distance) else panic("a piece has a needer")
+  doublings = doubling.rounds(network, piece.holders, piece.needers.size)
+  proof bounds_piece(network, index, farthest, doublings)
+  max(farthest.distance, doublings)
+}
+
+// The rounds that it would take to meet every need if any piece would do.
+fn joint_bound(network: Network, doubling: Doubling) -> Int {
+  proved require doubling.is_for(network.room)
+  claim takes_at_least(network, result)
 
   var holders = Set<Int>()
-  for piece in network.pieces { holders.extend(piece.holders) }
-  need_count = network.pieces.sum(piece => piece.needers.size)
-  together = doubling.rounds(network, holders.keys(), need_count)
+  for at, piece in network.pieces {
+    invariant every done in network.pieces[..at] {
+      every holder in done.holders { holders.has(holder) }
+    }
 
-  max(max(alone.max() else 0, together), max(release_bound(network, alone), arrival_bound(network)))
+    invariant every holder in holders { 0 <= holder < network.room.size }
+
+    holders.extend(piece.holders)
+  }
+
+  need_count = network.pieces.sum(piece => piece.needers.size)
+  senders = holders.keys()
+  rounds = doubling.rounds(network, senders, need_count)
+  proof bounds_all_pieces(network, senders, rounds)
+  rounds
 }
 
 // The parties in order of how much they can send, and the most transfers that fit in any round.
 type Doubling { fastest_first: List<Int>, most_per_round: Int }
 
 fn Doubling.new(network: Network) -> Doubling {
+  claim result.is_for(network.room)
+
   parties = List.filled_by(network.party_count(), party => Int(party))
   Doubling {
     fastest_first: parties.sorted_by(party => -network.room[party].sends),
@@ -38,13 +69,29 @@ fn Doubling.new(network: Network) -> Doubling {
 // The rounds that it would take to make this many transfers if everybody were linked, and each
 // transfer made a sender of the fastest party that wasn't one yet.
 fn Doubling.rounds(self, network: Network, holders: [Int], transfer_count: Int) -> Int {
+  proved require @is_for(network.room), every holder in holders { 0 <= holder < network.room.size }
+  claim spreading_takes_at_least(network.room, holders, transfer_count, result)
+
   is_holder = Set.of(holders)
   recruits = @fastest_first.filter(party => not is_holder.has(party))
+  prove are_recruits(network.room, holders, recruits)
   var capacity = holders.sum(holder => network.room[holder].sends), made = 0, rounds = 0
   while made < transfer_count {
+    invariant made >= 0, rounds >= 0
+    invariant capacity
+      == most_sent(network.room, holders)
+        + most_sent(network.room, recruits[..min(made, recruits.size)])
+    invariant spreading_takes_at_least(network.room, holders, transfer_count, rounds)
+    invariant spreading_makes_at_most(network.room, holders, rounds, made)
+
     in_round = min(capacity, @most_per_round)
     if in_round == 0 { panic("a network only has needs that can be met") }
+    proof bounds_next_round(network, holders, recruits, rounds, made, in_round)
     for at in made..min(made + in_round, recruits.size) {
+      invariant capacity
+        == most_sent(network.room, holders)
+          + most_sent(network.room, recruits[..min(at, recruits.size)])
+
       capacity += network.room[recruits[at]].sends
     }
 
@@ -58,9 +105,22 @@ fn Doubling.rounds(self, network: Network, holders: [Int], transfer_count: Int) 
 // A piece with one holder can't start to spread until that holder has had a turn to send it.
 // `alone` is each piece's bound if it could start at once.
 fn release_bound(network: Network, alone: [Int]) -> Int {
+  proved require are_piece_bounds(network, alone)
+  claim takes_at_least(network, result)
+
   var queues = List.filled(network.party_count(), List<Int>())
   for index, piece in network.pieces {
+    invariant are_releases(network, alone, queues, index)
+
     if piece.holders is [holder] { queues[holder].push(alone[index]) }
+  }
+
+  prove every timing: Timing {
+    every party, room in network.room {
+      if timing.solves(network) { is_cleared(queues[party], room.sends, timing.length) }
+    }
+  } by {
+    clears_releases(network, timing, alone, queues, party)
   }
 
   slowest_queue(queues, party => network.room[party].sends)

@@ -32,10 +32,13 @@ pub type Network {
 
 // Somebody needs the piece, nobody is listed twice, and none is nearer than their distance.
 pub spec fn Piece.has_to_move(self, links: Graph) -> Bool {
-  @needers.size > 0 and @needers.all_distinct(needer => needer.party) and every needer in @needers {
-    0 <= needer.party < links.node_count
-      and not paths.is_within(links, @holders, needer.party, needer.distance - 1)
-  }
+  @needers.size > 0
+    and @holders.all(holder => 0 <= holder < links.node_count)
+    and @needers.all_distinct(needer => needer.party)
+    and every needer in @needers {
+      0 <= needer.party < links.node_count
+        and not paths.is_within(links, @holders, needer.party, needer.distance - 1)
+    }
 }
 
 pub fn Network.party_count(self) -> Size { @room.size }
