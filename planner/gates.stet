@@ -1,19 +1,126 @@
 // Finds the links that lead back to where a piece has to have been already. A party is another's
 // gate if every path from a holder to that other goes through it, so gates are dominators.
 
-import graph { Dominators, Graph }
+part gate_proofs
 
-// `source` is an extra party that's linked to each holder.
-pub type Gates { dominators: Dominators, source: Size }
+import ./network { Network }
+import ./paths
+import ./timing { Move, Timing }
 
-pub fn Gates.of(links: Graph, holders: [Int]) -> Gates {
-  var with_source = copy links
-  with_source.add_all(holders)
-  with_source.end_node()
-  Gates { dominators: with_source.dominators(links.node_count), source: links.node_count }
+// `order` has the parties that the piece can reach, and `places` has each one's index there. The
+// party at `place` is a gate to those in `order[firsts[place]..place]`.
+pub type Gates { order: List<Int>, places: List<Int?>, firsts: List<Int> }
+
+pub fn Gates.of(network: Network, piece: Size) -> Gates {
+  require piece < network.pieces.size
+  claim result.are_respected(network, piece)
+
+  holders = network.pieces[piece].holders
+  gates = find(network, holders)
+  if not gates.check(network, holders) { panic("a gate was found that a piece could get around") }
+  prove every timing: Timing {
+    every move in timing.moves {
+      if timing.solves(network) and move.piece == piece { gates.is_onward(move.from, move.to) }
+    }
+  } by {
+    gates.moves_onward(network, timing, move)
+  }
+
+  gates
 }
 
 // Whether the piece could reach `from` without going through `to`.
 pub fn Gates.is_onward(self, from: Int, to: Int) -> Bool {
-  @dominators.dominates(@source, from) and not @dominators.dominates(to, from)
+  place = (@places.get(from) else none) else return false
+  not (@places.get(to) is some(some(gate))
+    and @firsts.get(gate) is some(first)
+    and first <= place <= gate)
+}
+
+// No schedule passes the piece along a link that isn't onward.
+pub spec fn Gates.are_respected(self, network: Network, piece: Int) -> Bool {
+  every timing: Timing {
+    every move in timing.moves {
+      if timing.solves(network) and move.piece == piece { @is_onward(move.from, move.to) }
+    }
+  }
+}
+
+fn find(network: Network, holders: [Int]) -> Gates {
+  source = network.party_count()
+  var links = copy network.outgoing
+  links.add_all(holders)
+  links.end_node()
+  tree = links.dominators(source).tree
+
+  var gates = Gates { order: [], places: List.filled(source, none), firsts: [] }
+  for party in tree.postorder([source]) {
+    if party == source { continue }
+
+    // Each of its children in the tree comes straight after the parties behind that child.
+    var first = Int(gates.order.size)
+    for _ in tree.successors(party) { first = gates.firsts[first - 1] }
+    gates.places[party] = gates.order.size
+    gates.order.push(party)
+    gates.firsts.push(first)
+  }
+
+  gates
+}
+
+// The library's dominators aren't proved, so they're checked.
+fn Gates.check(self, network: Network, holders: [Int]) -> Bool {
+  claim if result { @are_sound(network, holders) }
+
+  if @places.size != network.party_count() or @firsts.size != @order.size { return false }
+  if not holders.all(holder => @places.get(holder) is some(some(_))) { return false }
+  if not @check_places(network) { return false }
+
+  is_holder = Set.of(holders)
+  for gate in 0..@order.size {
+    invariant every earlier in 0..gate { @is_sealed(network, holders, earlier) }
+
+    var end = gate
+    while end > @firsts[gate] {
+      invariant end <= gate
+      invariant every place in end..gate { @is_behind(network, holders, place, gate) }
+
+      // This party is checked here, and those behind it were checked when it was the gate.
+      party = @order[end - 1]
+      if is_holder.has(party) or not @firsts[gate] <= @firsts[end - 1] < end { return false }
+      if not @hears_only_from(network, party, @firsts[gate], gate) { return false }
+      end = @firsts[end - 1]
+    }
+  }
+
+  true
+}
+
+// Whether each party's place is its own, and no link leads to a party without one.
+fn Gates.check_places(self, network: Network) -> Bool {
+  proved require @places.size == network.room.size
+  claim if result { @has_places(network) }
+
+  for party, place in @places {
+    invariant every done in 0..party { @has_place(network, done) }
+
+    at = place else continue
+    if @order.get(at) != party { return false }
+    if network.outgoing.successors(party).any(to => @places.get(to) == some(none)) { return false }
+  }
+
+  true
+}
+
+// Whether each party that could send the piece to this one has a place from `first` to `last`.
+fn Gates.hears_only_from(self, network: Network, party: Int, first: Int, last: Int) -> Bool {
+  claim if result {
+    every from, place in @places {
+      if paths.leads(network.outgoing, from, party) and place is some(at) { first <= at <= last }
+    }
+  }
+
+  network.incoming.successors(party).all(from => {
+    not (@places.get(from) is some(some(at)) and not first <= at <= last)
+  })
 }

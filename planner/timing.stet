@@ -62,6 +62,22 @@ pub spec fn Timing.supplies(self, move: Move) -> Bool {
   }
 }
 
+// That earlier move, if there is one.
+pub spec fn Timing.supply_of(self, move: Move) -> Move {
+  claim if @supplies(move) {
+    @moves.has(result)
+      and result.to == move.from
+      and result.piece == move.piece
+      and result.round < move.round
+  }
+
+  @moves.first_where(
+    earlier => earlier.to == move.from
+      and earlier.piece == move.piece
+      and earlier.round < move.round
+  ) else move
+}
+
 pub spec fn Timing.meets_needs(self, network: Network) -> Bool {
   every index, piece in network.pieces {
     every needer in piece.needers {
@@ -86,9 +102,8 @@ pub proof fn Timing.goes_link_by_link(self, network: Network, move: Move, start:
   )
 
   holders = network.pieces[move.piece].holders
-  if @moves.first_where(
-    other => other.to == move.from and other.piece == move.piece and other.round < move.round
-  ) is some(earlier) {
+  if @supplies(move) {
+    earlier = @supply_of(move)
     @goes_link_by_link(network, earlier, start)
     paths.stays_within(
       network.outgoing,

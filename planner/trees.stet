@@ -46,7 +46,7 @@ fn Forest.of(network: Network, piece: Piece) -> Forest? {
   var nodes = network.room.map(room => Node { sends: room.sends })
   for holder in piece.holders { nodes[holder].is_holder = true }
   for needer in piece.needers { nodes[needer.party].is_needer = true }
-  downstream = helpful_links(network, piece, nodes)
+  downstream = helpful_links(network, nodes)
   upstream = downstream.reversed()
 
   var order = List<Int>(), is_placed = List.filled(nodes.size, false), at = 0
@@ -78,8 +78,8 @@ fn Forest.of(network: Network, piece: Piece) -> Forest? {
 }
 
 // The links that could take the piece somewhere new, and that lead on to a need by such links.
-fn helpful_links(network: Network, piece: Piece, nodes: [Node]) -> Graph {
-  gates = Gates.of(network.outgoing, piece.holders)
+fn helpful_links(network: Network, nodes: [Node]) -> Graph {
+  gates = Gates.of(network, 0)
   onward = network.outgoing.filter_edges((from, edge) => {
     not nodes[edge.target].is_holder and gates.is_onward(from, edge.target)
   })
