@@ -4,24 +4,39 @@
 // that can serve itself always should, and then all that matters is how soon it could serve its
 // parent too. For any other, all that matters is how late the piece may come from the parent.
 
+part tree_proofs
+
 import graph { Graph }
 import ../spread { Transfer }
 import ./gates { Gates }
+import ./counting
 import ./network { Network, Piece }
+import ./paths
+import ./timing { Move, Timing, takes_at_least }
 
 // Returns none unless one piece has to move, and the links that could help it form no cycle.
 pub fn solve(network: Network) -> List<List<Transfer>>? {
+  claim if result is some(rounds) { takes_at_least(network, rounds.size) }
+
   [piece] = network.pieces else return none
-  forest = try Forest.of(network, piece)
+  gates = Gates.of(network, 0)
+  forest = try Forest.of(network, piece, gates)
+  if not forest.check(network, gates) { panic("the forest leaves out a link that could help") }
 
   // Every round of a shortest schedule reaches someone new, so `enough` starts out true.
   var too_few = 0, enough = Int(network.party_count())
+  proof takes_a_round(network)
   while enough - too_few > 1 {
+    invariant too_few >= 0, takes_at_least(network, too_few + 1)
+
     middle = (too_few + enough) / 2
     if forest.assign(middle) is none { too_few = middle } else { enough = middle }
   }
 
-  forest.schedule(forest.assign(enough) else panic("a network only has needs that can be met"))
+  rounds =
+    forest.schedule(forest.assign(enough) else panic("a network only has needs that can be met"))
+  if rounds.size > enough { panic("the duties were assigned so as to be done in time") }
+  rounds
 }
 
 data Node {
@@ -42,11 +57,11 @@ data Duty { by: Int, to: Int }
 // A child could send the piece up in this round, and no sooner, without failing its other duties.
 data Offer { round: Int, from: Int }
 
-fn Forest.of(network: Network, piece: Piece) -> Forest? {
+fn Forest.of(network: Network, piece: Piece, gates: Gates) -> Forest? {
   var nodes = network.room.map(room => Node { sends: room.sends })
   for holder in piece.holders { nodes[holder].is_holder = true }
   for needer in piece.needers { nodes[needer.party].is_needer = true }
-  downstream = helpful_links(network, nodes)
+  downstream = helpful_links(network, gates, nodes)
   upstream = downstream.reversed()
 
   var order = List<Int>(), is_placed = List.filled(nodes.size, false), at = 0
@@ -78,8 +93,7 @@ fn Forest.of(network: Network, piece: Piece) -> Forest? {
 }
 
 // The links that could take the piece somewhere new, and that lead on to a need by such links.
-fn helpful_links(network: Network, nodes: [Node]) -> Graph {
-  gates = Gates.of(network, 0)
+fn helpful_links(network: Network, gates: Gates, nodes: [Node]) -> Graph {
   onward = network.outgoing.filter_edges((from, edge) => {
     not nodes[edge.target].is_holder and gates.is_onward(from, edge.target)
   })
@@ -88,15 +102,102 @@ fn helpful_links(network: Network, nodes: [Node]) -> Graph {
   onward.filter_edges((_, edge) => leads_to_need[edge.target])
 }
 
+// Whether the forest has the network's limits and holders, no other needs, and every link by which
+// the piece could come to one of its parties.
+fn Forest.check(self, network: Network, gates: Gates) -> Bool {
+  proved require network.pieces.size == 1, gates.are_respected(network, 0)
+  claim if result { @stands_for(network) }
+
+  piece = network.pieces[0]
+  is_holder = Set.of(piece.holders)
+  var is_needer = List.filled(@nodes.size, false), places = List<Int?>.filled(@nodes.size, none)
+  for needer in piece.needers {
+    invariant every party, needs in is_needer {
+      if needs { piece.needers.any(each => each.party == party) }
+    }
+
+    is_needer[needer.party] = true
+  }
+
+  for place, party in @order {
+    invariant every other, known in places {
+      if known is some(at) { @order.get(at) == other }
+    }
+
+    invariant every at, other in @order[..place] { places.get(other) == some(some(at)) }
+
+    if replace(edit places[party], place) is not none { return false }
+  }
+
+  for place, party in @order {
+    invariant every done in 0..place { @is_true_at(network, gates, done) }
+
+    node = @nodes[party]
+    if node.sends != network.room[party].sends or node.is_holder != is_holder.has(party) {
+      return false
+    }
+
+    if node.is_needer and not is_needer[party] { return false }
+    if not node.is_holder and not @has_ways_in(network, gates, places, place) { return false }
+  }
+
+  proof @serves_as(network, gates)
+  true
+}
+
+// Whether each onward link to the party at this place is from its parent or one of its children.
+fn Forest.has_ways_in(self, network: Network, gates: Gates, places: [Int?], place: Size) -> Bool {
+  proved require place < @order.size, @order[place] < @nodes.size
+  proved require every party, known in places {
+    if known is some(at) { @order.get(at) == party }
+  }
+
+  claim if result { @has_all_ways_in(network, gates, place) }
+
+  party = @order[place]
+  sources = network.incoming.successors(party)
+  for done, from in sources {
+    invariant every other in sources[..done] {
+      if gates.is_onward(other, party) { @is_way_in(place, other) }
+    }
+
+    if not gates.is_onward(from, party) { continue }
+    is_down = @nodes[party].parent == Int(from) and @nodes[party].can_receive_from_parent
+    is_up = @nodes[from].parent == party and @nodes[from].can_send_to_parent
+    if not (is_down or (is_up and places[from] is some(later) and later > place)) { return false }
+  }
+
+  true
+}
+
 // Gives each party its duties, so that every need is met by `last_round`, if that's possible.
-fn Forest.assign(self, last_round: Int) -> List<List<Duty>>? {
+fn Forest.assign(self, last_round: Size) -> List<List<Duty>>? {
+  proved require @is_in_order()
+  claim if result is none {
+    every timing: Timing { not @is_served(timing, last_round) }
+  }
+
   var duties = List.filled(@nodes.size, List<Duty>())
   var best_offer = List<Offer?>.filled(@nodes.size, none)
-  for party in reverse @order {
+  for place, party in reverse @order {
+    invariant @are_settled(duties, place), best_offer.size == @nodes.size
+    invariant every timing: Timing {
+      if @is_served(timing, last_round) {
+        does_all(timing, duties) and @beats_no_offer(timing, best_offer, place)
+      }
+    }
+
     node = @nodes[party]
     duties[party].sort_by(duty => duty.by)
     due = latest_arrival(node, duties[party], last_round)
     from_below = if node.is_holder { some(0) } else { best_offer[party]?.round }
+    prove every timing: Timing {
+      if @is_served(timing, last_round) {
+        @follows_from(timing, place, duties[party], due, from_below)
+      }
+    } by {
+      @settles(timing, last_round, place, duties[party], best_offer, due, from_below)
+    }
 
     if due is some(by) and (from_below else Int.max_value()) > by {
       if node.is_holder or not node.can_receive_from_parent { return none }
@@ -126,17 +227,28 @@ fn Forest.assign(self, last_round: Int) -> List<List<Duty>>? {
 // The last round in which a party can get the piece, or none if it can do without. The duties are
 // in order of their deadlines.
 fn latest_arrival(node: Node, duties: [Duty], last_round: Int) -> Int? {
+  claim if result is some(by) { is_due(node, duties, last_round, by) }
+
   if duties.is_empty() and not node.is_needer { return none }
   var latest = last_round
-  for ahead, duty in duties { latest = min(latest, duty.by - 1 - ahead / node.sends) }
+  for ahead, duty in duties {
+    invariant is_due(node, duties, last_round, latest)
+
+    latest = min(latest, duty.by - 1 - ahead / node.sends)
+  }
+
   latest
 }
 
 // The first round with room for one more transfer: the one after the last deadline that takes all
 // of the party's room up to then.
 fn first_spare_round(node: Node, duties: [Duty], arrival: Int) -> Int {
+  claim is_full_until(node, duties, arrival, result - 1)
+
   var full_until = arrival
   for ahead, duty in duties {
+    invariant is_full_until(node, duties, arrival, full_until)
+
     if arrival + 1 + (ahead + 1) / node.sends > duty.by { full_until = duty.by }
   }
 

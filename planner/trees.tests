@@ -43,6 +43,28 @@ test "a one-way ring is a line, wherever the piece joins it" {
   expect length(broadcast(4, ring + [Link { from: 0, to: each(1..=3) }])) == 3
 }
 
+test "the check refuses a forest that would make the problem look harder than it is" {
+  // Party 1 could hear from either end.
+  var problem = delivery(3, line(3), [1])
+  problem.parties[2].holds.push(0)
+  network = Network.of(problem)
+  gates = Gates.of(network, 0)
+  var forest = Forest.of(network, network.pieces[0], gates) else panic("it's a line")
+  expect forest.check(network, gates)
+
+  match each(0..7) {
+    0 => forest.nodes[0].sends = 0
+    1 => forest.nodes[2].is_holder = false
+    2 => forest.nodes[0].is_needer = true
+    3 => forest.nodes[1].can_receive_from_parent = false
+    4 => forest.nodes[2].can_send_to_parent = false
+    5 => forest.order.reverse()
+    else => forest.order.push(0)
+  }
+
+  expect not forest.check(network, gates)
+}
+
 test "a long line doesn't overflow the stack" {
   expect length(broadcast(20_000, line(20_000))) == 19_999
 }
