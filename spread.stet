@@ -9,6 +9,8 @@ import ./planner/checks
 import ./planner/network { Network }
 import ./planner/rules
 import ./planner/search { search }
+import ./planner/timing
+import ./planner/translation
 import ./planner/trees
 
 // How many transfers a party can take part in during one round. Each transfer carries one piece.
@@ -75,8 +77,19 @@ pub fn plan(problem: Problem, options: Options = Options {}) -> Plan fails Unkno
       and rules.is_tidy(result.rounds, result.unreachable)
   }
 
+  claim if succeeds {
+    rules.is_lower_bound(problem, result.unreachable, result.lower_bound)
+      and result.lower_bound <= result.rounds.size
+  }
+
+  // A caller is never told that a plan is optimal if a shorter one would do.
+  claim if succeeds and result.is_optimal() {
+    rules.is_lower_bound(problem, result.unreachable, result.rounds.size)
+  }
+
   network = Network.of(problem)
   (found, lower_bound) = schedule(network, options)
+  proof translation.keeps_bound(problem, network, lower_bound)
   rounds = found.map(round => for_caller(network, round))
   if checks.find_fault(problem, rounds, network.unreachable) is some(fault) {
     panic("the planner made a schedule that breaks a rule: {fault}")
@@ -87,6 +100,8 @@ pub fn plan(problem: Problem, options: Options = Options {}) -> Plan fails Unkno
 
 // Returns the rounds, and a lower bound on how many there have to be.
 fn schedule(network: Network, options: Options) -> (List<List<Transfer>>, Int) {
+  claim timing.takes_at_least(network, result.1)
+
   if trees.solve(network) is some(shortest) { return (shortest, shortest.size) }
   lower_bound = bounds.lower_bound(network)
   (search(network, lower_bound, options), lower_bound)

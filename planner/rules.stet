@@ -146,6 +146,15 @@ pub spec fn names_only_hopeless_needs(problem: Problem, unreachable: [Need]) -> 
   }
 }
 
+// No schedule that could be carried out meets the other needs in fewer rounds.
+pub spec fn is_lower_bound(problem: Problem, unreachable: [Need], bound: Int) -> Bool {
+  every rounds: List<List<Transfer>> {
+    if is_possible(problem, rounds) and meets_or_names_needs(problem, rounds, unreachable) {
+      rounds.size >= bound
+    }
+  }
+}
+
 pub spec fn can_pass(problem: Problem, from: Int, to: Int) -> Bool {
   is_linked(problem, from, to) and may_handle(problem, from, 1, 0) and may_handle(problem, to, 0, 1)
 }
