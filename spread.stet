@@ -87,12 +87,18 @@ pub fn plan(problem: Problem, options: Options = Options {}) -> Plan fails Unkno
     rules.is_lower_bound(problem, result.unreachable, result.rounds.size)
   }
 
+  claim if succeeds and rules.is_one_piece_on_a_forest(problem) { result.is_optimal() }
+
   network = Network.of(problem)
   (found, lower_bound) = schedule(network, options)
   proof translation.keeps_bound(problem, network, lower_bound)
   rounds = found.map(round => for_caller(network, round))
   if checks.find_fault(problem, rounds, network.unreachable) is some(fault) {
     panic("the planner made a schedule that breaks a rule: {fault}")
+  }
+
+  if rounds.size != lower_bound and not checks.may_be_searched(problem) {
+    panic("the planner didn't solve one piece on a tree exactly")
   }
 
   Plan { rounds, unreachable: network.unreachable, lower_bound }

@@ -1,7 +1,7 @@
 // Checks a finished schedule against the caller's own problem. It shares no code with the planners,
 // so a mistake of theirs can't hide here.
 
-import graph { Graph }
+import graph { Graph, UnionFind }
 import ../spread { Need, Problem, Transfer }
 import ./rules
 
@@ -283,4 +283,45 @@ fn check_tidy(rounds: [List<Transfer>], unreachable: [Need]) -> Bool {
 
 fn is_rising<T, K: Ordered>(items: [T], key: fn(T) -> K) -> Bool {
   every at in 1..items.size { key(items[at - 1]) < key(items[at]) }
+}
+
+// Whether the problem has needs for two pieces, or a cycle. If not, its plan has to be optimal.
+pub fn may_be_searched(problem: Problem) -> Bool {
+  claim if result { not rules.is_one_piece_on_a_forest(problem) }
+
+  first =
+    problem.parties.first_where(party => not party.needs.is_empty())?.needs[0] else return false
+  if problem.parties.any(party => party.needs.any(piece => piece != first)) { return true }
+  find_cycle(problem) is some(parties) and check_cycle(problem, parties)
+}
+
+// Adds links until one joins two parties that already had a path between them.
+fn find_cycle(problem: Problem) -> List<Int>? {
+  var groups = UnionFind.new(), ways = Set<(Int, Int)>()
+  for link in problem.links {
+    if link.from == link.to or ways.has((link.from, link.to)) { continue }
+    if not groups.union(link.from, link.to) {
+      forest = try Graph.from_edges(problem.parties.size, ways.keys())
+      return forest.shortest_path(link.from, party => party == link.to)
+    }
+
+    ways.extend([(link.from, link.to), (link.to, link.from)])
+  }
+
+  none
+}
+
+fn check_cycle(problem: Problem, parties: [Int]) -> Bool {
+  claim if result { rules.is_cycle(problem, parties) }
+
+  ways = all_ways(problem)
+  var seen = Set<Int>()
+  for at, party in parties {
+    next = parties[(at + 1) % parties.size]
+    if not seen.add(party) or not (ways.has((party, next)) or ways.has((next, party))) {
+      return false
+    }
+  }
+
+  parties.size >= 3
 }

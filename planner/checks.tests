@@ -1,4 +1,5 @@
 import ../spread { Limits, Link, Party }
+import ./shapes { broadcast, line, links }
 
 // Party 0 has two pieces. 2 needs one of them by way of 1, and so does 3, who has no link.
 fn relay(middle: Limits = Limits {}) -> Problem {
@@ -92,4 +93,16 @@ test "unreachable needs are in order of party and piece, each just once" {
   at = each(0..2)
   if each(true, false) { named.swap(at, at + 1) } else { named.insert(at, named[at]) }
   expect find_fault(problem, [], named) == :untidy
+}
+
+test "one piece on a forest may not be searched, even with repeated links" {
+  repeats = links([(0, 1), (1, 0), (2, 2)]) + [Link { from: 2, to: 1, is_one_way: true }]
+  expect not may_be_searched(broadcast(6, line(4) + repeats + links([(4, 5)])))
+}
+
+test "a second piece may be searched, and so may a cycle whichever way its links point" {
+  expect may_be_searched(broadcast(4, line(4), 2))
+
+  (from, to) = each((0, 2), (2, 0), (0, 3), (3, 1))
+  expect may_be_searched(broadcast(4, line(4) + [Link { from, to, is_one_way: true }]))
 }

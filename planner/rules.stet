@@ -155,6 +155,22 @@ pub spec fn is_lower_bound(problem: Problem, unreachable: [Need], bound: Int) ->
   }
 }
 
+// All the needs are for the same piece, and the links form no cycle, whichever way they point.
+pub spec fn is_one_piece_on_a_forest(problem: Problem) -> Bool {
+  (any piece: Int {
+    every party in problem.parties {
+      every need in party.needs { need == piece }
+    }
+  }) and every parties: List<Int> { not is_cycle(problem, parties) }
+}
+
+pub spec fn is_cycle(problem: Problem, parties: [Int]) -> Bool {
+  parties.size >= 3 and parties.all_distinct(party => party) and every at, party in parties {
+    is_linked(problem, party, parties[(at + 1) % parties.size])
+      or is_linked(problem, parties[(at + 1) % parties.size], party)
+  }
+}
+
 pub spec fn can_pass(problem: Problem, from: Int, to: Int) -> Bool {
   is_linked(problem, from, to) and may_handle(problem, from, 1, 0) and may_handle(problem, to, 0, 1)
 }
