@@ -23,19 +23,32 @@ pub fn solve(network: Network) -> List<List<Transfer>>? {
   forest = try Forest.of(network, piece, gates)
   if not forest.check(network, gates) { panic("the forest leaves out a link that could help") }
 
-  // Every round of a shortest schedule reaches someone new, so `enough` starts out true.
-  var too_few = 0, enough = Int(network.party_count())
+  // Every round of a shortest schedule reaches someone new, so a round for each party is enough.
+  var best =
+    forest.finish_by(network.party_count()) else panic("a network only has needs that can be met")
   proof takes_a_round(network)
-  while enough - too_few > 1 {
+
+  // With one holder that's already the shortest, so the first try is just one round less.
+  var too_few = 0, tried = best.size - 1
+  while best.size - too_few > 1 {
     invariant too_few >= 0, takes_at_least(network, too_few + 1)
 
-    middle = (too_few + enough) / 2
-    if forest.assign(middle) is none { too_few = middle } else { enough = middle }
+    if forest.finish_by(tried) is some(shorter) { best = shorter } else { too_few = tried }
+    tried = (too_few + best.size) / 2
   }
 
-  rounds =
-    forest.schedule(forest.assign(enough) else panic("a network only has needs that can be met"))
-  if rounds.size > enough { panic("the duties were assigned so as to be done in time") }
+  best
+}
+
+// Returns a schedule that meets every need by `last_round`, if that's possible.
+fn Forest.finish_by(self, last_round: Size) -> List<List<Transfer>>? {
+  proved require @is_in_order()
+  claim if result is none {
+    every timing: Timing { not @is_served(timing, last_round) }
+  }
+
+  rounds = @schedule(try @assign(last_round))
+  if rounds.size > last_round { panic("the duties were assigned so as to be done in time") }
   rounds
 }
 

@@ -1,4 +1,4 @@
-import random
+import random { Rng }
 import ../spread { Limits, Link, Problem }
 import ./checks
 import ./model { fewest_rounds, helpful_pairs }
@@ -69,9 +69,17 @@ test "a long line doesn't overflow the stack" {
   expect length(broadcast(20_000, line(20_000))) == 19_999
 }
 
-test "a tree's schedule keeps the rules, and is as short as any" (seed: u32) {
+// The model can't reach this size, but `plan` would panic if it couldn't show that it's optimal.
+test "a large tree with any holders, limits and one-way links gets an optimal plan" (seed: u32) {
   var rng = random.new(seed)
-  party_count = rng.between(2, 10)
+  party_count = rng.between(11, 400)
+  var problem = any_tree(edit rng, party_count)
+  for _ in 0..rng.below(party_count / 4) { problem.parties[rng.below(party_count)].holds = [-10] }
+  expect spread.plan(problem).is_optimal()
+}
+
+// One piece on a tree, with odd limits and some one-way links.
+fn any_tree(edit rng: Rng, party_count: Size) -> Problem {
   var problem = Problem { parties: any_parties(edit rng, party_count, 1), links: [] }
   for child in 1..party_count {
     var ends = [child, rng.below(child)]
@@ -79,6 +87,13 @@ test "a tree's schedule keeps the rules, and is as short as any" (seed: u32) {
     problem.links.push(Link { from: ends[0], to: ends[1], is_one_way: rng.chance(0.1) })
   }
 
+  problem
+}
+
+test "a tree's schedule keeps the rules, and is as short as any" (seed: u32) {
+  var rng = random.new(seed)
+  party_count = rng.between(2, 10)
+  problem = any_tree(edit rng, party_count)
   network = Network.of(problem)
   [piece] = network.pieces else return
   found = solve(network) else panic("it's a tree")
