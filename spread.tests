@@ -1,6 +1,6 @@
 import random
 import ./planner/model { fewest_rounds }
-import ./planner/shapes { any_problem, broadcast, delivery, line, links }
+import ./planner/shapes { any_problem, broadcast, complete, delivery, line, links }
 
 test "a plan uses the caller's numbers, and names what can't be reached" {
   found = plan(Problem {
@@ -61,6 +61,43 @@ test "the fewest rounds lie between a plan's bound and its length" (seed: u32) {
   problem = any_problem(edit rng, 4, 2)
   found = plan(problem)
   expect found.lower_bound <= fewest_rounds(problem) <= found.rounds.size
+}
+
+test "repeats and links to oneself don't change a plan" (seed: u32) {
+  var rng = random.new(seed)
+  (party_count, piece_count) = (rng.between(2, 12), rng.between(1, 4))
+  problem = any_problem(edit rng, party_count, piece_count)
+  var repeated = copy problem
+  for link in problem.links {
+    if rng.chance(0.5) {
+      repeated.links.push(Link { ..link, is_one_way: link.is_one_way or rng.chance(0.5) })
+    }
+  }
+
+  for edit party in repeated.parties {
+    party.holds += party.holds.filter(_ => rng.chance(0.5))
+    party.needs += party.needs.filter(_ => rng.chance(0.5))
+  }
+
+  for party in 0..party_count { repeated.links.push(Link { from: party, to: party }) }
+  options = Options { retries: 20, seed }
+  expect plan(repeated, options) == plan(problem, options)
+}
+
+test "another seed settles ties in another way" {
+  problem = broadcast(12, complete(12), 3)
+  expect plan(problem, Options { seed: 1 }) != plan(problem, Options { seed: 2 })
+}
+
+test "a refusal names the first bad link, and the party that isn't there" {
+  (from, to, party) = each((3, 0, 3), (0, -1, -1))
+  _ = plan(broadcast(3, line(3) + links([(from, to), (0, 9)]))) catch refusal {
+    expect refusal == UnknownParty { link: 2, party }
+    expect "{refusal}" == "link 2 names party {party}, which doesn't exist"
+    return
+  }
+
+  panic("it wasn't refused")
 }
 
 // The spec's rules, followed plainly and without the package's own check.
