@@ -191,13 +191,7 @@ fn queue_bound(take queue: List<Int>, per_round: Int) -> Int {
   queue.sort_by(rounds => -rounds)
   var bound = 0
   for ahead, rounds in queue {
-    invariant every length: Size {
-      if is_cleared(old queue, per_round, length) { bound <= length }
-    }
-
     prove queue[..ahead + 1].count(other => other >= rounds) == ahead + 1
-    prove queue.count(other => other >= rounds) > ahead
-    prove (old queue).count(other => other >= rounds) > ahead
     bound = max(bound, rounds + ahead / per_round)
   }
 

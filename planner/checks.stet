@@ -99,11 +99,7 @@ fn replay(problem: Problem, rounds: [List<Transfer>]) -> Set<Holding>? {
   }
 
   var held = first_holdings(problem)
-  for at, round in rounds {
-    invariant every party: Int, piece: Int {
-      held.has((party, piece)) == rules.has(problem, rounds[..at], party, piece)
-    }
-
+  for round in rounds {
     if not round.all(transfer => held.has((transfer.from, transfer.piece))) { return none }
     if not add_arrivals(edit held, round) { return none }
   }

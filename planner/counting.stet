@@ -1,13 +1,5 @@
 // Lemmas that compare how many items of a list pass a test.
 
-pub proof fn count_le<T: Exact>(items: [T], narrow: fn(T) -> Bool, wide: fn(T) -> Bool) {
-  require every item in items {
-    if narrow(item) { wide(item) }
-  }
-
-  claim items.count(narrow) <= items.count(wide)
-}
-
 // If each of some things is matched by an item with its own key, there are at least as many items.
 pub proof fn count_matches<A: Exact, B: Exact, K: Exact>(
   things: [A],

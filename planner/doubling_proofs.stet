@@ -10,16 +10,13 @@ spec fn first_moves_after(timing: Timing, index: Int, start: Int) -> Bool {
 
 // However late a piece first moves, the schedule has this many rounds from there on.
 spec fn piece_takes_at_least(network: Network, index: Int, rounds: Int) -> Bool {
-  every timing: Timing {
-    if timing.solves(network) { timing.length >= rounds }
-  }
-    and every timing: Timing {
-      every start in timing.start..=timing.start + timing.length {
-        if timing.solves(network) and first_moves_after(timing, index, start) {
-          start + rounds <= timing.start + timing.length
-        }
+  takes_at_least(network, rounds) and every timing: Timing {
+    every start in timing.start..=timing.start + timing.length {
+      if timing.solves(network) and first_moves_after(timing, index, start) {
+        start + rounds <= timing.start + timing.length
       }
     }
+  }
 }
 
 // The limits are kept, and each sender is a holder or has received something. Links don't matter.
@@ -167,7 +164,6 @@ proof fn bounds_all_pieces(network: Network, holders: [Int], rounds: Int) {
     if timing.solves(network) { timing.length >= rounds }
   } by {
     timing.counts_needs(network, _ => true, _ => true, network.pieces.size)
-    prove is_spreading(network.room, holders, timing)
   }
 }
 
@@ -255,9 +251,7 @@ proof fn first_are_fastest(
   claim most_sent(network.room, parties.filter(is_chosen))
     <= most_sent(network.room, parties[..most])
 
-  if most == parties.size {
-    filter_sum(parties, is_chosen, party => sends_of(network.room, party))
-  } else {
+  if most < parties.size {
     last = parties.size - 1
     first_are_fastest(
       network,
@@ -287,7 +281,5 @@ proof fn limits_first_parties(network: Network, timing: Timing, round: Int, done
   if done > 0 {
     limits_first_parties(network, timing, round, done - 1)
     prove timing.received(done - 1, round) <= network.room[done - 1].receives
-    prove timing.sent(done - 1, round) + timing.received(done - 1, round)
-      <= network.room[done - 1].total
   }
 }

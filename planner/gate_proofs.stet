@@ -45,7 +45,6 @@ proof fn Gates.moves_onward(self, network: Network, timing: Timing, move: Move) 
   if @places[move.to] is some(gate)
       and @places[move.from] is some(place)
       and @firsts[gate] <= place < gate {
-    prove @is_behind(network, network.pieces[move.piece].holders, place, gate)
     @passes_gate(network, timing, timing.supply_of(move), gate)
   }
 }
@@ -57,7 +56,6 @@ proof fn Gates.stays_in_reach(self, network: Network, timing: Timing, move: Move
   claim @places[move.from] is not none, @places[move.to] is not none
 
   if timing.supplies(move) { @stays_in_reach(network, timing, timing.supply_of(move)) }
-  prove @has_place(network, move.from)
 }
 
 // A piece only gets behind a gate once the gate has it.
@@ -75,10 +73,7 @@ proof fn Gates.passes_gate(self, network: Network, timing: Timing, move: Move, g
   }
 
   @stays_in_reach(network, timing, move)
-  prove @has_place(network, move.from) and @has_place(network, move.to)
-  prove @places[move.to] is some(to) and @is_behind(network, holders, to, gate)
   if @places[move.from] is some(from) and from != gate {
-    prove @is_behind(network, holders, from, gate)
     @passes_gate(network, timing, timing.supply_of(move), gate)
   }
 }

@@ -82,7 +82,6 @@ fn Gates.check(self, network: Network, holders: [Int]) -> Bool {
 
     var end = gate
     while end > @firsts[gate] {
-      invariant end <= gate
       invariant every place in end..gate { @is_behind(network, holders, place, gate) }
 
       // This party is checked here, and those behind it were checked when it was the gate.
@@ -102,8 +101,6 @@ fn Gates.check_places(self, network: Network) -> Bool {
   claim if result { @has_places(network) }
 
   for party, place in @places {
-    invariant every done in 0..party { @has_place(network, done) }
-
     at = place else continue
     if @order.get(at) != party { return false }
     if network.outgoing.successors(party).any(to => @places.get(to) == some(none)) { return false }

@@ -96,8 +96,6 @@ pub fn Network.of(problem: Problem) -> Network fails UnknownParty {
   var pieces = List<Piece>(), unreachable = List<Need>()
   for at, wanted in all_wanted {
     invariant every piece in pieces { piece.has_to_move(outgoing) }
-    invariant every piece in pieces { piece.is_wanted(problem, unreachable) }
-    invariant pieces.all_distinct(piece => piece.id)
     invariant every later in all_wanted[at..] {
       pieces.all(piece => piece.id != later.id) and unreachable.all(need => need.piece != later.id)
     }
@@ -133,17 +131,7 @@ fn split_by_reach(links: Graph, wanted: Wanted) -> (List<Needer>, List<Need>) {
 
   distance = paths.distances(links, wanted.holders, wanted.needers)
   var needers = List<Needer>(), cut_off = List<Need>()
-  for at, party in wanted.needers {
-    invariant needers.all_distinct(needer => needer.party)
-    invariant every needer in needers {
-      wanted.needers[..at].has(needer.party)
-        and distance.get(needer.party) == some(some(needer.distance))
-    }
-
-    invariant every need in cut_off {
-      need.piece == wanted.id and distance.get(need.party) is some(none)
-    }
-
+  for party in wanted.needers {
     if distance[party] is some(count) {
       needers.push(Needer { party, distance: count })
     } else {

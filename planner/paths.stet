@@ -44,13 +44,8 @@ pub fn distances(links: Graph, holders: [Int], needers: [Int]) -> List<Int?> {
 
   var distance = List<Int?>.filled(links.node_count, none), queue = Deque<(Int, Int)>()
   for at, holder in holders {
-    invariant distance.size == links.node_count
     invariant every party in holders[..at] {
       0 <= party < distance.size and distance[party] is not none
-    }
-
-    invariant every party, known in distance {
-      if known is some(count) { count == 0 and queue.items().has((party, 0)) }
     }
 
     invariant every entry in queue.items() { entry.1 == 0 }
@@ -61,11 +56,6 @@ pub fn distances(links: Graph, holders: [Int], needers: [Int]) -> List<Int?> {
 
   var found = 0
   while found < needers.size and queue.pop_front() is some((party, links_so_far)) {
-    invariant is_never_too_far(links, holders, distance)
-    invariant every holder in holders {
-      0 <= holder < distance.size and distance[holder] is not none
-    }
-
     invariant every other, known in distance {
       if known is some(count) {
         queue.items().has((other, count)) or is_explored(links, distance, other)

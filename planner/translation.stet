@@ -20,18 +20,13 @@ pub proof fn keeps_bound(problem: Problem, network: Network, bound: Int) {
   } by {
     timing = Timing { start: 0, length: rounds.size, moves: new_arrivals(network, rounds) }
     translates_rounds(problem, network, rounds, rounds.size)
-    prove timing.follows_links(network)
-    prove timing.meets_needs(network)
     prove every round in 1..=rounds.size {
       every party, room in network.room {
         fits(room, timing.sent(party, round), timing.received(party, round))
       }
     } by {
-      prove rules.is_within_limits(problem, rounds[round - 1])
       moves_each_piece_once(network, timing, party, round)
     }
-
-    prove timing.solves(network)
   }
 }
 

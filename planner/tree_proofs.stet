@@ -108,36 +108,11 @@ proof fn Forest.serves_at(self, network: Network, gates: Gates, timing: Timing, 
   } by {
     timing.fills_span(network.room, party, after, until)
   }
-
-  prove every move in timing.moves {
-    every back in timing.moves { not (back.from == move.to and back.to == move.from) }
-  } by {
-    never_goes_back(network, timing, move, back)
-  }
-}
-
-proof fn never_goes_back(network: Network, timing: Timing, move: Move, back: Move) {
-  require network.pieces.size == 1,
-    timing.solves(network),
-    timing.moves.has(move),
-    timing.moves.has(back)
-  claim not (back.from == move.to and back.to == move.from)
-
-  if back.from == move.to and back.to == move.from {
-    prove timing.supply_of(back) == move and timing.supply_of(move) == back
-  }
 }
 
 proof fn takes_a_round(network: Network) {
   require network.pieces.size > 0
   claim takes_at_least(network, 1)
-
-  needer = network.pieces[0].needers[0]
-  prove every timing: Timing {
-    if timing.solves(network) {
-      any move in timing.moves { move.piece == 0 and move.to == needer.party }
-    }
-  }
 }
 
 // Each duty is to a different one of the parties from `place` on, which have been settled.
@@ -251,26 +226,17 @@ proof fn Forest.settles(
 
   claim @follows_from(timing, place, duties, due, from_below)
 
-  prove @is_served_at(timing, place)
   arrival = timing.moves.first_where(move => move.to == party)
   got = arrival?.round else timing.start
-  prove every move in timing.moves {
-    if move.from == party { move.round > got }
-  }
 
-  prove if due is not none { node.is_holder or arrival is not none }
-  prove if arrival is some(move) {
-    (node.parent == some(move.from) and node.can_receive_from_parent)
-      or (from_below is some(round) and timing.start + round <= got)
-  }
-
+  // It got the piece soon enough to do each duty and those before it.
   prove every ahead, duty in duties {
     node.sends > 0 and got + ahead / node.sends < timing.start + duty.by
   } by {
     @fits_duties(timing, last_round, place, party, duties[..ahead + 1], got, duty.by)
   }
 
-  prove if due is some(by) { got <= timing.start + by }
+  // If it sends the piece up before a deadline, it had room for that transfer too.
   prove every move in timing.moves {
     every ahead, duty in duties {
       if move.from == party
@@ -318,7 +284,6 @@ proof fn Forest.fits_duties(
 
   claim sends > 0 and got + (duties.size - 1) / sends < timing.start + by
 
-  prove @is_served_at(timing, place), does(timing, party, duties[0])
   until = timing.start + min(by, timing.length)
   counting.count_matches(
     duties,
@@ -328,6 +293,4 @@ proof fn Forest.fits_duties(
     move => move.from == party and got < move.round <= until,
     move => move.to,
   )
-  prove duties.size <= sent_in(timing, party, got, until)
-  prove duties.size <= sends * (until - got)
 }

@@ -8,8 +8,8 @@ part tree_proofs
 
 import graph { Graph }
 import ../spread { Transfer }
-import ./gates { Gates }
 import ./counting
+import ./gates { Gates }
 import ./network { Network, Piece }
 import ./paths
 import ./timing { Move, Timing, takes_at_least }
@@ -31,7 +31,8 @@ pub fn solve(network: Network) -> List<List<Transfer>>? {
   // With one holder that's already the shortest, so the first try is just one round less.
   var too_few = 0, tried = best.size - 1
   while best.size - too_few > 1 {
-    invariant too_few >= 0, takes_at_least(network, too_few + 1)
+    // No schedule at all ends by round `too_few`.
+    invariant takes_at_least(network, too_few + 1)
 
     if forest.finish_by(tried) is some(shorter) { best = shorter } else { too_few = tried }
     tried = (too_few + best.size) / 2
@@ -133,18 +134,12 @@ fn Forest.check(self, network: Network, gates: Gates) -> Bool {
   }
 
   for place, party in @order {
-    invariant every other, known in places {
-      if known is some(at) { @order.get(at) == other }
-    }
-
     invariant every at, other in @order[..place] { places.get(other) == some(some(at)) }
 
     if replace(edit places[party], place) is not none { return false }
   }
 
   for place, party in @order {
-    invariant every done in 0..place { @is_true_at(network, gates, done) }
-
     node = @nodes[party]
     if node.sends != network.room[party].sends or node.is_holder != is_holder.has(party) {
       return false
@@ -244,11 +239,7 @@ fn latest_arrival(node: Node, duties: [Duty], last_round: Int) -> Int? {
 
   if duties.is_empty() and not node.is_needer { return none }
   var latest = last_round
-  for ahead, duty in duties {
-    invariant is_due(node, duties, last_round, latest)
-
-    latest = min(latest, duty.by - 1 - ahead / node.sends)
-  }
+  for ahead, duty in duties { latest = min(latest, duty.by - 1 - ahead / node.sends) }
 
   latest
 }
@@ -260,8 +251,6 @@ fn first_spare_round(node: Node, duties: [Duty], arrival: Int) -> Int {
 
   var full_until = arrival
   for ahead, duty in duties {
-    invariant is_full_until(node, duties, arrival, full_until)
-
     if arrival + 1 + (ahead + 1) / node.sends > duty.by { full_until = duty.by }
   }
 
