@@ -55,17 +55,28 @@ These come from bench/main.stet, on one core. One party starts with every piece,
 | Random, about 8 each | 10,000 | 100 | 132 | 113 | 2 |
 | One hub | 1,000 | 100 | 99,900 | 99,900 | 6 |
 | A tree | 200 | 20 | 164 | 86 | 1 |
-| A tree | 1,000,000 | 1 | 33 | 33 | 4 |
+| A tree | 1,000,000 | 1 | 33 | 33 | 3 |
 
 Memory grows with parties times pieces, even if few need each piece. Time grows with the square of the number of pieces, and of a hub's leaves.
 
 ## How sure is it?
-**Checked on every call.** `plan` checks its own answer, and would panic before returning a bad one. It's proved that an answer which passes keeps these rules, as planner/rules.stet states them:
+The claims are on `plan` in spread.stet, and planner/rules.stet defines their terms. They cover the calls that return, and rely on the claims of Stet's own libraries.
+
+**Proved.**
+- No schedule meets the needs that aren't named as unreachable in fewer rounds than `lower_bound`. That's any schedule that follows the links, keeps the limits and only sends what it has, for a problem of any size. So if `is_optimal()` is true, there's no shorter plan. For one piece on a tree, this proof starts from the tree that the planner picked out of the links, and it's checked on each such call that the tree has every link that could help.
+- `plan` fails with `UnknownParty` only if a link names a party that isn't there, and never returns a plan for such a problem.
+
+**Checked on every call.** `plan` checks its own answer, and would panic before returning a bad one. It's proved that an answer which passes keeps these rules:
 - Every transfer follows a link, and nobody sends a piece before the round after receiving it.
 - Nobody exceeds a limit, or receives a piece that they already have or are also getting from someone else.
 - Every need is met or named as unreachable, and no schedule of any length could meet one that's named.
 - Everyone who receives a piece needs it or passes it on.
+- No round is empty. A round's transfers are in order of sender, receiver and piece, and the unreachable needs in order of party and piece, with no repeats.
+- If all the needs are for one piece and the links form no cycle, the plan reaches the bound, and so takes the fewest rounds possible.
 
-**Proved.** `plan` fails with `UnknownParty` only if a link names a party that isn't there, and never returns a plan for such a problem.
-
-**Only tested.** That `plan` ends and doesn't panic is tested on generated problems. The lower bound is tested against trying every schedule, for up to 6 parties, and so is the length of a tree's plan, for up to 10. So is the search, which finds the shortest plan for each of 1,400 small problems.
+**Only tested.**
+- That `plan` ends and doesn't panic, on generated problems, including trees of up to 400 parties.
+- That a problem still counts as a tree if it has cycles that can't help, as NOTES.md defines that. It's compared with following every path, for up to 8 parties.
+- That the bound is of any use outside trees, since a bound of 0 would satisfy the proof. Tests give its value for familiar shapes.
+- How short a searched plan is. The search finds the shortest for each of 1,400 small problems. bench/main.tests has a ceiling on the rounds for 11 fleets of 64 to 400 parties, with 20 to 300 pieces.
+- That repeats in the input don't change the plan, and which link and party an `UnknownParty` names.
