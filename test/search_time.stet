@@ -1,16 +1,30 @@
-// Checks that `Options.steps` limits the time that the search takes.
+// Checks that `Options.steps` limits the time that the search takes, whatever the problem's shape.
+// It would catch work that grows with the problem and isn't counted in an attempt's steps.
 //
 // Machines differ, so each search is compared with one that's known to spend its steps as it
 // should.
 
-import random
-import spread { Link, Options, Party, Problem }
+import random { Rng }
+import ../spread { Limits, Link, Options, Party, Problem }
+import ../planner/network { Network }
+import ../planner/search { search }
 
-const steps = 10_000_000
+const steps = 3_000_000
 const most_times_slower = 4.0
 
 fn main() -> u8 {
-  if is_in_time("newcomers to a stocked fleet", newcomers()) { 0 } else { 1 }
+  var rng = random.new(1), passed = is_in_time("newcomers to a stocked fleet", newcomers())
+  for (parties, pieces) in [(1_000, 1), (600, 30), (200, 200), (10, 2_000)] {
+    for links_each in [1, 4, parties / 2] {
+      for percent_held in [0, 50, 95] {
+        name = "{parties} parties, {links_each} links each, {percent_held}% of {pieces} pieces held"
+        problem = any_fleet(edit rng, parties, pieces, links_each, percent_held)
+        if not is_in_time(name, problem) { passed = false }
+      }
+    }
+  }
+
+  if passed { 0 } else { 1 }
 }
 
 // It's measured up to three times, since other work on the machine can spoil one.
@@ -25,23 +39,22 @@ fn is_in_time(name: Str, problem: Problem) -> Bool {
 }
 
 fn seconds_retrying(problem: Problem) -> F64 {
-  seconds(problem, Options { steps }) - seconds(problem, Options { retries: 0 })
+  network = Network.of(problem)
+  seconds(network, Options { steps }) - seconds(network, Options { retries: 0 })
 }
 
-fn seconds(problem: Problem, options: Options) -> F64 {
+// The bound is given as 0, so that only the options can stop the search.
+fn seconds(network: Network, options: Options) -> F64 {
   start = Clock.monotonic()
-  _ = spread.plan(problem, options)
+  _ = search(network, 0, options)
   (Clock.monotonic() - start).float_seconds()
 }
 
-// 20 pieces go down a tree of 200. The default steps take about a second for it.
+// 5 pieces go down a tree of 100. The default steps take about a second for it.
 fn yardstick() -> Problem {
-  var rng = random.new(1), parties = List.filled(200, Party { needs: numbers(20) })
-  parties[0].holds = numbers(20)
-  Problem {
-    parties,
-    links: List.filled_by(199, at => Link { from: at + 1, to: rng.below(at + 1) }),
-  }
+  var rng = random.new(1), parties = List.filled(100, Party { needs: numbers(5) })
+  parties[0].holds = numbers(5)
+  Problem { parties, links: mesh(edit rng, parties.size, 1) }
 }
 
 // 1,000 parties are all linked and hold 100 pieces. Through two of them, 100 more each need one.
@@ -57,6 +70,41 @@ fn newcomers() -> Problem {
   }
 
   Problem { parties, links }
+}
+
+const usual_limits = [Limits {}, Limits { total: 1 }, Limits { sends: 50, receives: 50 }]
+
+// Each piece has a needer, a holder, and this share of the others as holders too.
+fn any_fleet(
+  edit rng: Rng,
+  party_count: Size,
+  piece_count: Size,
+  links_each: Size,
+  percent_held: Int,
+) -> Problem {
+  limits = usual_limits[rng.below(usual_limits.size)]
+  var parties = List.filled(party_count, Party { limits })
+  for piece in 0..piece_count {
+    needer = rng.below(party_count)
+    parties[needer].needs.push(piece)
+    parties[(needer + 1) % party_count].holds.push(piece)
+    for index, edit party in parties {
+      if index != needer and rng.below(100) < percent_held { party.holds.push(piece) }
+    }
+  }
+
+  Problem { parties, links: mesh(edit rng, party_count, links_each) }
+}
+
+// Each party links to one that came before it, which makes a tree, and then to any others.
+fn mesh(edit rng: Rng, size: Size, links_each: Size) -> List<Link> {
+  var links = List<Link>()
+  for from in 1..size {
+    links.push(Link { from, to: rng.below(from) })
+    for _ in 1..links_each { links.push(Link { from, to: rng.below(size) }) }
+  }
+
+  links
 }
 
 fn numbers(count: Size) -> List<Int> { List.filled_by(count, number => Int(number)) }
