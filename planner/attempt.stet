@@ -57,13 +57,15 @@ pub type Attempt {
   pub readonly steps: Int = 0,
 }
 
-pub fn Attempt.new(network: Network, style: Style, seed: u64) -> Attempt {
+// `start` is the network's progress before any round. Working that out visits each holder's links
+// for each piece, which can take far longer than an attempt, so a search only does it once.
+pub fn Attempt.new(network: Network, take start: Progress, style: Style, seed: u64) -> Attempt {
   party_count = network.party_count()
   Attempt {
     network,
     style,
     rng: random.new(seed),
-    progress: Progress.new(network),
+    progress: start,
     routes: Routes.new(network, style.merges_routes),
     rounds: [],
     round: Round.new(party_count),

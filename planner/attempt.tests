@@ -3,7 +3,7 @@ import ./shapes { broadcast, complete, delivery, line, links }
 
 fn rounds_of(problem: Problem, style: Style = Style {}) -> List<List<Transfer>> {
   network = Network.of(problem)
-  var attempt = Attempt.new(network, style, 1)
+  var attempt = Attempt.new(network, Progress.new(network), style, 1)
   attempt.finish() else panic("it has no limit")
 }
 
@@ -64,7 +64,7 @@ test "receivers move to other senders, so that everyone is served at once" {
 test "an attempt carries on from the rounds that it's given, and gives up at its limit" {
   network = Network.of(delivery(4, links([(0, 1), (0, 2), (2, 3)]), [1, 3]))
   slow_start: List<Transfer> = [Transfer { from: 0, to: 1, piece: 0 }]
-  var attempt = Attempt.new(network, Style {}, 1)
+  var attempt = Attempt.new(network, Progress.new(network), Style {}, 1)
   attempt.follow([slow_start])
   if each(true, false) {
     expect attempt.finish(most_rounds: 2) is none

@@ -5,18 +5,20 @@ import random { Rng }
 import ../spread { Options, Transfer }
 import ./attempt { Attempt, Style }
 import ./network { Network }
+import ./progress { Progress }
 
 // Stops early if it reaches `lower_bound`.
 pub fn search(network: Network, lower_bound: Int, options: Options) -> List<List<Transfer>> {
+  start = Progress.new(network)
   var rng = random.new(options.seed), best_style = Style {}
-  var first = Attempt.new(network, best_style, rng.next())
+  var first = Attempt.new(network, start, best_style, rng.next())
   var best = first.finish() else panic("the first attempt has no limit"), steps = first.steps
 
   for _ in 0..options.retries {
     if best.size <= lower_bound or steps >= options.steps { break }
     style = vary(best_style, edit rng)
     kept = if rng.chance(0.4) { 0 } else { rng.below(best.size) }
-    var attempt = Attempt.new(network, style, rng.next())
+    var attempt = Attempt.new(network, start, style, rng.next())
     attempt.follow(best[..kept])
 
     // A tie is taken too, so that the search keeps moving.
