@@ -5,6 +5,9 @@ part of attempt
 // The most transfers that are moved to make room for one more. It keeps the recursion shallow.
 const longest_chain = 50
 
+// Going through a row of pieces is quick, so it takes this many words to make one of the steps.
+const words_per_step = 16
+
 // The round that's being planned. Its lists are used again for the next one.
 type Round {
   // For each party, what it sends.
@@ -152,6 +155,7 @@ fn Attempt.find_supplied(edit self, party: Int) {
   for sender in @network.incoming.successors(party) {
     @steps += 1
     if not @round.can_send(@network, sender) { continue }
+    @steps += @round.choices.size / words_per_step
     var missing = u64(0)
     for edit choices in @round.choices {
       choices.supplied |= choices.pieces & @progress.held.word(sender, choices.index)
