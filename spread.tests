@@ -1,5 +1,5 @@
 import random
-import ./planner/model { fewest_rounds }
+import ./planner/model { fewest_rounds, soonest_arrivals }
 import ./planner/shapes { any_problem, broadcast, complete, delivery, line, links }
 
 test "a plan uses the caller's numbers, and names what can't be reached" {
@@ -34,6 +34,14 @@ test "a cycle that leads to no need doesn't stop a plan from being known to be o
   expect found.rounds.size == 4 and found.is_optimal()
 }
 
+test "a second piece that needn't or can't move doesn't stop a tree from being solved exactly" {
+  var problem = broadcast(7, links([(0, 1), (0, 2), (1, 3), (1, 4), (2, 5), (2, 6)]))
+  problem.parties[3].needs.push(9)
+  if each(true, false) { problem.parties[3].holds.push(9) }
+  found = plan(problem)
+  expect found.rounds.size == 4 and found.is_optimal()
+}
+
 test "the largest limits don't overflow" {
   limits = Limits { sends: 1 << 56, receives: 1 << 56, total: each(none, some(1 << 56)) }
   expect plan(broadcast(200, line(200), 2, limits)).rounds.size == 199
@@ -61,6 +69,29 @@ test "the fewest rounds lie between a plan's bound and its length" (seed: u32) {
   problem = any_problem(edit rng, 4, 2)
   found = plan(problem)
   expect found.lower_bound <= fewest_rounds(problem) <= found.rounds.size
+}
+
+// The claims would allow a bound of 0.
+test "the bound is at least what each piece's distances and doubling give" (seed: u32) {
+  var rng = random.new(seed)
+  (party_count, piece_count, most_sends) =
+    (rng.between(2, 40), rng.between(1, 3), rng.between(1, 2))
+  var problem = any_problem(edit rng, party_count, piece_count)
+  for edit party in problem.parties { party.limits.sends = min(party.limits.sends, most_sends) }
+  bound = plan(problem, Options { retries: 0 }).lower_bound
+
+  for piece in Set.of(problem.parties.flat_map(party => party.needs)) {
+    var copies = 0, copies_needed = 0
+    for party, arrival in soonest_arrivals(problem, piece) {
+      round = arrival else continue
+      if round == 0 { copies += 1 } else if not problem.parties[party].needs.has(piece) { continue }
+      copies_needed += 1
+      expect bound >= round
+    }
+
+    for _ in 0..bound { copies = min(copies * (1 + most_sends), party_count) }
+    expect copies >= copies_needed
+  }
 }
 
 test "repeats and links to oneself don't change a plan" (seed: u32) {

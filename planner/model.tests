@@ -90,3 +90,21 @@ pub fn helpful_pairs(problem: Problem, piece: Int) -> Set<(Int, Int)> {
 
   pairs
 }
+
+// The round in which each party would get a piece if everybody could serve all their neighbors at
+// once. It's 0 for a holder, and none for a party that the piece can't reach.
+pub fn soonest_arrivals(problem: Problem, piece: Int) -> List<Int?> {
+  var arrivals = problem.parties.map(party => if party.holds.has(piece) { some(0) } else { none })
+  for round in 1..arrivals.size {
+    for from in 0..arrivals.size {
+      if arrivals[from] != round - 1 { continue }
+      for to in 0..arrivals.size {
+        if arrivals[to] is not none or not is_linked(problem, from, to) { continue }
+        pass = Pass { from, to, piece }
+        if fits(problem, [pass], from) and fits(problem, [pass], to) { arrivals[to] = round }
+      }
+    }
+  }
+
+  arrivals
+}
