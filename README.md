@@ -40,7 +40,7 @@ demo/main.stet is a longer example, with names, several pieces and a relay.
 
 ## How short is the plan?
 - **One piece on a tree** or a forest takes the fewest rounds possible, with any holders, limits and one-way links.
-- **Anything else is searched.** Each round matches senders to receivers, favoring rare pieces and distant needs. The search then replans with other weights until it reaches the lower bound, or has worked for about a second. Its plan may not be the shortest.
+- **Anything else is searched.** Each round matches senders to receivers, favoring rare pieces and distant needs. The search then replans with other weights until it reaches the lower bound, or has worked for about a second. It always finishes its first schedule, which takes longer than that for a large problem. Its plan may not be the shortest.
 
 `is_optimal()` is true when the plan reaches the bound. A gap may be the plan's fault or the bound's, which is loose where many pieces share one bottleneck.
 
@@ -54,10 +54,11 @@ These come from bench/main.stet, on one core. One party starts with every piece,
 | Random, about 8 each | 1,000 | 1,000 | 1,026 | 1,009 | 3 |
 | Random, about 8 each | 10,000 | 100 | 132 | 113 | 2 |
 | One hub | 1,000 | 100 | 99,900 | 99,900 | 6 |
+| One hub | 10,000 | 2 | 19,998 | 19,998 | 9 |
 | A tree | 200 | 20 | 164 | 86 | 1 |
 | A tree | 1,000,000 | 1 | 33 | 33 | 3 |
 
-Memory grows with parties times pieces, even if few need each piece. Time grows with the square of the number of pieces, and of a hub's leaves.
+Memory and time grow with parties times pieces, even if few need each piece. A search's time also grows with the square of the number of pieces, and of a hub's leaves, and those multiply: a hub that collects a piece from each leaf takes 5 s for 5,000 leaves, and 36 s for 10,000. `plan` panics if there are more than about 2^30 parties, or 2^29 two-way links.
 
 ## How sure is it?
 The claims are on `plan` in spread.stet, and planner/rules.stet defines their terms. They cover the calls that return, and rely on the claims of Stet's own libraries.
@@ -76,7 +77,8 @@ The claims are on `plan` in spread.stet, and planner/rules.stet defines their te
 
 **Only tested.**
 - That `plan` ends and doesn't panic, on generated problems, including trees of up to 400 parties.
-- That a problem still counts as a tree if it has cycles that can't help, as NOTES.md defines that. It's compared with following every path, for up to 8 parties.
-- That the bound is of any use outside trees, since a bound of 0 would satisfy the proof. Tests give its value for familiar shapes.
+- That a problem still counts as a tree if it has other pieces that don't move, or cycles that can't help, as NOTES.md defines that. The cycles are compared with following every path, for up to 8 parties.
+- That the bound is of any use outside trees, since a bound of 0 would satisfy the proof. Tests give its value for familiar shapes, and compare it with each piece's distances and doubling for up to 40 parties.
 - How short a searched plan is. The search finds the shortest for each of 1,400 small problems. bench/main.tests has a ceiling on the rounds for 11 fleets of 64 to 400 parties, with 20 to 300 pieces.
+- That `steps` limits the search's time. test/search_time.stet times it on 37 fleets.
 - That repeats in the input don't change the plan, and which link and party an `UnknownParty` names.

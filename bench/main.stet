@@ -20,6 +20,7 @@ fn main() {
   run("ring, 100,000 parties, 1 piece", () => broadcast(ring(100_000), 1))
   run("ring, 50 parties, all to all", () => all_to_all(ring(50)))
   run("star, 1,000 parties, 100 pieces", () => broadcast(star(1_000), 100))
+  run("star, 10,000 parties, 2 pieces", () => broadcast(star(10_000), 2))
   run("star, 3,000 parties, all to one", () => all_to_one(star(3_000)))
   run("complete, 20 parties, 20,000 pieces", () => broadcast(complete(20), 20_000))
   run("complete, 300 fast parties, 300 pieces", () => broadcast(complete(300), 300, Limits {
