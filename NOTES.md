@@ -1,11 +1,7 @@
 # Notes
 
 ## Open questions
-SPEC.md leaves these open. Each has the answer that the package uses today.
-- **What is a limit?** A party has three: pieces sent, pieces received, and both together. So it can be a machine that uploads while it downloads, or a person on one call at a time.
-- **Does a transfer carry one piece or all that the sender has?** One. A link has no limit of its own.
-- **May a party that doesn't need a piece pass it on?** Yes, unless its limits stop it.
-- **How large may a problem be?** No size is refused, but a search is slow for a hub with over about 10,000 leaves, or for tens of thousands of pieces (README.md has times). Larger ones would need rounds that skip the parties whose senders are all busy, and tables that only hold the pieces that a party could use.
+SPEC.md leaves this open. It has the answer that the package uses today.
 - **Does a tree have to be solved exactly if it also has a cycle that can't help?** It is, except sometimes with several holders and one-way links together. An example is a line A-B-C-D, where A and D hold the piece and only B needs it, with one-way links from B to E and from E to C. That's searched, so its plan keeps rules 1 to 6 but may not be the shortest. The alternative is a slower test for such cycles, with a search for each holder.
 
 ## Rules that always hold
@@ -18,6 +14,10 @@ SPEC.md leaves these open. Each has the answer that the package uses today.
 7. One piece on a tree takes the fewest rounds possible.
 
 ## Other rules
+- A party has three limits for each round: pieces sent, pieces received, and both together.
+- A transfer carries one piece. A link has no limit of its own.
+- A party may pass on a piece that it doesn't need, unless its limits stop it.
+- No size is refused, beyond the panic that README.md names. The times that it gives for large hubs and many pieces are acceptable.
 - A piece's number may be repeated in a list, and a link may be repeated or join a party to itself. None of those changes the plan.
 - A need for a piece that the party holds is already met. A need for a piece that nobody holds is unreachable, and so is one that's cut off by a limit of 0.
 - A plan has no empty rounds. Only the number of rounds is made small, so a transfer may come later than it could have.
