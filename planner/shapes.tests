@@ -5,6 +5,15 @@ import ../spread { Limits, Link, Party, Problem }
 
 pub fn links(pairs: [(Int, Int)]) -> List<Link> { pairs.map(((from, to)) => Link { from, to }) }
 
+pub fn one_way(pairs: [(Int, Int)]) -> List<Link> {
+  pairs.map(((from, to)) => Link { from, to, is_one_way: true })
+}
+
+// Two-way links from each of these parties to the next.
+pub fn chain(parties: [Int]) -> List<Link> {
+  List.filled_by(parties.size - 1, i => Link { from: parties[i], to: parties[i + 1] })
+}
+
 pub fn line(size: Size) -> List<Link> { List.filled_by(size - 1, i => Link { from: i, to: i + 1 }) }
 
 // Party 0 holds every piece, and all the others need them.
@@ -22,8 +31,17 @@ pub fn broadcast(
 
 // Party 0 holds piece 0, and only these parties need it.
 pub fn delivery(party_count: Size, take links: List<Link>, needers: [Int]) -> Problem {
+  one_piece(party_count, links, [0], needers)
+}
+
+pub fn one_piece(
+  party_count: Size,
+  take links: List<Link>,
+  holders: [Int],
+  needers: [Int],
+) -> Problem {
   var parties = List.filled(party_count, Party {})
-  parties[0].holds.push(0)
+  for party in holders { parties[party].holds.push(0) }
   for party in needers { parties[party].needs.push(0) }
   Problem { parties, links }
 }
