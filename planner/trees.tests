@@ -1,5 +1,5 @@
 import random { Rng }
-import ../spread { Limits, Link, Problem }
+import ../spread { Limits, Link, Options, Problem }
 import ./checks
 import ./model { fewest_rounds, helpful_pairs }
 import ./shapes { any_parties, broadcast, complete, delivery, line, links, star }
@@ -119,12 +119,36 @@ test "a problem is solved just when the links that could help form no cycle" (se
 
     [piece] = Network.of(problem).pieces else continue
     is_forest = not has_cycle(party_count, helpful_pairs(problem, piece.id))
-    if length(problem) is some(rounds) {
-      expect is_forest and rounds == fewest_rounds(problem)
-    } else if is_forest {
-      // NOTES.md allows this one case.
-      expect piece.holders.size > 1 and problem.links.any(link => link.is_one_way)
+    expect length(problem) == if is_forest { some(fewest_rounds(problem)) } else { none }
+  }
+}
+
+// Links drawn all at once nearly always make a cycle that could help. So these are added one at a
+// time, and each that makes one is taken out again, which leaves as many of the others as will fit.
+test "no number of cycles that can't help costs a round, or the bound" (seed: u32) {
+  var rng = random.new(seed)
+  party_count = rng.between(5, 20)
+  var problem = any_tree(edit rng, party_count)
+  for edit party in problem.parties { party.needs.retain(_ => rng.chance(0.3)) }
+  for _ in 0..rng.below(party_count / 2) { problem.parties[rng.below(party_count)].holds = [-10] }
+
+  for _ in 0..2 * party_count {
+    (from, to) = (rng.below(party_count), rng.below(party_count))
+    problem.links.push(Link { from, to, is_one_way: rng.chance(0.8) })
+    pairs = helpful_pairs(problem, -10)
+    if has_cycle(party_count, pairs) {
+      expect length(problem) is none
+      _ = problem.links.pop()
+      continue
     }
+
+    // The links that could help are a forest, and `plan` claims the fewest rounds for that.
+    helpful =
+      problem.links.filter(link => pairs.has((min(link.from, link.to), max(link.from, link.to))))
+    fewest = spread.plan(Problem { ..problem, links: helpful }).rounds.size
+    found = spread.plan(problem, Options { retries: 0, seed })
+    expect found.rounds.size == fewest and found.lower_bound == fewest
+    expect fewest == 0 or length(problem) == fewest
   }
 }
 
