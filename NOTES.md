@@ -1,8 +1,7 @@
 # Notes
 
 ## Open questions
-SPEC.md leaves this open. It has the answer that the package uses today.
-- **Does a tree have to be solved exactly if it also has a cycle that can't help?** It is, except sometimes with several holders and one-way links together. An example is a line A-B-C-D, where A and D hold the piece and only B needs it, with one-way links from B to E and from E to C. That's searched, so its plan keeps rules 1 to 6 but may not be the shortest. The alternative is a slower test for such cycles, with a search for each holder.
+None.
 
 ## Rules that always hold
 1. A piece only travels along a link, and nobody sends it before the round after receiving it.
@@ -11,7 +10,7 @@ SPEC.md leaves this open. It has the answer that the package uses today.
 4. Every need is met or named as unreachable, and it's only named if no schedule could meet it.
 5. Every transfer leads to somebody who needs the piece.
 6. No schedule is shorter than the lower bound.
-7. One piece on a tree takes the fewest rounds possible.
+7. If just one piece has to move, and the links that could help it form no cycle, the plan takes the fewest rounds possible and the lower bound is that number. That's so with any holders, limits, one-way links and options.
 
 ## Other rules
 - A party has three limits for each round: pieces sent, pieces received, and both together.
@@ -21,4 +20,4 @@ SPEC.md leaves this open. It has the answer that the package uses today.
 - A piece's number may be repeated in a list, and a link may be repeated or join a party to itself. None of those changes the plan.
 - A need for a piece that the party holds is already met. A need for a piece that nobody holds is unreachable, and so is one that's cut off by a limit of 0.
 - A plan has no empty rounds. Only the number of rounds is made small, so a transfer may come later than it could have.
-- A problem counts as one piece on a tree if just one piece has to move, and the links that could help it form no cycle. A link could help if it's on a path from a holder to a need that visits nobody twice, and no other holder. The lower bound is then the exact number of rounds. The last open question gives the one exception.
+- A link could help if it's on a path from a holder to a need that visits nobody twice, and no other holder. A problem with a cycle of such links, whichever way they point, is searched.

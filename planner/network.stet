@@ -43,6 +43,17 @@ pub spec fn Piece.has_to_move(self, links: Graph) -> Bool {
 
 pub fn Network.party_count(self) -> Size { @room.size }
 
+// Whether each party starts with a piece.
+pub fn Network.holder_flags(self, piece: Size) -> List<Bool> {
+  require piece < @pieces.size
+  claim result.size == @room.size
+  claim every party, is_holder in result { is_holder == @pieces[piece].holders.has(party) }
+
+  var flags = List.filled(@party_count(), false)
+  for holder in @pieces[piece].holders { flags[holder] = true }
+  flags
+}
+
 // The network asks for nothing that the problem doesn't, and rules out no transfer that could help.
 pub spec fn Network.is_fair_to(self, problem: Problem) -> Bool {
   @room.size == problem.parties.size

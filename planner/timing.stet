@@ -78,6 +78,13 @@ pub spec fn Timing.supply_of(self, move: Move) -> Move {
   ) else move
 }
 
+// The holder whose copy this move passes on.
+pub spec fn Timing.source_of(self, move: Move) -> Int {
+  decreases move.round - @start
+
+  if move.round > @start and @supplies(move) { @source_of(@supply_of(move)) } else { move.from }
+}
+
 pub spec fn Timing.meets_needs(self, network: Network) -> Bool {
   every index, piece in network.pieces {
     every needer in piece.needers {

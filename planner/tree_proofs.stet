@@ -62,27 +62,22 @@ spec fn Forest.sends_up(self, child: Int, parent: Int) -> Bool {
   @nodes.get(child) is some(node) and node.parent == some(parent) and node.can_send_to_parent
 }
 
-spec fn Forest.has_all_ways_in(self, network: Network, gates: Gates, place: Int) -> Bool {
-  @order.get(place) is some(party) and every from in 0..network.room.size {
-    if paths.leads(network.outgoing, from, party) and gates.is_onward(from, party) {
-      @is_way_in(place, from)
-    }
-  }
+spec fn Forest.includes(self, way: Way) -> Bool {
+  any place, party in @order { party == way.1 and @is_way_in(place, way.0) }
 }
 
-spec fn Forest.is_true_at(self, network: Network, gates: Gates, place: Int) -> Bool {
+spec fn Forest.is_true_at(self, network: Network, place: Int) -> Bool {
   party = @order.get(place) else return false
   node = @nodes.get(party) else return false
   [piece] = network.pieces else return false
   network.room.get(party)?.sends == some(node.sends)
     and node.is_holder == piece.holders.has(party)
     and (not node.is_needer or piece.needers.any(needer => needer.party == party))
-    and (node.is_holder or @has_all_ways_in(network, gates, place))
 }
 
-proof fn Forest.serves_as(self, network: Network, gates: Gates) {
-  require network.pieces.size == 1, gates.are_respected(network, 0), @is_in_order()
-  require every place in 0..@order.size { @is_true_at(network, gates, place) }
+proof fn Forest.serves_as(self, network: Network, ways: [Way]) {
+  require network.pieces.size == 1, ways.all(way => @includes(way)), @is_in_order()
+  require every place in 0..@order.size { @is_true_at(network, place) }
   claim @stands_for(network)
 
   prove every timing: Timing {
@@ -90,13 +85,13 @@ proof fn Forest.serves_as(self, network: Network, gates: Gates) {
       if timing.solves(network) { @is_served_at(timing, place) }
     }
   } by {
-    @serves_at(network, gates, timing, place)
+    @serves_at(network, ways, timing, place)
   }
 }
 
-proof fn Forest.serves_at(self, network: Network, gates: Gates, timing: Timing, place: Int) {
-  require network.pieces.size == 1, gates.are_respected(network, 0), timing.solves(network)
-  require @is_true_at(network, gates, place)
+proof fn Forest.serves_at(self, network: Network, ways: [Way], timing: Timing, place: Int) {
+  require network.pieces.size == 1, ways.all(way => @includes(way)), timing.solves(network)
+  require @is_true_at(network, place)
   claim @is_served_at(timing, place)
 
   party = @order[place]

@@ -6,10 +6,9 @@
 
 part tree_proofs
 
-import graph { Graph }
 import ../spread { Transfer }
 import ./counting
-import ./gates { Gates }
+import ./helpful { Way }
 import ./network { Network, Piece }
 import ./paths
 import ./timing { Move, Timing, takes_at_least }
@@ -19,9 +18,9 @@ pub fn solve(network: Network) -> List<List<Transfer>>? {
   claim if result is some(rounds) { takes_at_least(network, rounds.size) }
 
   [piece] = network.pieces else return none
-  gates = Gates.of(network, 0)
-  forest = try Forest.of(network, piece, gates)
-  if not forest.check(network, gates) { panic("the forest leaves out a link that could help") }
+  ways = try helpful.forest_ways(network, piece.holders)
+  forest = Forest.of(network, piece, ways)
+  if not forest.check(network, ways) { panic("the forest leaves out a link that could help") }
 
   // Every round of a shortest schedule reaches someone new, so a round for each party is enough.
   var best =
@@ -71,11 +70,12 @@ data Duty { by: Int, to: Int }
 // A child could send the piece up in this round, and no sooner, without failing its other duties.
 data Offer { round: Int, from: Int }
 
-fn Forest.of(network: Network, piece: Piece, gates: Gates) -> Forest? {
+// The ways form no cycle.
+fn Forest.of(network: Network, piece: Piece, ways: [Way]) -> Forest {
   var nodes = network.room.map(room => Node { sends: room.sends })
   for holder in piece.holders { nodes[holder].is_holder = true }
   for needer in piece.needers { nodes[needer.party].is_needer = true }
-  downstream = helpful_links(network, gates, nodes)
+  downstream = paths.graph_of(nodes.size, ways)
   upstream = downstream.reversed()
 
   var order = List<Int>(), is_placed = List.filled(nodes.size, false), at = 0
@@ -96,7 +96,6 @@ fn Forest.of(network: Network, piece: Piece, gates: Gates) -> Forest? {
           }
 
           edit node = nodes[child]
-          if node.parent != party { return none }
           if is_down { node.can_receive_from_parent = true } else { node.can_send_to_parent = true }
         }
       }
@@ -106,20 +105,9 @@ fn Forest.of(network: Network, piece: Piece, gates: Gates) -> Forest? {
   Forest { nodes, order }
 }
 
-// The links that could take the piece somewhere new, and that lead on to a need by such links.
-fn helpful_links(network: Network, gates: Gates, nodes: [Node]) -> Graph {
-  onward = network.outgoing.filter_edges((from, edge) => {
-    not nodes[edge.target].is_holder and gates.is_onward(from, edge.target)
-  })
-
-  leads_to_need = onward.ancestors(nodes.map(node => node.is_needer))
-  onward.filter_edges((_, edge) => leads_to_need[edge.target])
-}
-
-// Whether the forest has the network's limits and holders, no other needs, and every link by which
-// the piece could come to one of its parties.
-fn Forest.check(self, network: Network, gates: Gates) -> Bool {
-  proved require network.pieces.size == 1, gates.are_respected(network, 0)
+// Whether the forest has the network's limits and holders, no other needs, and each of the ways.
+fn Forest.check(self, network: Network, ways: [Way]) -> Bool {
+  proved require network.pieces.size == 1
   claim if result { @stands_for(network) }
 
   piece = network.pieces[0]
@@ -146,36 +134,27 @@ fn Forest.check(self, network: Network, gates: Gates) -> Bool {
     }
 
     if node.is_needer and not is_needer[party] { return false }
-    if not node.is_holder and not @has_ways_in(network, gates, places, place) { return false }
   }
 
-  proof @serves_as(network, gates)
+  if not ways.all(way => @has_way(places, way)) { return false }
+
+  proof @serves_as(network, ways)
   true
 }
 
-// Whether each onward link to the party at this place is from its parent or one of its children.
-fn Forest.has_ways_in(self, network: Network, gates: Gates, places: [Int?], place: Size) -> Bool {
-  proved require place < @order.size, @order[place] < @nodes.size
+// Whether the way is to one of the forest's parties, from its parent or one of its children.
+fn Forest.has_way(self, places: [Int?], way: Way) -> Bool {
   proved require every party, known in places {
     if known is some(at) { @order.get(at) == party }
   }
 
-  claim if result { @has_all_ways_in(network, gates, place) }
+  claim if result { @includes(way) }
 
-  party = @order[place]
-  sources = network.incoming.successors(party)
-  for done, from in sources {
-    invariant every other in sources[..done] {
-      if gates.is_onward(other, party) { @is_way_in(place, other) }
-    }
-
-    if not gates.is_onward(from, party) { continue }
-    is_down = @nodes[party].parent == Int(from) and @nodes[party].can_receive_from_parent
-    is_up = @nodes[from].parent == party and @nodes[from].can_send_to_parent
-    if not (is_down or (is_up and places[from] is some(later) and later > place)) { return false }
-  }
-
-  true
+  (from, to) = way
+  place = places[to] else return false
+  is_down = @nodes[to].parent == from and @nodes[to].can_receive_from_parent
+  is_up = @nodes[from].parent == to and @nodes[from].can_send_to_parent
+  is_down or (is_up and places[from] is some(later) and later > place)
 }
 
 // Gives each party its duties, so that every need is met by `last_round`, if that's possible.

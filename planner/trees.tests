@@ -48,9 +48,9 @@ test "the check refuses a forest that would make the problem look harder than it
   var problem = delivery(3, line(3), [1])
   problem.parties[2].holds.push(0)
   network = Network.of(problem)
-  gates = Gates.of(network, 0)
-  var forest = Forest.of(network, network.pieces[0], gates) else panic("it's a line")
-  expect forest.check(network, gates)
+  ways = helpful.forest_ways(network, [0, 2]) else panic("it's a line")
+  var forest = Forest.of(network, network.pieces[0], ways)
+  expect forest.check(network, ways)
 
   match each(0..7) {
     0 => forest.nodes[0].sends = 0
@@ -62,7 +62,7 @@ test "the check refuses a forest that would make the problem look harder than it
     else => forest.order.push(0)
   }
 
-  expect not forest.check(network, gates)
+  expect not forest.check(network, ways)
 }
 
 test "a long line doesn't overflow the stack" {
