@@ -5,10 +5,14 @@
 // the helpful links do. For several, a link may be onward for one holder's copy, and lead on to a
 // need just for another's. So if they leave a cycle, the holders are taken in smaller groups.
 
+part helpful_proofs
+
 import graph { Components, Graph }
 import ./gates { Gates }
 import ./network { Network }
 import ./paths
+import ./timing { Move, Timing }
+import ./trimming { solves_without_waste }
 
 // A link in one direction: its sender, and then its receiver.
 pub type Way = (Int, Int)
@@ -17,6 +21,7 @@ pub type Way = (Int, Int)
 // cycle. It may also give the way back along one of them.
 pub fn forest_ways(network: Network, sources: [Int]) -> List<Way>? {
   require network.pieces.size == 1
+  claim if result is some(ways) { are_enough(network, sources, ways) }
 
   onward = onward_ways(network, sources)
   links = paths.graph_of(network.party_count(), onward)
@@ -29,7 +34,10 @@ pub fn forest_ways(network: Network, sources: [Int]) -> List<Way>? {
 
   // Where there are many cycles, any one source is likely to show one, so a lone one goes first.
   var ways = List<Way>()
-  for group in [others[..1], others[1..], some_sources] {
+  groups = [others[..1], others[1..], some_sources]
+  for at, group in groups {
+    invariant every done in groups[..at] { are_enough(network, done, ways) }
+
     // allow(may-not-terminate): each level halves the sources that share a cluster.
     if not group.is_empty() { ways.append(try forest_ways(network, group)) }
   }
@@ -43,6 +51,7 @@ pub fn forest_ways(network: Network, sources: [Int]) -> List<Way>? {
 // The ways that could take a source's copy somewhere new, and that lead on to a need by such ways.
 fn onward_ways(network: Network, sources: [Int]) -> List<Way> {
   require network.pieces.size == 1
+  claim are_enough(network, sources, result)
 
   gates = Gates.of(network, 0, sources)
   is_holder = network.holder_flags(0)
@@ -56,12 +65,29 @@ fn onward_ways(network: Network, sources: [Int]) -> List<Way> {
     (to, from) => not is_holder[to] and gates.is_onward(from, to),
   )
 
+  prove marks_ways_to_needs(network, gates, leads_to_need)
   for from in 0..network.party_count() {
+    invariant every sender in 0..from {
+      every to, is_marked in leads_to_need {
+        if is_marked and may_cross(network, gates, sender, to) { ways.has((sender, to)) }
+      }
+    }
+
     for to in network.outgoing.successors(from) {
       if leads_to_need[to] and not is_holder[to] and gates.is_onward(from, to) {
         ways.push((from, to))
       }
     }
+  }
+
+  prove every timing: Timing {
+    every move in timing.moves {
+      if solves_without_waste(network, timing) and sources.has(timing.source_of(move)) {
+        ways.has((move.from, move.to))
+      }
+    }
+  } by {
+    reaches_marked(network, sources, gates, leads_to_need, timing, move)
   }
 
   ways
@@ -85,6 +111,8 @@ fn is_forest(links: Graph, clusters: Components) -> Bool {
 // Deals each cluster's sources into two groups in turn. Those in different clusters can stay
 // together, since their copies never meet.
 fn deal(sources: [Int], clusters: Components) -> (List<Int>, List<Int>) {
+  claim every source in sources { result.0.has(source) or result.1.has(source) }
+
   var first = List<Int>(), second = List<Int>(), is_second_next = List.filled(clusters.count, false)
   for source in sources {
     edit is_second = is_second_next[clusters.labels[source]]

@@ -85,6 +85,14 @@ pub spec fn Timing.source_of(self, move: Move) -> Int {
   if move.round > @start and @supplies(move) { @source_of(@supply_of(move)) } else { move.from }
 }
 
+pub proof fn Timing.starts_at_holder(self, network: Network, move: Move) {
+  decreases move.round - @start
+  require @solves(network), @moves.has(move)
+  claim network.pieces[move.piece].holders.has(@source_of(move))
+
+  if @supplies(move) { @starts_at_holder(network, @supply_of(move)) }
+}
+
 pub spec fn Timing.meets_needs(self, network: Network) -> Bool {
   every index, piece in network.pieces {
     every needer in piece.needers {

@@ -8,10 +8,10 @@ spec fn Forest.is_in_order(self) -> Bool {
   @order.all_distinct(party => party) and every party in @order { 0 <= party < @nodes.size }
 }
 
-// Every schedule for the network is one for the forest.
+// Every schedule for the network is one for the forest, once the moves that it wastes are left out.
 spec fn Forest.stands_for(self, network: Network) -> Bool {
   @is_in_order() and every timing: Timing {
-    if timing.solves(network) { @is_served(timing, timing.length) }
+    if timing.solves(network) { @is_served(trimmed(network, timing), timing.length) }
   }
 }
 
@@ -77,24 +77,40 @@ spec fn Forest.is_true_at(self, network: Network, place: Int) -> Bool {
 
 proof fn Forest.serves_as(self, network: Network, ways: [Way]) {
   require network.pieces.size == 1, ways.all(way => @includes(way)), @is_in_order()
+  require helpful.are_enough(network, network.pieces[0].holders, ways)
   require every place in 0..@order.size { @is_true_at(network, place) }
   claim @stands_for(network)
 
   prove every timing: Timing {
     every place in 0..@order.size {
-      if timing.solves(network) { @is_served_at(timing, place) }
+      if solves_without_waste(network, timing) { @is_served_at(timing, place) }
     }
   } by {
     @serves_at(network, ways, timing, place)
   }
+
+  prove every timing: Timing {
+    if timing.solves(network) { @is_served(trimmed(network, timing), timing.length) }
+  } by {
+    trimming.still_solves(network, timing)
+  }
 }
 
 proof fn Forest.serves_at(self, network: Network, ways: [Way], timing: Timing, place: Int) {
-  require network.pieces.size == 1, ways.all(way => @includes(way)), timing.solves(network)
+  require network.pieces.size == 1, ways.all(way => @includes(way)), @is_in_order()
+  require helpful.are_enough(network, network.pieces[0].holders, ways),
+    solves_without_waste(network, timing)
   require @is_true_at(network, place)
   claim @is_served_at(timing, place)
 
   party = @order[place]
+  prove every move in timing.moves {
+    if move.to == party { @is_way_in(place, move.from) }
+  } by {
+    timing.starts_at_holder(network, move)
+    prove ways.has((move.from, move.to))
+  }
+
   end = timing.start + timing.length
   prove every after in timing.start..=end {
     every until in after..=end {

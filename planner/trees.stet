@@ -12,6 +12,7 @@ import ./helpful { Way }
 import ./network { Network, Piece }
 import ./paths
 import ./timing { Move, Timing, takes_at_least }
+import ./trimming { solves_without_waste, trimmed }
 
 // Returns none unless one piece has to move, and the links that could help it form no cycle.
 pub fn solve(network: Network) -> List<List<Transfer>>? {
@@ -107,7 +108,8 @@ fn Forest.of(network: Network, piece: Piece, ways: [Way]) -> Forest {
 
 // Whether the forest has the network's limits and holders, no other needs, and each of the ways.
 fn Forest.check(self, network: Network, ways: [Way]) -> Bool {
-  proved require network.pieces.size == 1
+  proved require network.pieces.size == 1,
+    helpful.are_enough(network, network.pieces[0].holders, ways)
   claim if result { @stands_for(network) }
 
   piece = network.pieces[0]
