@@ -49,6 +49,7 @@ proof fn reaches_marked(
   claim may_cross(network, gates, move.from, move.to), is_marked[move.to]
 
   if timing.moves.first_where(later => later.from == move.to) is some(later) {
+    // Nobody gets the piece twice, so the later move passes on this same copy.
     prove timing.supplies(later) and timing.supply_of(later) == move
     reaches_marked(network, sources, gates, is_marked, timing, later)
   }

@@ -108,7 +108,6 @@ proof fn Forest.serves_at(self, network: Network, ways: [Way], timing: Timing, p
     if move.to == party { @is_way_in(place, move.from) }
   } by {
     timing.starts_at_holder(network, move)
-    prove ways.has((move.from, move.to))
   }
 
   end = timing.start + timing.length
@@ -119,11 +118,6 @@ proof fn Forest.serves_at(self, network: Network, ways: [Way], timing: Timing, p
   } by {
     timing.fills_span(network.room, party, after, until)
   }
-}
-
-proof fn takes_a_round(network: Network) {
-  require network.pieces.size > 0
-  claim takes_at_least(network, 1)
 }
 
 // Each duty is to a different one of the parties from `place` on, which have been settled.

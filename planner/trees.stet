@@ -26,7 +26,6 @@ pub fn solve(network: Network) -> List<List<Transfer>>? {
   // Every round of a shortest schedule reaches someone new, so a round for each party is enough.
   var best =
     forest.finish_by(network.party_count()) else panic("a network only has needs that can be met")
-  proof takes_a_round(network)
 
   // With one holder that's already the shortest, so the first try is just one round less.
   var too_few = 0, tried = best.size - 1

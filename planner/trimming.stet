@@ -45,14 +45,6 @@ proof fn can_spare(network: Network, timing: Timing, at: Int) {
   claim without(timing, at).solves(network)
 
   rest = without(timing, at)
-  prove every move in rest.moves { timing.moves.has(move) }
-  prove every move in timing.moves { move == timing.moves[at] or rest.moves.has(move) }
-  prove every round: Int, party: Int {
-    rest.sent(party, round) <= timing.sent(party, round)
-      and rest.received(party, round) <= timing.received(party, round)
-  }
-
   prove rest.keeps_limits(network.room)
   prove rest.follows_links(network)
-  prove rest.meets_needs(network)
 }
