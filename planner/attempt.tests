@@ -1,5 +1,5 @@
 import ../spread { Limits, Link, Party, Problem }
-import ./shapes { broadcast, complete, delivery, line, links }
+import ./shapes { broadcast, complete, delivery, line, links, star }
 
 fn rounds_of(problem: Problem, style: Style = Style {}) -> List<List<Transfer>> {
   network = Network.of(problem)
@@ -71,4 +71,28 @@ test "an attempt carries on from the rounds that it's given, and gives up at its
   } else {
     expect attempt.finish(most_rounds: 3) is some([first, _, _]) and first == slow_start
   }
+}
+
+// Timing can't tell a search that runs twice as long from a busy machine, so this counts instead.
+test "each part of serving a party takes more steps, the more pieces it goes through" {
+  (piece_count, store_count) = (each(1_024, 4_096, 16_384), each(1, 7, 40))
+  var parties = List.filled(1 + store_count, Party {})
+  for piece in 0..piece_count {
+    parties[0].needs.push(piece)
+    parties[1 + piece % store_count].holds.push(piece)
+  }
+
+  network = Network.of(Problem { parties, links: star(parties.size) })
+  var attempt = Attempt.new(network, Progress.new(network), Style {}, 1)
+  attempt.list_choices(0, :either)
+  listed = attempt.steps
+  attempt.find_supplied(0)
+  supplied = attempt.steps
+  _ = attempt.best_choice(0, 0)
+
+  expect listed >= piece_count / 64
+
+  // Each store has pieces that no other has, so all of them are asked about every piece.
+  expect supplied - listed >= store_count * piece_count / 1_024
+  expect attempt.steps - supplied >= piece_count
 }
