@@ -35,6 +35,7 @@ fn main() {
   run("mesh, 2,000 parties, 2,000 errands", () => errands(mesh(2_000, 3), 2_000))
   run("tree, 200 parties, 20 pieces", () => broadcast(mesh(200, 1), 20))
   run("tree, 1,000,000 parties, 1 piece", () => broadcast(mesh(1_000_000, 1), 1))
+  run("tree, 10,000 parties, 2,000 idle cycles", () => with_idle_cycles(mesh(10_000, 1), 2_000))
 }
 
 fn run(name: Str, make: fn() -> Problem) {
@@ -43,7 +44,7 @@ fn run(name: Str, make: fn() -> Problem) {
   start = Clock.monotonic()
   plan = spread.plan(problem)
   took = (Clock.monotonic() - start).float_seconds().to_fixed(2)
-  Console.print("{name.pad_end(38)} {plan.rounds.size} rounds, bound {plan.lower_bound}, {took} s")
+  Console.print("{name.pad_end(39)} {plan.rounds.size} rounds, bound {plan.lower_bound}, {took} s")
 }
 
 data Shape { size: Size, links: List<Link> = [] }
@@ -75,6 +76,29 @@ fn errands(shape: Shape, piece_count: Size) -> Problem {
   }
 
   Problem { parties, links: shape.links }
+}
+
+// One piece, and cycles that can't help it. Each comes with five parties of its own, two of whom
+// are holders, and is joined to the rest, which is the slowest kind to rule out.
+fn with_idle_cycles(shape: Shape, count: Size) -> Problem {
+  var rng = random.new(1), problem = broadcast(shape, 1)
+  for _ in 0..count {
+    first = problem.parties.size
+    holder = Party { holds: [0] }
+    problem.parties += [holder, Party { needs: [0] }, Party {}, holder, Party {}]
+    problem.links.push(Link { from: first + 1, to: rng.below(shape.size) })
+    for (from, to, is_one_way) in [
+      (0, 1, false),
+      (1, 2, false),
+      (2, 3, false),
+      (1, 4, true),
+      (4, 2, true),
+    ] {
+      problem.links.push(Link { from: first + from, to: first + to, is_one_way })
+    }
+  }
+
+  problem
 }
 
 fn numbers(count: Size) -> List<Int> { List.filled_by(count, number => Int(number)) }

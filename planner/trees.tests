@@ -2,7 +2,9 @@ import random { Rng }
 import ../spread { Limits, Link, Options, Problem }
 import ./checks
 import ./model { fewest_rounds, helpful_pairs }
-import ./shapes { any_parties, broadcast, complete, delivery, line, links, star }
+import ./shapes {
+  any_parties, broadcast, chain, complete, delivery, line, links, one_piece, one_way, star,
+}
 
 fn length(problem: Problem) -> Int? { (try solve(Network.of(problem))).size }
 
@@ -41,6 +43,23 @@ test "a cycle that only leads back to where the piece has been doesn't matter" {
 test "a one-way ring is a line, wherever the piece joins it" {
   ring = [(1, 2), (2, 3), (3, 1)].map(((from, to)) => Link { from, to, is_one_way: true })
   expect length(broadcast(4, ring + [Link { from: 0, to: each(1..=3) }])) == 3
+}
+
+test "a cycle could help even if no one holder's links form it" {
+  expect length(one_piece(4, chain([0, 1, 2, 3, 0]), holders: [0, 2], needers: [1, 3])) is none
+}
+
+// With a pass over all the parties for each holder, this would run out of time.
+test "many separate cycles that can't help are ruled out together" {
+  count = 10_000
+  var all = List<Link>(), holders = List<Int>(), needers = List<Int>()
+  for a in 0..5 * count by 5 {
+    all += chain([a, a + 1, a + 2, a + 3]) + one_way([(a + 1, a + 4), (a + 4, a + 2)])
+    holders += [a, a + 3]
+    needers.push(a + 1)
+  }
+
+  expect length(one_piece(5 * count, all, holders, needers)) == 1
 }
 
 test "the check refuses a forest that would make the problem look harder than it is" {
