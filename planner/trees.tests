@@ -51,12 +51,13 @@ test "a cycle could help even if no one holder's links form it" {
 
 // With a pass over all the parties for each holder, this would run out of time.
 test "many separate cycles that can't help are ruled out together" {
-  count = 10_000
+  count = 16_384
   var all = List<Link>(), holders = List<Int>(), needers = List<Int>()
-  for a in 0..5 * count by 5 {
-    all += chain([a, a + 1, a + 2, a + 3]) + one_way([(a + 1, a + 4), (a + 4, a + 2)])
-    holders += [a, a + 3]
-    needers.push(a + 1)
+  for a in 0..count {
+    (b, c, d, e) = (a + count, a + 2 * count, a + 3 * count, a + 4 * count)
+    all += chain([a, b, c, d]) + one_way([(b, e), (e, c)])
+    holders += [a, d]
+    needers.push(b)
   }
 
   expect length(one_piece(5 * count, all, holders, needers)) == 1
