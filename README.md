@@ -39,7 +39,7 @@ demo/main.stet is a longer example, with names, several pieces and a relay.
 | `Options` | An optional second argument: the most `retries` and `steps` for the search, and its `seed`. The same input always gives the same plan. |
 
 ## How short is the plan?
-- **One piece on a tree** or a forest takes the fewest rounds possible, with any holders, limits and one-way links.
+- **One piece on a tree** or a forest takes the fewest rounds possible, with any holders, limits, one-way links and options, and the bound is that number. Only the links that could help have to form a forest: those on a path from a holder to a need that visits nobody twice, and no other holder.
 - **Anything else is searched.** Each round matches senders to receivers, favoring rare pieces and distant needs. The search then replans with other weights until it reaches the lower bound, or has worked for about a second. It always finishes its first schedule, which takes longer than that for a large problem. Its plan may not be the shortest.
 
 `is_optimal()` is true when the plan reaches the bound. A gap may be the plan's fault or the bound's, which is loose where many pieces share one bottleneck.
@@ -60,6 +60,8 @@ These come from bench/main.stet, on one core. One party starts with every piece,
 
 Memory and time grow with parties times pieces, even if few need each piece. A search's time also grows with the square of the number of pieces, and of a hub's leaves, and those multiply: a hub that collects a piece from each leaf takes 5 s for 5,000 leaves, and 36 s for 10,000. `plan` panics if there are more than about 2^30 parties, or 2^29 two-way links.
 
+With one piece, ruling out the cycles that can't help usually takes a few passes over the links. With very many holders, and one-way links that close many such cycles among linked parties, it can take a pass or two for each holder, and `steps` doesn't limit that. It took 5 to 9 s for 20,000 parties with 4,000 holders, 20 s for 100,000 with 1,000, and a minute for 50,000 with 10,000.
+
 ## How sure is it?
 The claims are on `plan` in spread.stet, and planner/rules.stet defines their terms. They cover the calls that return, and rely on the claims of Stet's own libraries.
 
@@ -77,8 +79,8 @@ The claims are on `plan` in spread.stet, and planner/rules.stet defines their te
 
 **Only tested.**
 - That `plan` ends and doesn't panic, on generated problems, including trees of up to 400 parties.
-- That a problem still counts as a tree if it has other pieces that don't move, or cycles that can't help, as NOTES.md defines that. The cycles are compared with following every path, for up to 8 parties.
+- That a problem still counts as a tree if it has other pieces that don't move, or cycles that can't help, as NOTES.md defines that. The cycles are compared with following every path, for up to 20 parties, with any holders and one-way links.
 - That the bound is of any use outside trees, since a bound of 0 would satisfy the proof. Tests give its value for familiar shapes, and compare it with each piece's distances and doubling for up to 40 parties.
 - How short a searched plan is. The search finds the shortest for each of 1,400 small problems. bench/main.tests has a ceiling on the rounds for 11 fleets of 64 to 400 parties, with 20 to 300 pieces.
-- That `steps` limits the search's time. test/search_time.stet times it on 37 fleets.
+- That `steps` limits the search's time. test/search_time.stet times it on 37 fleets, and test/many_pieces.stet counts the steps for 25,600 pieces.
 - That repeats in the input don't change the plan, and which link and party an `UnknownParty` names.
