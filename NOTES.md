@@ -17,7 +17,7 @@ None.
 - A group has the same three limits, with the same defaults. It sends each transfer from a member to a non-member, and receives each one the other way. No other transfer counts against it.
 - Groups may nest or overlap in any way, and a transfer counts against every group that it leaves or enters. A group makes no links, and holds and needs nothing.
 - A group's limit of 0 closes its edge in that direction, and 0 for both together closes it both ways. A limit above 0 never makes a need unreachable.
-- A problem that names a party that isn't there is refused. The refusal names the first bad link, or if there's none, the first bad member of the first bad group.
+- A problem that names a party that isn't there is refused. The refusal names the first bad link, or if there's none, the first bad member of the first bad group. Both are an `UnknownParty`, so that callers from before there were groups still compile.
 - A transfer carries one piece. A link has no limit of its own.
 - A party may pass on a piece that it doesn't need, unless its limits stop it.
 - No size is refused, beyond the panic that README.md names. The times that it gives for large hubs and many pieces are acceptable.

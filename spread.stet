@@ -13,7 +13,7 @@ import ./planner/timing
 import ./planner/translation
 import ./planner/trees
 
-// How many transfers a party can take part in during one round. Each transfer carries one piece.
+// How many transfers a party or a group can handle in one round. Each transfer carries one piece.
 // `total` counts those sent and those received together, so 1 suits a person with a telephone.
 pub data Limits { sends: Size = 1, receives: Size = 1, total: Size? = none }
 
@@ -24,7 +24,11 @@ pub data Party { holds: List<Int> = [], needs: List<Int> = [], limits: Limits = 
 // Joins two parties. Pieces can go both ways, unless it's one-way.
 pub data Link { from: Int, to: Int, is_one_way: Bool = false }
 
-pub data Problem { parties: List<Party>, links: List<Link> }
+// Parties that share an uplink, such as a rack or a site. The group sends each transfer from a
+// member to a non-member, and receives each one the other way. Groups may nest or overlap.
+pub data Group { members: List<Int>, limits: Limits = Limits {} }
+
+pub data Problem { parties: List<Party>, links: List<Link>, groups: List<Group> = [] }
 
 // How hard to search. The first schedule is always finished, whatever these say. Then the search
 // retries for a shorter one until it reaches the lower bound or either limit.
@@ -53,18 +57,26 @@ pub data Plan {
 // Whether the plan is known to take the fewest rounds. If not, it still may.
 pub fn Plan.is_optimal(self) -> Bool { @rounds.size == @lower_bound }
 
-// The link at this index in the problem's list names a party that isn't there.
-pub data UnknownParty { link: Int, party: Int }
+// The link or the group at this index in the problem's list names a party that isn't there. If it's
+// a group, `link` is -1.
+pub data UnknownParty { link: Int, party: Int, group: Int? = none }
 
 UnknownParty is Shown {
-  fn text(self) -> Text { "link {@link} names party {@party}, which doesn't exist" }
+  fn text(self) -> Text {
+    culprit = if @group is some(group) { "group {group}" } else { "link {@link}" }
+    "{culprit} names party {@party}, which doesn't exist"
+  }
 }
 
 // Plans the transfers that meet every need that can be met. The same input gives the same plan.
 pub fn plan(problem: Problem, options: Options = Options {}) -> Plan fails UnknownParty {
-  claim fails == any link in problem.links {
-    not (0 <= link.from < problem.parties.size and 0 <= link.to < problem.parties.size)
-  }
+  claim fails
+    == ((any link in problem.links {
+      not (0 <= link.from < problem.parties.size and 0 <= link.to < problem.parties.size)
+    })
+      or any group in problem.groups {
+        any member in group.members { not 0 <= member < problem.parties.size }
+      })
 
   claim if succeeds {
     rules.follows_links(problem, result.rounds)

@@ -87,12 +87,15 @@ test "the largest limits don't overflow" {
   expect plan(broadcast(200, line(200), 2, limits)).rounds.size == 199
 }
 
-test "any input gets a plan, unless a link names a party that isn't there" (problem: Problem) {
+test "any input gets a plan, unless it names a party that isn't there" (problem: Problem) {
   ends = problem.links.flat_map(link => [link.from, link.to])
-  if ends.all(party => 0 <= party < problem.parties.size) {
-    expect_rules(problem, plan(problem))
+  members = problem.groups.flat_map(group => group.members)
+  if not ends.all(party => 0 <= party < problem.parties.size) {
+    expect plan(problem) fails UnknownParty { group: none, .. }
+  } else if not members.all(party => 0 <= party < problem.parties.size) {
+    expect plan(problem) fails UnknownParty { group: some(_), .. }
   } else {
-    expect plan(problem) fails UnknownParty { .. }
+    expect_rules(problem, plan(problem))
   }
 }
 
@@ -169,6 +172,48 @@ test "a refusal names the first bad link, and the party that isn't there" {
   }
 
   panic("it wasn't refused")
+}
+
+test "a refusal names the first bad member of the first bad group, unless a link is bad too" {
+  var problem = broadcast(3, line(3))
+  problem.groups = [
+    Group { members: [0, 1] },
+    Group { members: [2, 7, -1] },
+    Group { members: [9] },
+  ]
+  refusal = UnknownParty { link: -1, party: 7, group: 1 }
+  expect plan(problem) fails UnknownParty { link: -1, party: 7, group: 1 }
+  expect "{refusal}" == "group 1 names party 7, which doesn't exist"
+
+  problem.links.push(Link { from: 0, to: 5 })
+  expect plan(problem) fails UnknownParty { link: 2, party: 5, group: none }
+}
+
+test "a piece goes around a group's closed edge, and a need that it cuts off is named" {
+  limits = each(Limits { sends: 0 }, Limits { receives: 0 }, Limits { total: 0 })
+  var problem = delivery(5, chain([0, 1, 2]) + chain([0, 3, 4, 2]), [2])
+  problem.groups = [Group { members: [1], limits }]
+  found = plan(problem)
+  expect found.rounds.map(round => round.map(each => each.to)) == [[3], [4], [2]]
+  expect found.lower_bound == 3
+
+  problem.groups = [Group { members: [1, 4], limits }]
+  expect plan(problem)
+    == Plan { rounds: [], unreachable: [Need { party: 2, piece: 0 }], lower_bound: 0 }
+}
+
+test "groups that only take the piece in don't cost a large tree its exact plan" {
+  size = 131_071
+  var problem = broadcast(size, List.filled_by(size - 1, i => Link { from: i + 1, to: i / 2 }))
+  problem.groups = List.filled(2, Group { members: [], limits: Limits { sends: 0 } })
+  for party in 1..size {
+    var top = party
+    while top > 2 { top = (top - 1) / 2 }
+    problem.groups[top - 1].members.push(party)
+  }
+
+  found = plan(problem)
+  expect found.rounds.size == 32 and found.lower_bound == 32
 }
 
 // The spec's rules, followed plainly and without the package's own check.

@@ -2,7 +2,7 @@
 // so a mistake of theirs can't hide here.
 
 import graph { Graph, UnionFind }
-import ../spread { Need, Problem, Transfer }
+import ../spread { Limits, Need, Problem, Transfer }
 import ./rules
 
 pub type Fault =
@@ -16,6 +16,9 @@ pub type Fault =
 
 // A party and a piece.
 type Holding = (Int, Int)
+
+// The indexes of the groups that each party is in.
+type Memberships = List<Set<Int>>
 
 pub fn find_fault(problem: Problem, rounds: [List<Transfer>], unreachable: [Need]) -> Fault? {
   claim if result is none {
@@ -83,9 +86,21 @@ fn check_limits(problem: Problem, round: [Transfer]) -> Bool {
 }
 
 fn has_room(problem: Problem, party: Int, sent: Int, received: Int) -> Bool {
-  limits = problem.parties.get(party)?.limits else return false
+  problem.parties.get(party) is some(known) and is_within(known.limits, sent, received)
+}
+
+fn is_within(limits: Limits, sent: Int, received: Int) -> Bool {
   if limits.total is some(total) and sent + received > total { return false }
   sent <= limits.sends and received <= limits.receives
+}
+
+fn all_memberships(problem: Problem) -> Memberships {
+  var memberships = List.filled(problem.parties.size, Set<Int>())
+  for index, group in problem.groups {
+    for member in group.members { memberships[member].add(index) }
+  }
+
+  memberships
 }
 
 // Returns who has what at the end, or none if a piece is sent too soon or arrives twice.
@@ -233,9 +248,20 @@ fn usable_ways(problem: Problem) -> List<(Int, Int)> {
     if rules.can_pass(problem, from, to) { result.has((from, to)) }
   }
 
-  all_ways(problem)
-    .keys()
-    .filter(((from, to)) => has_room(problem, from, 1, 0) and has_room(problem, to, 0, 1))
+  memberships = all_memberships(problem)
+  all_ways(problem).keys().filter(((from, to)) => can_pass(problem, memberships, from, to))
+}
+
+// Whether the parties and their groups have room for one transfer.
+fn can_pass(problem: Problem, memberships: Memberships, from: Int, to: Int) -> Bool {
+  has_room(problem, from, 1, 0)
+    and has_room(problem, to, 0, 1)
+    and memberships[from].all(group => {
+      is_within(problem.groups[group].limits, 1, 0) or memberships[to].has(group)
+    })
+    and memberships[to].all(group => {
+      is_within(problem.groups[group].limits, 0, 1) or memberships[from].has(group)
+    })
 }
 
 // Whether the holders are all inside, and no way leads out.

@@ -1,4 +1,4 @@
-import ../spread { Limits, Link, Party }
+import ../spread { Group, Link, Party }
 import ./shapes { broadcast, line, links }
 
 // Party 0 has two pieces. 2 needs one of them by way of 1, and so does 3, who has no link.
@@ -56,6 +56,18 @@ test "a need that could be met can't be named" {
   named = [Need { party: 2, piece: 5 }, stranded]
   expect find_fault(relay(), [], named) == :not_cut_off
   expect find_fault(relay(Limits { sends: 0 }), [], named) is none
+}
+
+test "a group only cuts off a need if it's closed in the direction that the piece has to go" {
+  (limits, expected) = each<(Limits, Fault?)>(
+    (Limits { receives: 0 }, none),
+    (Limits { total: 0 }, none),
+    (Limits { sends: 0 }, :not_cut_off),
+    (Limits { total: 1 }, :not_cut_off),
+  )
+
+  problem = Problem { ..relay(), groups: [Group { members: [1, 2], limits }] }
+  expect find_fault(problem, [], [Need { party: 2, piece: 5 }, stranded]) == expected
 }
 
 test "a transfer has to lead to a need" {

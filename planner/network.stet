@@ -3,6 +3,7 @@
 
 import graph { Graph }
 import ../spread { Limits, Need, Problem, UnknownParty }
+import ./groups { Groups, can_receive, can_send }
 import ./paths
 import ./rules
 
@@ -20,6 +21,7 @@ pub type Network {
   pub readonly outgoing: Graph,
   pub readonly incoming: Graph,
   pub readonly room: List<Room>,
+  pub readonly groups: Groups,
   pub readonly pieces: List<Piece>,
   pub readonly unreachable: List<Need>,
 }
@@ -97,10 +99,12 @@ pub spec fn Piece.is_wanted(self, problem: Problem, unreachable: [Need]) -> Bool
 }
 
 pub fn Network.of(problem: Problem) -> Network fails UnknownParty {
-  claim fails == rules.has_unknown_party(problem)
+  claim fails == (rules.has_unknown_party(problem) or rules.has_unknown_member(problem))
   claim if succeeds { result.is_fair_to(problem) }
 
-  ways = usable_ways(problem)
+  var ways = usable_ways(problem)
+  groups = Groups.of(problem)
+  ways.retain(((from, to)) => groups.is_open(from, to))
   outgoing = paths.graph_of(problem.parties.size, ways)
   incoming = paths.graph_of(problem.parties.size, ways.map(((from, to)) => (to, from)))
   all_wanted = wanted_pieces(problem)
@@ -123,7 +127,7 @@ pub fn Network.of(problem: Problem) -> Network fails UnknownParty {
     usable_room(problem.parties[party].limits, outgoing.successors(party).size, pieces.size)
   })
 
-  Network { outgoing, incoming, room, pieces, unreachable }
+  Network { outgoing, incoming, room, groups, pieces, unreachable }
 }
 
 // Returns the needers that a piece can reach, and the needs of the others.
@@ -189,13 +193,7 @@ fn usable_ways(problem: Problem) -> List<(Int, Int)> fails UnknownParty {
 }
 
 fn can_pass(problem: Problem, from: Int, to: Int) -> Bool {
-  sender = problem.parties[from].limits
-  receiver = problem.parties[to].limits
-  from != to
-    and sender.sends > 0
-    and sender.total != 0
-    and receiver.receives > 0
-    and receiver.total != 0
+  from != to and can_send(problem.parties[from].limits) and can_receive(problem.parties[to].limits)
 }
 
 // Lowers each limit to what the party could ever use, so that sums of limits stay small.

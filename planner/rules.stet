@@ -1,12 +1,18 @@
 // The rules that a plan keeps, stated in the caller's terms. Only proofs use them.
 
-import ../spread { Link, Need, Problem, Transfer }
+import ../spread { Group, Limits, Link, Need, Problem, Transfer }
 
 spec fn is_party(problem: Problem, party: Int) -> Bool { 0 <= party < problem.parties.size }
 
 pub spec fn has_unknown_party(problem: Problem) -> Bool {
   any link in problem.links {
     not is_party(problem, link.from) or not is_party(problem, link.to)
+  }
+}
+
+pub spec fn has_unknown_member(problem: Problem) -> Bool {
+  any group in problem.groups {
+    any member in group.members { not is_party(problem, member) }
   }
 }
 
@@ -40,12 +46,19 @@ pub spec fn has(problem: Problem, rounds: [List<Transfer>], party: Int, piece: I
   starts_with(problem, party, piece) or any round in rounds { receives(round, party, piece) }
 }
 
-// Whether a party's limits let it send and receive this many pieces in one round.
-pub spec fn may_handle(problem: Problem, party: Int, sent: Int, received: Int) -> Bool {
-  if not is_party(problem, party) { return false }
-  limits = problem.parties[party].limits
+pub spec fn allows(limits: Limits, sent: Int, received: Int) -> Bool {
   if limits.total is some(total) and sent + received > total { return false }
   sent <= limits.sends and received <= limits.receives
+}
+
+// Whether a party's limits let it send and receive this many pieces in one round.
+pub spec fn may_handle(problem: Problem, party: Int, sent: Int, received: Int) -> Bool {
+  is_party(problem, party) and allows(problem.parties[party].limits, sent, received)
+}
+
+// Whether a transfer between these parties leaves the group. One the other way would enter it.
+pub spec fn leaves(group: Group, from: Int, to: Int) -> Bool {
+  group.members.has(from) and not group.members.has(to)
 }
 
 pub spec fn follows_links(problem: Problem, rounds: [List<Transfer>]) -> Bool {
@@ -172,7 +185,18 @@ pub spec fn is_cycle(problem: Problem, parties: [Int]) -> Bool {
 }
 
 pub spec fn can_pass(problem: Problem, from: Int, to: Int) -> Bool {
-  is_linked(problem, from, to) and may_handle(problem, from, 1, 0) and may_handle(problem, to, 0, 1)
+  is_linked(problem, from, to)
+    and may_handle(problem, from, 1, 0)
+    and may_handle(problem, to, 0, 1)
+    and is_open(problem, from, to)
+}
+
+// Each group has room for one transfer between these parties.
+pub spec fn is_open(problem: Problem, from: Int, to: Int) -> Bool {
+  every group in problem.groups {
+    (not leaves(group, from, to) or allows(group.limits, 1, 0))
+      and (not leaves(group, to, from) or allows(group.limits, 0, 1))
+  }
 }
 
 // The flagged parties include all of the piece's holders, and none can pass anything to an
