@@ -10,6 +10,7 @@ import ./planner/network { Network }
 import ./planner/rules
 import ./planner/search { search }
 import ./planner/timing
+import ./planner/traffic
 import ./planner/translation
 import ./planner/trees
 
@@ -99,7 +100,9 @@ pub fn plan(problem: Problem, options: Options = Options {}) -> Plan fails Unkno
     rules.is_lower_bound(problem, result.unreachable, result.rounds.size)
   }
 
-  claim if succeeds and rules.is_one_piece_on_a_forest(problem) { result.is_optimal() }
+  claim if succeeds and rules.is_one_piece_on_a_forest(problem) and rules.has_wide_groups(problem) {
+    result.is_optimal()
+  }
 
   network = Network.of(problem)
   (found, lower_bound) = schedule(network, options)
@@ -120,8 +123,13 @@ pub fn plan(problem: Problem, options: Options = Options {}) -> Plan fails Unkno
 fn schedule(network: Network, options: Options) -> (List<List<Transfer>>, Int) {
   claim timing.takes_at_least(network, result.1)
 
-  if trees.solve(network) is some(shortest) { return (shortest, shortest.size) }
-  lower_bound = bounds.lower_bound(network)
+  // A tree is solved as if the groups had room for anything. If they haven't, that's still a bound.
+  on_tree = trees.solve(network)
+  if on_tree is some(shortest) and traffic.fits(network.groups, shortest) {
+    return (shortest, shortest.size)
+  }
+
+  lower_bound = on_tree?.size else bounds.lower_bound(network)
   (search(network, lower_bound, options), lower_bound)
 }
 

@@ -1,7 +1,8 @@
 import random
 import ./planner/model { fewest_rounds, soonest_arrivals }
 import ./planner/shapes {
-  any_problem, broadcast, chain, complete, delivery, line, links, one_piece, one_way,
+  any_grouped_problem, any_problem, broadcast, chain, complete, delivery, line, links, one_piece,
+  one_way, star,
 }
 
 test "a plan uses the caller's numbers, and names what can't be reached" {
@@ -216,6 +217,84 @@ test "groups that only take the piece in don't cost a large tree its exact plan"
   expect found.rounds.size == 32 and found.lower_bound == 32
 }
 
+test "a group only limits what crosses its edge, and each direction by itself" {
+  (group, rounds) = each(
+    (Group { members: [2, 3] }, 2),
+    (Group { members: [2, 3], limits: Limits { receives: 2 } }, 1),
+    (Group { members: [0, 1], limits: Limits { receives: 2 } }, 2),
+  )
+
+  problem = one_piece(4, complete(4), holders: [0, 1], needers: [2, 3])
+  expect plan(Problem { ..problem, groups: [group] }).rounds.size == rounds
+}
+
+test "a group's limit for both directions together is kept" {
+  (total, rounds) = each<(Size?, Int)>((none, 1), (1, 2))
+  found = plan(Problem {
+    parties: [
+      Party { holds: [1] },
+      Party { needs: [2] },
+      Party { needs: [1] },
+      Party { holds: [2] },
+    ],
+    links: complete(4),
+    groups: [Group { members: [0, 1], limits: Limits { total } }],
+  })
+
+  expect found.rounds.size == rounds
+}
+
+test "a transfer counts against every group that it enters, whether they overlap or nest" {
+  (added, rounds) = each<(List<Group>, Int)>(
+    ([], 1),
+    ([Group { members: [2, 3] }], 2),
+    ([Group { members: [1, 2, 3, 4] }], 4),
+  )
+
+  var parties = List.filled_by(5, party => Party { needs: [party] })
+  parties[0] = Party { holds: [1, 2, 3, 4], limits: Limits { sends: 4 } }
+  limits = Limits { receives: 2 }
+  groups = [Group { members: [1, 2], limits }, Group { members: [3, 4], limits }] + added
+  found = plan(Problem { parties, links: star(5), groups })
+  expect found.rounds.size == rounds
+}
+
+test "a plan with groups keeps every rule" (seed: u32) {
+  var rng = random.new(seed)
+  piece_count = if rng.chance(0.1) { 70 } else { rng.between(1, 6) }
+  party_count = rng.between(2, if piece_count > 6 { 5 } else { 20 })
+  problem = any_grouped_problem(edit rng, party_count, piece_count)
+  expect_rules(problem, plan(problem, Options { retries: 50, seed }))
+}
+
+test "with groups too, the fewest rounds lie between a plan's bound and its length" (seed: u32) {
+  var rng = random.new(seed)
+  (party_count, piece_count) = rng.choice([(3, 3), (4, 2), (7, 1)]) else panic("there are three")
+  problem = any_grouped_problem(edit rng, party_count, piece_count)
+  found = plan(problem)
+  expect found.lower_bound <= fewest_rounds(problem) <= found.rounds.size
+}
+
+test "repeated members, and groups of nobody or everybody, don't change a plan" (seed: u32) {
+  var rng = random.new(seed)
+  (party_count, piece_count) = (rng.between(2, 12), rng.between(1, 4))
+  var problem = any_grouped_problem(edit rng, party_count, piece_count)
+  if rng.chance(0.3) { problem.groups = [] }
+
+  var padded = copy problem
+  for edit group in padded.groups {
+    group.members = group.members.filter(_ => rng.chance(0.5)) + group.members
+  }
+
+  for members in [[], List.filled_by(party_count + 1, at => at % party_count)] {
+    limits = Limits { total: rng.below(2) }
+    padded.groups.insert(rng.below(padded.groups.size + 1), Group { members, limits })
+  }
+
+  options = Options { retries: 20, seed }
+  expect plan(padded, options) == plan(problem, options)
+}
+
 // The spec's rules, followed plainly and without the package's own check.
 fn expect_rules(problem: Problem, found: Plan) {
   var held = problem.parties.map(party => party.holds)
@@ -238,6 +317,13 @@ fn expect_rules(problem: Problem, found: Plan) {
       received = round.count(transfer => transfer.to == index)
       expect sent <= party.limits.sends and received <= party.limits.receives
       if party.limits.total is some(total) { expect sent + received <= total }
+    }
+
+    for group in problem.groups {
+      crossing = round.filter(each => group.members.has(each.from) != group.members.has(each.to))
+      sent = crossing.count(transfer => group.members.has(transfer.from))
+      expect sent <= group.limits.sends and crossing.size - sent <= group.limits.receives
+      if group.limits.total is some(total) { expect crossing.size <= total }
     }
   }
 

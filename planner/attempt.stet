@@ -9,6 +9,7 @@ import ./network { Network }
 import ./piece_table { each_piece }
 import ./progress { Progress }
 import ./routes { Routes }
+import ./traffic { Traffic }
 
 // What an attempt favors. Each number weighs something that's measured in rounds.
 pub data Style {
@@ -42,6 +43,7 @@ pub type Attempt {
   routes: Routes,
   rounds: List<List<Transfer>>,
   round: Round,
+  traffic: Traffic,
   // For each piece, how many more times its copies have to double.
   rarity: List<F64>,
   // The parties that may have something to receive, so that a round needn't look at the others.
@@ -69,6 +71,7 @@ pub fn Attempt.new(network: Network, take start: Progress, style: Style, seed: u
     routes: Routes.new(network, style.merges_routes),
     rounds: [],
     round: Round.new(party_count),
+    traffic: Traffic.new(network.groups),
     rarity: List.filled(network.pieces.size, 0.0),
     is_waiting: List.filled(party_count, false),
     priority: List.filled(party_count, none),

@@ -9,6 +9,7 @@ pub type Fault =
   | no_link
   | out_of_turn
   | over_limit
+  | over_group_limit
   | need_unaccounted
   | not_cut_off
   | wasted
@@ -34,6 +35,7 @@ pub fn find_fault(problem: Problem, rounds: [List<Transfer>], unreachable: [Need
 
   if not check_links(problem, rounds) { return :no_link }
   if not rounds.all(round => check_limits(problem, round)) { return :over_limit }
+  if not check_groups(problem, rounds) { return :over_group_limit }
   held = replay(problem, rounds) else return :out_of_turn
   needs = all_needs(problem)
   if not check_needs(needs, held, unreachable) { return :need_unaccounted }
@@ -92,6 +94,35 @@ fn has_room(problem: Problem, party: Int, sent: Int, received: Int) -> Bool {
 fn is_within(limits: Limits, sent: Int, received: Int) -> Bool {
   if limits.total is some(total) and sent + received > total { return false }
   sent <= limits.sends and received <= limits.receives
+}
+
+fn check_groups(problem: Problem, rounds: [List<Transfer>]) -> Bool {
+  claim if result {
+    every round in rounds { rules.is_within_group_limits(problem, round) }
+  }
+
+  if problem.groups.is_empty() { return true }
+  memberships = all_memberships(problem)
+  rounds.all(round => fits_groups(problem, memberships, round))
+}
+
+fn fits_groups(problem: Problem, memberships: Memberships, round: [Transfer]) -> Bool {
+  var sent = Map<Int, Int>(), received = Map<Int, Int>()
+  for transfer in round {
+    count_left(edit sent, memberships[transfer.from], memberships[transfer.to])
+    count_left(edit received, memberships[transfer.to], memberships[transfer.from])
+  }
+
+  (sent.keys() + received.keys()).all(group => {
+    is_within(problem.groups[group].limits, sent.get(group) else 0, received.get(group) else 0)
+  })
+}
+
+// Adds 1 for each group that's in `from` and not in `to`.
+fn count_left(edit counts: Map<Int, Int>, from: Set<Int>, to: Set<Int>) {
+  for group in from {
+    if not to.has(group) { counts.increment(group) }
+  }
 }
 
 fn all_memberships(problem: Problem) -> Memberships {
@@ -249,16 +280,18 @@ fn usable_ways(problem: Problem) -> List<(Int, Int)> {
   }
 
   memberships = all_memberships(problem)
-  all_ways(problem).keys().filter(((from, to)) => can_pass(problem, memberships, from, to))
+  all_ways(problem).keys().filter(((from, to)) => {
+    has_room(problem, from, 1, 0)
+      and has_room(problem, to, 0, 1)
+      and is_open(problem, memberships, from, to)
+  })
 }
 
-// Whether the parties and their groups have room for one transfer.
-fn can_pass(problem: Problem, memberships: Memberships, from: Int, to: Int) -> Bool {
-  has_room(problem, from, 1, 0)
-    and has_room(problem, to, 0, 1)
-    and memberships[from].all(group => {
-      is_within(problem.groups[group].limits, 1, 0) or memberships[to].has(group)
-    })
+// Whether the groups have room for one transfer between these parties.
+fn is_open(problem: Problem, memberships: Memberships, from: Int, to: Int) -> Bool {
+  memberships[from].all(group => {
+    is_within(problem.groups[group].limits, 1, 0) or memberships[to].has(group)
+  })
     and memberships[to].all(group => {
       is_within(problem.groups[group].limits, 0, 1) or memberships[from].has(group)
     })
@@ -307,14 +340,31 @@ fn is_rising<T, K: Ordered>(items: [T], key: fn(T) -> K) -> Bool {
   every at in 1..items.size { key(items[at - 1]) < key(items[at]) }
 }
 
-// Whether the problem has needs for two pieces, or a cycle. If not, its plan has to be optimal.
+// Whether the problem has needs for two pieces, a cycle or a narrow group. If not, its plan has to
+// be optimal.
 pub fn may_be_searched(problem: Problem) -> Bool {
-  claim if result { not rules.is_one_piece_on_a_forest(problem) }
+  claim if result {
+    not (rules.is_one_piece_on_a_forest(problem) and rules.has_wide_groups(problem))
+  }
 
   first =
     problem.parties.first_where(party => not party.needs.is_empty())?.needs[0] else return false
   if problem.parties.any(party => party.needs.any(piece => piece != first)) { return true }
-  find_cycle(problem) is some(parties) and check_cycle(problem, parties)
+  (find_cycle(problem) is some(parties) and check_cycle(problem, parties))
+    or has_narrow_group(problem)
+}
+
+fn has_narrow_group(problem: Problem) -> Bool {
+  claim if result { not rules.has_wide_groups(problem) }
+
+  forward = problem.links.map(link => Transfer { from: link.from, to: link.to, piece: 0 })
+  back = problem.links
+    .filter(link => not link.is_one_way)
+    .map(link => Transfer { from: link.to, to: link.from, piece: 0 })
+
+  memberships = all_memberships(problem)
+  open = (forward + back).filter(each => is_open(problem, memberships, each.from, each.to))
+  not fits_groups(problem, memberships, open)
 }
 
 // Adds links until one joins two parties that already had a path between them.

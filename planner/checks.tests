@@ -46,6 +46,20 @@ test "each of the three limits is kept" {
   expect fault([[pass(0, 1)], [pass(1, 2), pass(0, 1, 6)]], Limits { total: 1 }) == :over_limit
 }
 
+test "each of a group's three limits is kept, by the transfers that cross its edge" {
+  (members, limits, expected) = each<(List<Int>, Limits, Fault?)>(
+    ([1], Limits { receives: 0 }, :over_group_limit),
+    ([1], Limits { sends: 0 }, :over_group_limit),
+    ([1, 1], Limits { total: 1 }, :over_group_limit),
+    ([1, 1], Limits {}, :wasted),
+    ([0, 1, 2], Limits { total: 0 }, :wasted),
+  )
+
+  problem = Problem { ..relay(), groups: [Group { members: [3] }, Group { members, limits }] }
+  rounds: List<List<Transfer>> = [[pass(0, 1)], [pass(1, 2), pass(0, 1, 6)]]
+  expect find_fault(problem, rounds, [stranded]) == expected
+}
+
 test "a need has to be met or named, and only a need may be named" {
   rounds: List<List<Transfer>> = [[pass(0, 1)], [pass(1, 2)]]
   expect find_fault(relay(), rounds, []) == :need_unaccounted
@@ -117,4 +131,16 @@ test "a second piece may be searched, and so may a cycle whichever way its links
 
   (from, to) = each((0, 2), (2, 0), (0, 3), (3, 1))
   expect may_be_searched(broadcast(4, line(4) + [Link { from, to, is_one_way: true }]))
+}
+
+test "one piece on a forest may be searched just if a group hasn't room for its open links" {
+  (limits, is_narrow) = each(
+    (Limits { sends: 2, receives: 2 }, false),
+    (Limits { sends: 0, receives: 2, total: 2 }, false),
+    (Limits { sends: 2 }, true),
+    (Limits { receives: 2 }, true),
+  )
+
+  problem = Problem { ..broadcast(4, line(4)), groups: [Group { members: [1, 2], limits }] }
+  expect may_be_searched(problem) == is_narrow
 }

@@ -39,6 +39,48 @@ pub fn Groups.is_open(self, from: Int, to: Int) -> Bool {
     })
 }
 
+// One direction of a group's uplink, as a number below `lane_count`.
+pub type Lane = Int
+
+pub inline fn lane_into(group: Int) -> Lane { 2 * group }
+pub inline fn lane_out_of(group: Int) -> Lane { 2 * group + 1 }
+pub inline fn opposite(lane: Lane) -> Lane { lane ^ 1 }
+pub inline fn is_inward(lane: Lane) -> Bool { (lane & 1) == 0 }
+
+pub fn Groups.lane_count(self) -> Size { 2 * @uplinks.size }
+
+pub inline fn Groups.limit(self, lane: Lane) -> Int {
+  limits = @uplinks[lane >> 1].limits
+  if is_inward(lane) { limits.receives } else { limits.sends }
+}
+
+// The limit that a lane shares with its opposite.
+pub inline fn Groups.total_limit(self, lane: Lane) -> Size? { @uplinks[lane >> 1].limits.total }
+
+// The first lane that passes a test, of those that a transfer between these parties would take.
+pub inline fn Groups.find_lane(self, from: Int, to: Int, test: fn(Lane) -> Bool) -> Lane? {
+  senders = @of_party[from]
+  receivers = @of_party[to]
+  var sender_at = 0, receiver_at = 0
+  while sender_at < senders.size or receiver_at < receivers.size {
+    left = senders.get(sender_at) else Int.max_value()
+    entered = receivers.get(receiver_at) else Int.max_value()
+    if left < entered and test(lane_out_of(left)) { return lane_out_of(left) }
+    if entered < left and test(lane_into(entered)) { return lane_into(entered) }
+    if left <= entered { sender_at += 1 }
+    if entered <= left { receiver_at += 1 }
+  }
+
+  none
+}
+
+pub inline fn Groups.each_lane(self, from: Int, to: Int, visit: fn(Lane)) {
+  _ = @find_lane(from, to, lane => {
+    visit(lane)
+    false
+  })
+}
+
 pub fn can_send(limits: Limits) -> Bool { limits.sends > 0 and limits.total != 0 }
 
 pub fn can_receive(limits: Limits) -> Bool { limits.receives > 0 and limits.total != 0 }

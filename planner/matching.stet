@@ -63,7 +63,9 @@ fn Attempt.choose_transfers(edit self) -> List<Transfer> {
     @serve_waiting(:off_route)
   }
 
-  @round.end()
+  transfers = @round.end()
+  for transfer in transfers { @traffic.remove(transfer) }
+  transfers
 }
 
 // The parties take turns, a piece at a time, until none can get any more.
@@ -114,7 +116,7 @@ fn Attempt.serve_by_displacing(edit self, request: Request) -> Bool {
     @round.is_tried[sender] = true
     for slot in 0..@round.sent[sender].size {
       if @round.sent[sender][slot].to == party { continue }
-      displaced = @swap_transfer(slot, wanted)
+      displaced = @swap_transfer(slot, wanted) else continue
       least_urgency = @routes.urgency(displaced.to, displaced.piece)
       if @serve(Request {
         party: displaced.to,
@@ -133,9 +135,17 @@ fn Attempt.serve_by_displacing(edit self, request: Request) -> Bool {
   false
 }
 
-// Puts a transfer in one of its sender's slots, and returns the one that was there.
-fn Attempt.swap_transfer(edit self, slot: Int, transfer: Transfer) -> Transfer {
-  displaced = replace(edit @round.sent[transfer.from][slot], transfer)
+// Puts a transfer in one of its sender's slots, and returns the one that was there. If the groups
+// would have no room for it even so, it returns none and changes nothing.
+fn Attempt.swap_transfer(edit self, slot: Int, transfer: Transfer) -> Transfer? {
+  displaced = @round.sent[transfer.from][slot]
+  @traffic.remove(displaced)
+  if not @traffic.has_room(transfer.from, transfer.to) {
+    @traffic.add(displaced)
+    return none
+  }
+
+  @round.sent[transfer.from][slot] = transfer
   @round.received[displaced.to] -= 1
   @progress.cancel(displaced.to, displaced.piece)
   @update_rarity(displaced.piece)
@@ -145,8 +155,14 @@ fn Attempt.swap_transfer(edit self, slot: Int, transfer: Transfer) -> Transfer {
 
 fn Attempt.book(edit self, transfer: Transfer) {
   @round.received[transfer.to] += 1
+  @traffic.add(transfer)
   @progress.book(transfer.to, transfer.piece)
   @update_rarity(transfer.piece)
+}
+
+// Whether a sender and the groups have room for one more transfer to this receiver.
+inline fn Attempt.can_send(self, from: Int, to: Int) -> Bool {
+  @round.can_send(@network, from) and @traffic.has_room(from, to)
 }
 
 // Narrows the round's `choices` to the pieces that a neighbor has room to send.
@@ -154,7 +170,7 @@ fn Attempt.find_supplied(edit self, party: Int) {
   for edit choices in @round.choices { choices.supplied = 0 }
   for sender in @network.incoming.successors(party) {
     @steps += 1
-    if not @round.can_send(@network, sender) { continue }
+    if not @can_send(sender, party) { continue }
     @steps += @round.choices.size / words_per_step
     var missing = u64(0)
     for edit choices in @round.choices {
@@ -173,7 +189,7 @@ fn Attempt.free_sender(edit self, party: Int, piece: Int) -> Int {
   for offset in 0..senders.size {
     sender = senders[(start + offset) % senders.size]
     @steps += 1
-    if @progress.held.has(sender, piece) and @round.can_send(@network, sender) { return sender }
+    if @progress.held.has(sender, piece) and @can_send(sender, party) { return sender }
   }
 
   panic("a piece that's supplied has a sender")

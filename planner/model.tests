@@ -1,7 +1,7 @@
 // Finds the fewest rounds by trying every set of transfers in every round. It's written from the
 // spec alone, and calls nothing of the package's.
 
-import ../spread { Problem }
+import ../spread { Limits, Problem }
 
 // A party and a piece.
 type Pair = (Int, Int)
@@ -43,7 +43,7 @@ fn possible_rounds(problem: Problem, state: [Pair]) -> List<List<Pass>> {
       for at in 0..rounds.size {
         if rounds[at].any(pass => pass.to == to and pass.piece == piece) { continue }
         longer = rounds[at] + [Pass { from, to, piece }]
-        if fits(problem, longer, from) and fits(problem, longer, to) { rounds.push(longer) }
+        if fits(problem, longer) { rounds.push(longer) }
       }
     }
   }
@@ -58,10 +58,16 @@ fn is_linked(problem: Problem, from: Int, to: Int) -> Bool {
   })
 }
 
-fn fits(problem: Problem, passes: [Pass], party: Int) -> Bool {
-  limits = problem.parties[party].limits
-  sent = passes.count(pass => pass.from == party)
-  received = passes.count(pass => pass.to == party)
+// Whether there's room for the last of these passes, beside the others.
+fn fits(problem: Problem, passes: [Pass]) -> Bool {
+  last = passes[passes.size - 1]
+  [last.from, last.to].all(party => keeps_limits([party], problem.parties[party].limits, passes))
+    and problem.groups.all(group => keeps_limits(group.members, group.limits, passes))
+}
+
+fn keeps_limits(members: [Int], limits: Limits, passes: [Pass]) -> Bool {
+  sent = passes.count(pass => members.has(pass.from) and not members.has(pass.to))
+  received = passes.count(pass => members.has(pass.to) and not members.has(pass.from))
   sent <= limits.sends
     and received <= limits.receives
     and sent + received <= (limits.total else Int.max_value())
@@ -83,8 +89,7 @@ pub fn helpful_pairs(problem: Problem, piece: Int) -> Set<(Int, Int)> {
 
     for to in everyone {
       if path.has(to) or holders.has(to) or not is_linked(problem, from, to) { continue }
-      pass = Pass { from, to, piece }
-      if fits(problem, [pass], from) and fits(problem, [pass], to) { paths.push(path + [to]) }
+      if fits(problem, [Pass { from, to, piece }]) { paths.push(path + [to]) }
     }
   }
 
@@ -100,8 +105,7 @@ pub fn soonest_arrivals(problem: Problem, piece: Int) -> List<Int?> {
       if arrivals[from] != round - 1 { continue }
       for to in 0..arrivals.size {
         if arrivals[to] is not none or not is_linked(problem, from, to) { continue }
-        pass = Pass { from, to, piece }
-        if fits(problem, [pass], from) and fits(problem, [pass], to) { arrivals[to] = round }
+        if fits(problem, [Pass { from, to, piece }]) { arrivals[to] = round }
       }
     }
   }

@@ -82,8 +82,20 @@ pub spec fn is_within_limits(problem: Problem, round: [Transfer]) -> Bool {
   }
 }
 
+pub spec fn is_within_group_limits(problem: Problem, round: [Transfer]) -> Bool {
+  every group in problem.groups {
+    allows(
+      group.limits,
+      round.count(transfer => leaves(group, transfer.from, transfer.to)),
+      round.count(transfer => leaves(group, transfer.to, transfer.from)),
+    )
+  }
+}
+
 pub spec fn keeps_limits(problem: Problem, rounds: [List<Transfer>]) -> Bool {
-  every round in rounds { is_within_limits(problem, round) }
+  every round in rounds {
+    is_within_limits(problem, round) and is_within_group_limits(problem, round)
+  }
 }
 
 // A sender had the piece before the round began.
@@ -175,6 +187,19 @@ pub spec fn is_one_piece_on_a_forest(problem: Problem) -> Bool {
       every need in party.needs { need == piece }
     }
   }) and every parties: List<Int> { not is_cycle(problem, parties) }
+}
+
+// Each group has room for every link at once, in each direction that no group closes.
+pub spec fn has_wide_groups(problem: Problem) -> Bool {
+  forward = problem.links.map(link => Transfer { from: link.from, to: link.to, piece: 0 })
+  back = problem.links
+    .filter(link => not link.is_one_way)
+    .map(link => Transfer { from: link.to, to: link.from, piece: 0 })
+
+  is_within_group_limits(
+    problem,
+    (forward + back).filter(each => is_open(problem, each.from, each.to)),
+  )
 }
 
 pub spec fn is_cycle(problem: Problem, parties: [Int]) -> Bool {

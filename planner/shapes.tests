@@ -1,7 +1,7 @@
 // Problems of familiar shapes, for the other tests.
 
 import random { Rng }
-import ../spread { Limits, Link, Party, Problem }
+import ../spread { Group, Limits, Link, Party, Problem }
 
 pub fn links(pairs: [(Int, Int)]) -> List<Link> { pairs.map(((from, to)) => Link { from, to }) }
 
@@ -69,14 +69,7 @@ pub fn any_problem(edit rng: Rng, party_count: Size, piece_count: Size) -> Probl
 }
 
 pub fn any_parties(edit rng: Rng, party_count: Size, piece_count: Size) -> List<Party> {
-  var parties = List.filled_by(party_count, _ => Party {
-    limits: Limits {
-      sends: any_limit(edit rng),
-      receives: any_limit(edit rng),
-      total: if rng.chance(0.3) { any_limit(edit rng) } else { none },
-    },
-  })
-
+  var parties = List.filled_by(party_count, _ => Party { limits: any_limits(edit rng) })
   for index in 0..piece_count {
     piece = 10 * index - 10
     for _ in 0..rng.between(1, 3) { parties[rng.below(party_count)].holds.push(piece) }
@@ -87,6 +80,27 @@ pub fn any_parties(edit rng: Rng, party_count: Size, piece_count: Size) -> List<
   }
 
   parties
+}
+
+// A few groups that nest and overlap by chance, with odd limits and repeated members.
+pub fn any_groups(edit rng: Rng, party_count: Size) -> List<Group> {
+  List.filled_by(rng.between(1, 4), _ => Group {
+    members: List.filled_by(rng.between(1, party_count + 1), _ => Int(rng.below(party_count))),
+    limits: any_limits(edit rng),
+  })
+}
+
+pub fn any_grouped_problem(edit rng: Rng, party_count: Size, piece_count: Size) -> Problem {
+  problem = any_problem(edit rng, party_count, piece_count)
+  Problem { ..problem, groups: any_groups(edit rng, party_count) }
+}
+
+fn any_limits(edit rng: Rng) -> Limits {
+  Limits {
+    sends: any_limit(edit rng),
+    receives: any_limit(edit rng),
+    total: if rng.chance(0.3) { any_limit(edit rng) } else { none },
+  }
 }
 
 fn any_limit(edit rng: Rng) -> Size {
