@@ -6,6 +6,7 @@ pub module
 
 import ./planner/bounds
 import ./planner/checks
+import ./planner/crossings
 import ./planner/network { Network }
 import ./planner/rules
 import ./planner/search { search }
@@ -129,7 +130,7 @@ fn schedule(network: Network, options: Options) -> (List<List<Transfer>>, Int) {
     return (shortest, shortest.size)
   }
 
-  lower_bound = on_tree?.size else bounds.lower_bound(network)
+  lower_bound = max(on_tree?.size else bounds.lower_bound(network), crossings.lower_bound(network))
   (search(network, lower_bound, options), lower_bound)
 }
 

@@ -1,5 +1,5 @@
 import random
-import ./planner/model { fewest_rounds, soonest_arrivals }
+import ./planner/model { fewest_rounds, pieces_to_cross, soonest_arrivals }
 import ./planner/shapes {
   any_grouped_problem, any_problem, broadcast, chain, complete, delivery, line, links, one_piece,
   one_way, star,
@@ -241,7 +241,7 @@ test "a group's limit for both directions together is kept" {
     groups: [Group { members: [0, 1], limits: Limits { total } }],
   })
 
-  expect found.rounds.size == rounds
+  expect found.rounds.size == rounds and found.lower_bound == rounds
 }
 
 test "a transfer counts against every group that it enters, whether they overlap or nest" {
@@ -256,7 +256,7 @@ test "a transfer counts against every group that it enters, whether they overlap
   limits = Limits { receives: 2 }
   groups = [Group { members: [1, 2], limits }, Group { members: [3, 4], limits }] + added
   found = plan(Problem { parties, links: star(5), groups })
-  expect found.rounds.size == rounds
+  expect found.rounds.size == rounds and found.lower_bound == rounds
 }
 
 test "a plan with groups keeps every rule" (seed: u32) {
@@ -273,6 +273,37 @@ test "with groups too, the fewest rounds lie between a plan's bound and its leng
   problem = any_grouped_problem(edit rng, party_count, piece_count)
   found = plan(problem)
   expect found.lower_bound <= fewest_rounds(problem) <= found.rounds.size
+}
+
+// The claims would allow a bound of 0.
+test "the bound is at least what each uplink has to carry" (seed: u32) {
+  var rng = random.new(seed)
+  (party_count, piece_count) = (rng.between(2, 12), rng.between(1, 30))
+  problem = any_grouped_problem(edit rng, party_count, piece_count)
+  bound = i128(plan(problem, Options { retries: 0 }).lower_bound)
+  for group in problem.groups {
+    (entering, leaving) = pieces_to_cross(problem, group.members)
+    expect entering <= bound * group.limits.receives and leaving <= bound * group.limits.sends
+    if group.limits.total is some(total) { expect entering + leaving <= bound * total }
+  }
+}
+
+test "groups that close nothing never lower the bound" (seed: u32) {
+  var rng = random.new(seed)
+  (party_count, piece_count) = (rng.between(2, 40), rng.between(1, 3))
+  var problem = any_grouped_problem(edit rng, party_count, piece_count)
+  problem.groups.retain(group => {
+    group.limits.sends > 0 and group.limits.receives > 0 and group.limits.total != 0
+  })
+
+  // A tree's bound is found in another way, and is the harder one to reach.
+  if rng.chance(0.5) {
+    problem.links = List.filled_by(party_count - 1, i => Link { from: i + 1, to: rng.below(i + 1) })
+  }
+
+  options = Options { retries: 0 }
+  expect plan(problem, options).lower_bound
+    >= plan(Problem { ..problem, groups: [] }, options).lower_bound
 }
 
 test "repeated members, and groups of nobody or everybody, don't change a plan" (seed: u32) {

@@ -112,3 +112,25 @@ pub fn soonest_arrivals(problem: Problem, piece: Int) -> List<Int?> {
 
   arrivals
 }
+
+// How many pieces must enter a group, and how many must leave it.
+pub fn pieces_to_cross(problem: Problem, members: [Int]) -> (Int, Int) {
+  var entering = 0, leaving = 0
+  for piece in Set.of(problem.parties.flat_map(party => party.needs)) {
+    var holders = List<Int>(), needers = List<Int>()
+    for party, arrival in soonest_arrivals(problem, piece) {
+      if arrival == 0 { holders.push(party) }
+      if arrival is not none and problem.parties[party].needs.has(piece) { needers.push(party) }
+    }
+
+    if not holders.any(party => members.has(party)) and needers.any(party => members.has(party)) {
+      entering += 1
+    }
+
+    if holders.all(party => members.has(party)) and not needers.all(party => members.has(party)) {
+      leaving += 1
+    }
+  }
+
+  (entering, leaving)
+}
