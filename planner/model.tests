@@ -73,18 +73,21 @@ fn keeps_limits(members: [Int], limits: Limits, passes: [Pass]) -> Bool {
     and sent + received <= (limits.total else Int.max_value())
 }
 
-// The pairs of parties that some schedule passes a piece between, on its way to a need. It follows
-// every path from a holder that visits nobody twice.
+// The pairs of parties that some schedule passes a piece between, on its way to a need.
 pub fn helpful_pairs(problem: Problem, piece: Int) -> Set<(Int, Int)> {
+  Set.of(helpful_ways(problem, piece).map(((from, to)) => (min(from, to), max(from, to))))
+}
+
+// The same pairs, each with its sender first. It follows every path from a holder that visits
+// nobody twice.
+pub fn helpful_ways(problem: Problem, piece: Int) -> Set<(Int, Int)> {
   everyone = List.filled_by(problem.parties.size, party => Int(party))
   holders = everyone.filter(party => problem.parties[party].holds.has(piece))
-  var paths = holders.map(holder => List.filled(1, holder)), pairs = Set<(Int, Int)>()
+  var paths = holders.map(holder => List.filled(1, holder)), ways = Set<(Int, Int)>()
   while paths.pop() is some(path) {
     from = path[path.size - 1]
     if problem.parties[from].needs.has(piece) {
-      for at in 1..path.size {
-        pairs.add((min(path[at - 1], path[at]), max(path[at - 1], path[at])))
-      }
+      for at in 1..path.size { ways.add((path[at - 1], path[at])) }
     }
 
     for to in everyone {
@@ -93,7 +96,7 @@ pub fn helpful_pairs(problem: Problem, piece: Int) -> Set<(Int, Int)> {
     }
   }
 
-  pairs
+  ways
 }
 
 // The round in which each party would get a piece if everybody could serve all their neighbors at

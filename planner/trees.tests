@@ -1,9 +1,10 @@
 import random { Rng }
 import ../spread { Limits, Link, Options, Problem }
 import ./checks
-import ./model { fewest_rounds, helpful_pairs }
+import ./model { fewest_rounds, helpful_pairs, helpful_ways }
 import ./shapes {
-  any_parties, broadcast, chain, complete, delivery, line, links, one_piece, one_way, star,
+  any_groups, any_parties, broadcast, chain, complete, delivery, line, links, one_piece, one_way,
+  star,
 }
 
 fn length(problem: Problem) -> Int? { (try solve(Network.of(problem))).size }
@@ -169,6 +170,38 @@ test "no number of cycles that can't help costs a round, or the bound" (seed: u3
     found = spread.plan(problem, Options { retries: 0, seed })
     expect found.rounds.size == fewest and found.lower_bound == fewest
     expect fewest == 0 or length(problem) == fewest
+  }
+}
+
+test "groups with just enough room for the links that could help leave a tree exact" (seed: u32) {
+  var rng = random.new(seed)
+  for _ in 0..10 {
+    party_count = rng.between(3, 20)
+    var problem = any_tree(edit rng, party_count)
+    for edit party in problem.parties { party.needs.retain(_ => rng.chance(0.5)) }
+    for _ in 0..rng.below(3) {
+      problem.links.push(Link { from: rng.below(party_count), to: rng.below(party_count) })
+    }
+
+    // Some of these close an edge, which may break a cycle.
+    problem.groups = any_groups(edit rng, party_count)
+    (pairs, ways) = (helpful_pairs(problem, -10), helpful_ways(problem, -10))
+    if has_cycle(party_count, pairs) { continue }
+
+    for edit group in problem.groups {
+      members = Set.of(group.members)
+      group.limits = Limits {
+        sends: ways.count(((from, to)) => members.has(from) and not members.has(to)),
+        receives: ways.count(((from, to)) => members.has(to) and not members.has(from)),
+        total: pairs.count(((one, other)) => members.has(one) != members.has(other)),
+      }
+    }
+
+    // With just the ways that could help, and no groups, `plan` claims the fewest rounds.
+    fewest =
+      spread.plan(Problem { parties: problem.parties, links: one_way(ways.keys()) }).rounds.size
+    found = spread.plan(problem, Options { retries: 0, seed })
+    expect found.rounds.size == fewest and found.lower_bound == fewest
   }
 }
 
