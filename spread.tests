@@ -2,7 +2,7 @@ import random
 import ./planner/model { fewest_rounds, pieces_to_cross, soonest_arrivals }
 import ./planner/shapes {
   any_grouped_problem, any_problem, broadcast, chain, complete, delivery, line, links, one_piece,
-  one_way, star,
+  one_way, runs, star,
 }
 
 test "a plan uses the caller's numbers, and names what can't be reached" {
@@ -257,6 +257,16 @@ test "a transfer counts against every group that it enters, whether they overlap
   groups = [Group { members: [1, 2], limits }, Group { members: [3, 4], limits }] + added
   found = plan(Problem { parties, links: star(5), groups })
   expect found.rounds.size == rounds and found.lower_bound == rounds
+}
+
+test "40 pieces reach 10 racks through their narrow uplinks, in one site or two" {
+  (groups, most_rounds) = each(
+    (runs(200, 20), 60),
+    (runs(200, 20, Limits { sends: 2, receives: 2 }) + runs(200, 100), 64),
+  )
+
+  found = plan(Problem { ..broadcast(200, complete(200), 40), groups })
+  expect found.rounds.size <= most_rounds and found.lower_bound >= 47
 }
 
 test "a plan with groups keeps every rule" (seed: u32) {

@@ -6,9 +6,10 @@ part matching
 import random { Rng }
 import ../spread { Transfer }
 import ./network { Network }
-import ./piece_table { each_piece }
+import ./piece_table { bit, each_piece }
 import ./progress { Progress }
 import ./routes { Routes }
+import ./stocks { Stocks }
 import ./traffic { Traffic }
 
 // What an attempt favors. Each number weighs something that's measured in rounds.
@@ -29,6 +30,11 @@ pub data Style {
   merges_routes: Bool = false,
   // Whether receivers move to other senders to make room. The fullest round isn't always the best.
   displaces: Bool = true,
+  // Pieces that are rare in the receiver's groups, or that few groups have.
+  group_rarity: F64 = 1.0,
+  // Whether the pieces that have to cross a group's edge do so before the others take their
+  // senders.
+  crosses_first: Bool = true,
 }
 
 // Redrawing every route in every round would swamp a large problem. So each round earns as many
@@ -44,6 +50,7 @@ pub type Attempt {
   rounds: List<List<Transfer>>,
   round: Round,
   traffic: Traffic,
+  stocks: Stocks,
   // For each piece, how many more times its copies have to double.
   rarity: List<F64>,
   // The parties that may have something to receive, so that a round needn't look at the others.
@@ -72,17 +79,24 @@ pub fn Attempt.new(network: Network, take start: Progress, style: Style, seed: u
     rounds: [],
     round: Round.new(party_count),
     traffic: Traffic.new(network.groups),
+    stocks: Stocks.new(network),
     rarity: List.filled(network.pieces.size, 0.0),
     is_waiting: List.filled(party_count, false),
     priority: List.filled(party_count, none),
     is_stale: List.filled(network.pieces.size, false),
+    // Taking stock goes through each group's members for each piece.
+    steps: network.pieces.size * network.groups.uplinks.sum(uplink => uplink.members.size),
   }
 }
 
 // Begins with these rounds of another schedule.
 pub fn Attempt.follow(edit self, rounds: [List<Transfer>]) {
   for transfers in rounds {
-    for transfer in transfers { @progress.book(transfer.to, transfer.piece) }
+    for transfer in transfers {
+      @progress.book(transfer.to, transfer.piece)
+      @update_stocks(transfer, 1)
+    }
+
     @end_round(transfers)
   }
 }
@@ -146,6 +160,19 @@ fn Attempt.update_rarity(edit self, piece: Int) {
   @rarity[piece] = (F64(copies + @progress.needs_of_piece[piece]) / F64(copies)).log2()
 }
 
+// `change` is 1 for a transfer that's booked, and -1 for one that's canceled.
+inline fn Attempt.update_stocks(edit self, transfer: Transfer, change: Int) {
+  if @network.groups.is_empty() { return }
+  needs = if @progress.needed.has(transfer.to, transfer.piece) { -change } else { 0 }
+  @stocks.count(transfer.to, transfer.piece, change, needs)
+  @count_lane_steps(transfer.from, transfer.to)
+}
+
+// Finding the lanes between two parties goes through the groups of both.
+inline fn Attempt.count_lane_steps(edit self, from: Int, to: Int) {
+  @steps += @network.groups.of_party[from].size + @network.groups.of_party[to].size
+}
+
 // Puts the waiting parties in order of priority, and drops those with nothing to receive.
 fn Attempt.rank_waiting(edit self) {
   var ranked = List<(F64, Int)>()
@@ -171,8 +198,9 @@ fn Attempt.find_priority(edit self, party: Int) -> F64? {
   best.score + @style.backlog * backlog + @style.strength * F64(1 + room.sends).log2()
 }
 
-// Which of a party's open pieces to consider.
-type Scope = on_route | off_route | either
+// Which of a party's open pieces to consider. `due` is those on route that have to cross a group's
+// edge, as stocks.stet defines it.
+type Scope = on_route | off_route | either | due
 
 // Sets the round's `choices` to the pieces that a party could receive, and says if there are any.
 fn Attempt.list_choices(edit self, party: Int, scope: Scope) -> ignorable Bool {
@@ -184,6 +212,7 @@ fn Attempt.list_choices(edit self, party: Int, scope: Scope) -> ignorable Bool {
       :on_route => open & on_route
       :off_route => open & ~on_route
       :either => open
+      :due => open & on_route & @stocks.due_for(party, index)
     }
 
     if word != 0 {
@@ -197,17 +226,25 @@ fn Attempt.list_choices(edit self, party: Int, scope: Scope) -> ignorable Bool {
 
 data Choice { piece: Int, score: F64 }
 
-// The best of the round's `choices` that are supplied, and urgent enough.
-fn Attempt.best_choice(edit self, party: Int, least_urgency: Int) -> Choice? {
+// The best of the round's `choices` that are supplied, and urgent enough. Without a scope the
+// groups are left out of the score, so that it can be compared with that of a party in fewer.
+fn Attempt.best_choice(edit self, party: Int, least_urgency: Int, scope: Scope? = none) -> Choice? {
+  weighs_groups = scope is not none and not @network.groups.is_empty()
   var best: Choice? = none
   for choices in @round.choices {
     @steps += choices.supplied.count_ones()
     each_piece(choices.index, choices.supplied, piece => {
       urgency = @routes.urgency(party, piece)
       if urgency < least_urgency { return }
-      score = @style.distance * F64(urgency)
+      var score = @style.distance * F64(urgency)
         + @style.rarity * @rarity[piece]
         + @style.noise * @rng.float()
+
+      if weighs_groups {
+        among_groups = if scope == :due { @stocks.rarity_among_groups(piece) } else { 0.0 }
+        score += @style.group_rarity * (@stocks.rarity_near(party, piece) + among_groups)
+        @steps += @network.groups.of_party[party].size
+      }
 
       if best is some(other) and other.score >= score { return }
       best = Choice { piece, score }

@@ -7,7 +7,7 @@ import ./network { Network, Piece }
 // The rounds that the busiest uplink needs.
 pub fn lower_bound(network: Network) -> Int {
   groups = network.groups
-  if groups.uplinks.is_empty() { return 0 }
+  if groups.is_empty() { return 0 }
 
   var entering = List.filled(groups.uplinks.size, 0), leaving = List.filled(groups.uplinks.size, 0)
   for piece in network.pieces {

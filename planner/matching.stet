@@ -56,6 +56,7 @@ fn Round.end(edit self) -> List<Transfer> {
 }
 
 fn Attempt.choose_transfers(edit self) -> List<Transfer> {
+  if @style.crosses_first and not @network.groups.is_empty() { @serve_first(:due) }
   if @style.recruits_helpers {
     @serve_waiting(:either)
   } else {
@@ -66,6 +67,12 @@ fn Attempt.choose_transfers(edit self) -> List<Transfer> {
   transfers = @round.end()
   for transfer in transfers { @traffic.remove(transfer) }
   transfers
+}
+
+// Serves a scope that matters more than the rest, so its receivers aren't moved for later ones.
+fn Attempt.serve_first(edit self, scope: Scope) {
+  @serve_waiting(scope)
+  for sender in @round.senders { @round.is_tried[sender] = true }
 }
 
 // The parties take turns, a piece at a time, until none can get any more.
@@ -86,12 +93,14 @@ data Request { party: Int, scope: Scope, least_urgency: Int = 0, depth: Int = 0 
 fn Attempt.serve(edit self, request: Request) -> Bool {
   party = request.party
   if not @list_choices(party, request.scope) { return false }
-  @find_supplied(party)
+  @find_supplied(party, request.scope)
 
   // allow(may-not-terminate): each level adds to `depth`, which stops at `longest_chain`.
-  choice = @best_choice(party, request.least_urgency) else return @serve_by_displacing(request)
+  choice = @best_choice(party, request.least_urgency, request.scope)
+    else return @serve_by_displacing(request)
 
-  transfer = Transfer { from: @free_sender(party, choice.piece), to: party, piece: choice.piece }
+  from = @free_sender(party, choice.piece, request.scope)
+  transfer = Transfer { from, to: party, piece: choice.piece }
   if @round.sent[transfer.from].is_empty() { @round.senders.push(transfer.from) }
   @round.sent[transfer.from].push(transfer)
   @book(transfer)
@@ -107,11 +116,13 @@ fn Attempt.serve_by_displacing(edit self, request: Request) -> Bool {
     @steps += 1
     if @round.sent[sender].is_empty() or @round.is_tried[sender] { continue }
     @list_choices(party, request.scope)
-    for edit choices in @round.choices {
-      choices.supplied &= @progress.held.word(sender, choices.index)
+    for at in 0..@round.choices.size {
+      choices = @round.choices[at]
+      @round.choices[at].supplied =
+        @sendable(sender, party, request.scope, choices.index, choices.pieces)
     }
 
-    choice = @best_choice(party, request.least_urgency) else continue
+    choice = @best_choice(party, request.least_urgency, request.scope) else continue
     wanted = Transfer { from: sender, to: party, piece: choice.piece }
     @round.is_tried[sender] = true
     for slot in 0..@round.sent[sender].size {
@@ -120,7 +131,7 @@ fn Attempt.serve_by_displacing(edit self, request: Request) -> Bool {
       least_urgency = @routes.urgency(displaced.to, displaced.piece)
       if @serve(Request {
         party: displaced.to,
-        scope: :either,
+        scope: if request.scope is :due { :due } else { :either },
         least_urgency,
         depth: request.depth + 1,
       }) {
@@ -140,7 +151,7 @@ fn Attempt.serve_by_displacing(edit self, request: Request) -> Bool {
 fn Attempt.swap_transfer(edit self, slot: Int, transfer: Transfer) -> Transfer? {
   displaced = @round.sent[transfer.from][slot]
   @traffic.remove(displaced)
-  if not @traffic.has_room(transfer.from, transfer.to) {
+  if not @groups_have_room(transfer.from, transfer.to) {
     @traffic.add(displaced)
     return none
   }
@@ -149,6 +160,7 @@ fn Attempt.swap_transfer(edit self, slot: Int, transfer: Transfer) -> Transfer? 
   @round.received[displaced.to] -= 1
   @progress.cancel(displaced.to, displaced.piece)
   @update_rarity(displaced.piece)
+  @update_stocks(displaced, -1)
   @book(transfer)
   displaced
 }
@@ -158,39 +170,73 @@ fn Attempt.book(edit self, transfer: Transfer) {
   @traffic.add(transfer)
   @progress.book(transfer.to, transfer.piece)
   @update_rarity(transfer.piece)
+  @update_stocks(transfer, 1)
 }
 
 // Whether a sender and the groups have room for one more transfer to this receiver.
-inline fn Attempt.can_send(self, from: Int, to: Int) -> Bool {
-  @round.can_send(@network, from) and @traffic.has_room(from, to)
+inline fn Attempt.can_send(edit self, from: Int, to: Int) -> Bool {
+  @round.can_send(@network, from) and @groups_have_room(from, to)
+}
+
+inline fn Attempt.groups_have_room(edit self, from: Int, to: Int) -> Bool {
+  if @network.groups.is_empty() { return true }
+  @count_lane_steps(from, to)
+  @traffic.has_room(from, to)
+}
+
+// Those of a word's pieces that a sender holds, and that the scope lets it send to this receiver.
+inline fn Attempt.sendable(
+  edit self,
+  from: Int,
+  to: Int,
+  scope: Scope,
+  index: Int,
+  pieces: u64,
+) -> u64 {
+  held = pieces & @progress.held.word(from, index)
+  if scope is not :due or held == 0 { return held }
+  @count_lane_steps(from, to)
+  held & @stocks.due_between(from, to, index)
 }
 
 // Narrows the round's `choices` to the pieces that a neighbor has room to send.
-fn Attempt.find_supplied(edit self, party: Int) {
+fn Attempt.find_supplied(edit self, party: Int, scope: Scope = :either) {
   for edit choices in @round.choices { choices.supplied = 0 }
   for sender in @network.incoming.successors(party) {
     @steps += 1
     if not @can_send(sender, party) { continue }
     @steps += @round.choices.size / words_per_step
     var missing = u64(0)
-    for edit choices in @round.choices {
-      choices.supplied |= choices.pieces & @progress.held.word(sender, choices.index)
-      missing |= choices.pieces ^ choices.supplied
+    for at in 0..@round.choices.size {
+      choices = @round.choices[at]
+      wanted = choices.pieces ^ choices.supplied
+      found = @sendable(sender, party, scope, choices.index, wanted)
+      @round.choices[at].supplied |= found
+      missing |= wanted ^ found
     }
 
     if missing == 0 { return }
   }
 }
 
-// Picks at random among the neighbors that hold a piece and have room to send it.
-fn Attempt.free_sender(edit self, party: Int, piece: Int) -> Int {
+// Picks at random among the neighbors that have room to send a piece, and take the fewest lanes.
+fn Attempt.free_sender(edit self, party: Int, piece: Int, scope: Scope) -> Int {
   senders = @network.incoming.successors(party)
   start = @rng.below(senders.size)
+  var best: Int? = none, fewest_lanes = Int.max_value()
   for offset in 0..senders.size {
     sender = senders[(start + offset) % senders.size]
     @steps += 1
-    if @progress.held.has(sender, piece) and @can_send(sender, party) { return sender }
+    if @sendable(sender, party, scope, piece >> 6, bit(piece)) == 0
+        or not @can_send(sender, party) {
+      continue
+    }
+
+    var lanes = 0
+    @network.groups.each_lane(sender, party, _ => { lanes += 1 })
+    if lanes == 0 { return sender }
+    if lanes < fewest_lanes { (best, fewest_lanes) = (Int(sender), lanes) }
   }
 
-  panic("a piece that's supplied has a sender")
+  best else panic("a piece that's supplied has a sender")
 }

@@ -24,6 +24,10 @@ pub inline fn PieceTable.remove(edit self, party: Int, piece: Int) {
   @words[party * @width + (piece >> 6)] &= ~bit(piece)
 }
 
+pub inline fn PieceTable.set(edit self, party: Int, piece: Int, is_in: Bool) {
+  if is_in { @add(party, piece) } else { @remove(party, piece) }
+}
+
 // Visits the pieces of a row's word at `index`.
 pub inline fn each_piece(index: Int, word: u64, visit: fn(Int)) {
   var rest = word
@@ -33,4 +37,5 @@ pub inline fn each_piece(index: Int, word: u64, visit: fn(Int)) {
   }
 }
 
-inline fn bit(piece: Int) -> u64 { u64(1) << (piece & 63) }
+// A piece's place in its word.
+pub inline fn bit(piece: Int) -> u64 { u64(1) << (piece & 63) }

@@ -16,7 +16,8 @@ pub fn search(network: Network, lower_bound: Int, options: Options) -> List<List
 
   for _ in 0..options.retries {
     if best.size <= lower_bound or steps >= options.steps { break }
-    style = vary(best_style, edit rng)
+    var style = vary(best_style, edit rng)
+    if not network.groups.is_empty() { style = vary_for_groups(style, edit rng) }
     kept = if rng.chance(0.4) { 0 } else { rng.below(best.size) }
     var attempt = Attempt.new(network, start, style, rng.next())
     attempt.follow(best[..kept])
@@ -47,6 +48,13 @@ fn vary(style: Style, edit rng: Rng) -> Style {
   if rng.chance(0.5) { varied.recruits_helpers = rng.chance(0.3) }
   if rng.chance(0.5) { varied.merges_routes = rng.chance(0.5) }
   if rng.chance(0.5) { varied.displaces = rng.chance(0.8) }
+  varied
+}
+
+fn vary_for_groups(style: Style, edit rng: Rng) -> Style {
+  var varied = style
+  if rng.chance(0.5) { varied.group_rarity = any_weight(edit rng) }
+  if rng.chance(0.5) { varied.crosses_first = rng.chance(0.8) }
   varied
 }
 

@@ -57,6 +57,12 @@ pub fn complete(size: Size) -> List<Link> {
   all
 }
 
+// A group for each run of this many parties.
+pub fn runs(party_count: Size, size: Size, limits: Limits = Limits {}) -> List<Group> {
+  parties = List.filled_by(party_count, party => Int(party))
+  parties.chunks(size).map(members => Group { members: copy members, limits })
+}
+
 // Any small problem, with odd limits, one-way links, repeats and needs that can't be met.
 pub fn any_problem(edit rng: Rng, party_count: Size, piece_count: Size) -> Problem {
   var all = List<Link>()

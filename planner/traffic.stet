@@ -17,7 +17,7 @@ pub inline fn Traffic.is_full(self, lane: Lane) -> Bool {
 
 // Whether the groups have room for one more transfer between these parties.
 pub inline fn Traffic.has_room(self, from: Int, to: Int) -> Bool {
-  @loads.is_empty() or @groups.find_lane(from, to, lane => @is_full(lane)) is none
+  @groups.find_lane(from, to, lane => @is_full(lane)) is none
 }
 
 pub fn Traffic.add(edit self, transfer: Transfer) {

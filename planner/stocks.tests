@@ -1,0 +1,38 @@
+import random
+import ../spread { Group, Problem }
+import ./shapes { any_grouped_problem, broadcast, complete, runs }
+
+test "a piece is due on a lane until it has crossed, and again if that's canceled" {
+  network = Network.of(Problem { ..broadcast(6, complete(6)), groups: runs(6, 2) })
+  var stocks = Stocks.new(network)
+  expect stocks.due_between(0, 1, 0) == 0 and stocks.due_between(0, 2, 0) == 1
+
+  stocks.count(2, 0, copies: 1, needs: -1)
+  expect stocks.due_for(3, 0) == 0 and stocks.due_between(0, 3, 0) == 0
+  expect stocks.due_for(4, 0) == 1 and stocks.due_between(2, 4, 0) == 1
+
+  stocks.count(2, 0, copies: -1, needs: 1)
+  expect stocks.due_for(3, 0) == 1 and stocks.due_between(0, 3, 0) == 1
+}
+
+test "a rack gets a piece from its own site, while the site waits for others" {
+  groups = runs(6, 2) + [Group { members: [2, 3, 4, 5] }]
+  network = Network.of(Problem { ..broadcast(6, complete(6), 2), groups })
+  var stocks = Stocks.new(network)
+  stocks.count(2, 0, copies: 1, needs: -1)
+  expect stocks.due_between(0, 4, 0) == 0b10 and stocks.due_between(2, 4, 0) == 0b11
+}
+
+test "at first, the pieces that are due are those that the lower bound counts" (seed: u32) {
+  var rng = random.new(seed)
+  network = Network.of(any_grouped_problem(edit rng, 8, 5))
+  stocks = Stocks.new(network)
+  for index, piece in network.pieces {
+    entered = crossings.groups_to_enter(network.groups, piece)
+    left = crossings.groups_to_leave(network.groups, piece)
+    for group in 0..network.groups.uplinks.size {
+      expect stocks.due.has(lane_into(group), index) == entered.has(group)
+      expect stocks.due.has(lane_out_of(group), index) == left.has(group)
+    }
+  }
+}
