@@ -35,6 +35,8 @@ pub data Style {
   // Whether the pieces that have to cross a group's edge do so before the others take their
   // senders.
   crosses_first: Bool = true,
+  // Whether a group gets a second copy of a piece before its first is sent out again and again.
+  keeps_a_copy: Bool = true,
 }
 
 // Redrawing every route in every round would swamp a large problem. So each round earns as many
@@ -128,6 +130,7 @@ fn Attempt.end_round(edit self, take transfers: List<Transfer>) {
   var woken = List<Int>()
   for transfer in transfers {
     @progress.deliver(@network, transfer.to, transfer.piece, party => woken.push(party))
+    if not @network.groups.is_empty() { @stocks.note_departure(transfer) }
     @priority[transfer.to] = none
     @steps += 1 + @network.outgoing.successors(transfer.to).size
     if not replace(edit @is_stale[transfer.piece], true) { @stale.push_back(transfer.piece) }
@@ -198,9 +201,11 @@ fn Attempt.find_priority(edit self, party: Int) -> F64? {
   best.score + @style.backlog * backlog + @style.strength * F64(1 + room.sends).log2()
 }
 
-// Which of a party's open pieces to consider. `due` is those on route that have to cross a group's
-// edge, as stocks.stet defines it.
-type Scope = on_route | off_route | either | due
+// Which of a party's open pieces to consider. The last two are of those on route, and stocks.stet
+// defines them.
+type Scope = on_route | off_route | either | due | overdue
+
+inline fn Scope.is_for_groups(self) -> Bool { self is :due | :overdue }
 
 // Sets the round's `choices` to the pieces that a party could receive, and says if there are any.
 fn Attempt.list_choices(edit self, party: Int, scope: Scope) -> ignorable Bool {
@@ -209,10 +214,9 @@ fn Attempt.list_choices(edit self, party: Int, scope: Scope) -> ignorable Bool {
     open = @progress.open(party, index)
     on_route = @routes.on_route.word(party, index)
     word = match scope {
-      :on_route => open & on_route
+      :on_route | :due | :overdue => open & on_route
       :off_route => open & ~on_route
       :either => open
-      :due => open & on_route & @stocks.due_for(party, index)
     }
 
     if word != 0 {
@@ -221,7 +225,24 @@ fn Attempt.list_choices(edit self, party: Int, scope: Scope) -> ignorable Bool {
   }
 
   @steps += @progress.held.width
+  if scope.is_for_groups() { @narrow_choices(party, scope) }
   not @round.choices.is_empty()
+}
+
+// Keeps just the round's `choices` that are due for a party, or overdue.
+fn Attempt.narrow_choices(edit self, party: Int, scope: Scope) {
+  @steps += @round.choices.size * @network.groups.of_party[party].size
+  for edit choices in @round.choices {
+    choices.pieces &= if scope is :due {
+      @stocks.due_for(party, choices.index, @traffic)
+    } else {
+      @stocks.overdue_for(party, choices.index)
+    }
+
+    choices.supplied = choices.pieces
+  }
+
+  @round.choices.retain(choices => choices.pieces != 0)
 }
 
 data Choice { piece: Int, score: F64 }
@@ -229,22 +250,35 @@ data Choice { piece: Int, score: F64 }
 // The best of the round's `choices` that are supplied, and urgent enough. Without a scope the
 // groups are left out of the score, so that it can be compared with that of a party in fewer.
 fn Attempt.best_choice(edit self, party: Int, least_urgency: Int, scope: Scope? = none) -> Choice? {
-  weighs_groups = scope is not none and not @network.groups.is_empty()
+  if scope is none or @network.groups.is_empty() {
+    return @best_with(party, least_urgency, (_, _) => 0.0)
+  }
+
+  @steps += @network.groups.of_party[party].size
+    * @round.choices.sum(each => each.supplied.count_ones())
+  weight = @style.group_rarity
+  @best_with(party, least_urgency, (stocks, piece) => {
+    among_groups = if scope == :due { stocks.rarity_among_groups(piece) } else { 0.0 }
+    weight * (stocks.rarity_near(party, piece) + among_groups)
+  })
+}
+
+inline fn Attempt.best_with(
+  edit self,
+  party: Int,
+  least_urgency: Int,
+  bonus: fn(Stocks, Int) -> F64,
+) -> Choice? {
   var best: Choice? = none
   for choices in @round.choices {
     @steps += choices.supplied.count_ones()
     each_piece(choices.index, choices.supplied, piece => {
       urgency = @routes.urgency(party, piece)
       if urgency < least_urgency { return }
-      var score = @style.distance * F64(urgency)
+      score = @style.distance * F64(urgency)
         + @style.rarity * @rarity[piece]
         + @style.noise * @rng.float()
-
-      if weighs_groups {
-        among_groups = if scope == :due { @stocks.rarity_among_groups(piece) } else { 0.0 }
-        score += @style.group_rarity * (@stocks.rarity_near(party, piece) + among_groups)
-        @steps += @network.groups.of_party[party].size
-      }
+        + bonus(@stocks, piece)
 
       if best is some(other) and other.score >= score { return }
       best = Choice { piece, score }

@@ -1,5 +1,5 @@
 import ../spread { Limits, Link, Party, Problem }
-import ./shapes { broadcast, complete, delivery, line, links, star }
+import ./shapes { broadcast, complete, delivery, line, links, runs, star }
 
 fn rounds_of(problem: Problem, style: Style = Style {}) -> List<List<Transfer>> {
   network = Network.of(problem)
@@ -59,6 +59,13 @@ test "receivers move to other senders, so that everyone is served at once" {
   })
 
   expect rounds_of(Problem { parties, links: line(40) }).size == 1
+}
+
+test "a source serves its own rack too, if nothing can come back in" {
+  var problem = Problem { ..broadcast(8, complete(8), 30), groups: runs(8, 4) }
+  problem.groups[0].limits.receives = 0
+  expect rounds_of(problem).size <= 38  // The bound is 32, and would leave nobody in the rack idle.
+  expect rounds_of(problem, Style { keeps_a_copy: false }).size >= 2 * 30
 }
 
 test "an attempt carries on from the rounds that it's given, and gives up at its limit" {

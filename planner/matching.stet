@@ -56,7 +56,11 @@ fn Round.end(edit self) -> List<Transfer> {
 }
 
 fn Attempt.choose_transfers(edit self) -> List<Transfer> {
-  if @style.crosses_first and not @network.groups.is_empty() { @serve_first(:due) }
+  if not @network.groups.is_empty() {
+    if @style.keeps_a_copy { @serve_first(:overdue) }
+    if @style.crosses_first { @serve_first(:due) }
+  }
+
   if @style.recruits_helpers {
     @serve_waiting(:either)
   } else {
@@ -115,23 +119,27 @@ fn Attempt.serve_by_displacing(edit self, request: Request) -> Bool {
   for sender in @network.incoming.successors(party) {
     @steps += 1
     if @round.sent[sender].is_empty() or @round.is_tried[sender] { continue }
-    @list_choices(party, request.scope)
-    for at in 0..@round.choices.size {
-      choices = @round.choices[at]
-      @round.choices[at].supplied =
-        @sendable(sender, party, request.scope, choices.index, choices.pieces)
+    if every slot in 0..@round.sent[sender].size { not @could_redirect(sender, slot, party) } {
+      continue
     }
+
+    @list_choices(party, request.scope)
+    for edit choices in @round.choices { choices.supplied = 0 }
+    @supply(sender, party, request.scope)
 
     choice = @best_choice(party, request.least_urgency, request.scope) else continue
     wanted = Transfer { from: sender, to: party, piece: choice.piece }
     @round.is_tried[sender] = true
     for slot in 0..@round.sent[sender].size {
-      if @round.sent[sender][slot].to == party { continue }
-      displaced = @swap_transfer(slot, wanted) else continue
+      if @round.sent[sender][slot].to == party or not @could_redirect(sender, slot, party) {
+        continue
+      }
+
+      displaced = @swap_transfer(slot, wanted)
       least_urgency = @routes.urgency(displaced.to, displaced.piece)
       if @serve(Request {
         party: displaced.to,
-        scope: if request.scope is :due { :due } else { :either },
+        scope: if request.scope.is_for_groups() { request.scope } else { :either },
         least_urgency,
         depth: request.depth + 1,
       }) {
@@ -146,17 +154,20 @@ fn Attempt.serve_by_displacing(edit self, request: Request) -> Bool {
   false
 }
 
-// Puts a transfer in one of its sender's slots, and returns the one that was there. If the groups
-// would have no room for it even so, it returns none and changes nothing.
-fn Attempt.swap_transfer(edit self, slot: Int, transfer: Transfer) -> Transfer? {
-  displaced = @round.sent[transfer.from][slot]
-  @traffic.remove(displaced)
-  if not @groups_have_room(transfer.from, transfer.to) {
-    @traffic.add(displaced)
-    return none
-  }
+// Whether the groups would have room for one of a sender's transfers if it went to this receiver.
+fn Attempt.could_redirect(edit self, sender: Int, slot: Int, to: Int) -> Bool {
+  if @network.groups.is_empty() { return true }
+  transfer = @round.sent[sender][slot]
+  @traffic.remove(transfer)
+  has_room = @groups_have_room(sender, to)
+  @traffic.add(transfer)
+  has_room
+}
 
-  @round.sent[transfer.from][slot] = transfer
+// Puts a transfer in one of its sender's slots, and returns the one that was there.
+fn Attempt.swap_transfer(edit self, slot: Int, transfer: Transfer) -> Transfer {
+  displaced = replace(edit @round.sent[transfer.from][slot], transfer)
+  @traffic.remove(displaced)
   @round.received[displaced.to] -= 1
   @progress.cancel(displaced.to, displaced.piece)
   @update_rarity(displaced.piece)
@@ -184,19 +195,38 @@ inline fn Attempt.groups_have_room(edit self, from: Int, to: Int) -> Bool {
   @traffic.has_room(from, to)
 }
 
-// Those of a word's pieces that a sender holds, and that the scope lets it send to this receiver.
-inline fn Attempt.sendable(
-  edit self,
-  from: Int,
-  to: Int,
-  scope: Scope,
-  index: Int,
-  pieces: u64,
-) -> u64 {
-  held = pieces & @progress.held.word(from, index)
-  if scope is not :due or held == 0 { return held }
+// A word of the pieces that a scope lets a sender send to this receiver.
+fn Attempt.in_scope(edit self, from: Int, to: Int, scope: Scope, index: Int) -> u64 {
   @count_lane_steps(from, to)
-  held & @stocks.due_between(from, to, index)
+  match scope {
+    :due => @stocks.due_between(from, to, index)
+    :overdue => @stocks.at_home_between(from, to, index)
+    :on_route | :off_route | :either => ~u64(0)
+  }
+}
+
+// Adds what a sender could send in a scope to the round's supplied `choices`, and says if that
+// leaves none without a sender.
+inline fn Attempt.supply(edit self, from: Int, to: Int, scope: Scope) -> ignorable Bool {
+  var missing = u64(0)
+  if not scope.is_for_groups() {
+    for edit choices in @round.choices {
+      choices.supplied |= choices.pieces & @progress.held.word(from, choices.index)
+      missing |= choices.pieces ^ choices.supplied
+    }
+
+    return missing == 0
+  }
+
+  for at in 0..@round.choices.size {
+    choices = @round.choices[at]
+    var found = choices.pieces & ~choices.supplied & @progress.held.word(from, choices.index)
+    if found != 0 { found &= @in_scope(from, to, scope, choices.index) }
+    missing |= choices.pieces ^ (choices.supplied | found)
+    @round.choices[at].supplied |= found
+  }
+
+  missing == 0
 }
 
 // Narrows the round's `choices` to the pieces that a neighbor has room to send.
@@ -206,16 +236,7 @@ fn Attempt.find_supplied(edit self, party: Int, scope: Scope = :either) {
     @steps += 1
     if not @can_send(sender, party) { continue }
     @steps += @round.choices.size / words_per_step
-    var missing = u64(0)
-    for at in 0..@round.choices.size {
-      choices = @round.choices[at]
-      wanted = choices.pieces ^ choices.supplied
-      found = @sendable(sender, party, scope, choices.index, wanted)
-      @round.choices[at].supplied |= found
-      missing |= wanted ^ found
-    }
-
-    if missing == 0 { return }
+    if @supply(sender, party, scope) { return }
   }
 }
 
@@ -227,10 +248,8 @@ fn Attempt.free_sender(edit self, party: Int, piece: Int, scope: Scope) -> Int {
   for offset in 0..senders.size {
     sender = senders[(start + offset) % senders.size]
     @steps += 1
-    if @sendable(sender, party, scope, piece >> 6, bit(piece)) == 0
-        or not @can_send(sender, party) {
-      continue
-    }
+    if not @progress.held.has(sender, piece) or not @can_send(sender, party) { continue }
+    if (@in_scope(sender, party, scope, piece >> 6) & bit(piece)) == 0 { continue }
 
     var lanes = 0
     @network.groups.each_lane(sender, party, _ => { lanes += 1 })

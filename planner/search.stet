@@ -55,6 +55,7 @@ fn vary_for_groups(style: Style, edit rng: Rng) -> Style {
   var varied = style
   if rng.chance(0.5) { varied.group_rarity = any_weight(edit rng) }
   if rng.chance(0.5) { varied.crosses_first = rng.chance(0.8) }
+  if rng.chance(0.5) { varied.keeps_a_copy = rng.chance(0.6) }
   varied
 }
 

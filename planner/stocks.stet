@@ -2,18 +2,25 @@
 //
 // A piece is due on a lane while it still has to cross there: somebody on the far side needs it,
 // and nobody on that side has it.
+//
+// A piece is overdue in a group if other members need its only copy there, and that copy was there
+// from the start or has been sent out already. If its holder kept on serving other groups, the rest
+// of its own would have nothing to pass on, and might have to wait until everyone else was done.
 
+import ../spread { Transfer }
 import ./crossings
 import ./groups { Groups, Lane, group_of, is_inward, lane_into, lane_out_of }
 import ./network { Network }
 import ./piece_table { PieceTable }
+import ./traffic { Traffic }
 
 pub type Stocks {
   groups: read Groups,
   // For each piece. It's empty if there are no groups.
   journeys: List<Journey> = [],
-  // A row for each group.
+  // These two have a row for each group.
   present: PieceTable,
+  overdue: PieceTable,
   // A row for each lane, and how many pieces it has.
   due: PieceTable,
   due_counts: List<Int>,
@@ -30,14 +37,18 @@ data Journey {
   lanes_left: Int = 0,
 }
 
-// `rarity` is how many more times the group's copies have to double.
-data Stock { copies: Int = 0, needs: Int = 0, rarity: F64 = 0.0 }
+// `rarity` is how many more times the group's copies have to double. A piece `is_new` until it has
+// been sent out of the group, unless it started there.
+data Stock { copies: Int = 0, needs: Int = 0, rarity: F64 = 0.0, is_new: Bool = true }
+
+fn Stock.is_overdue(self) -> Bool { @copies == 1 and @needs > 0 and not @is_new }
 
 pub fn Stocks.new(network: Network) -> Stocks {
   (group_count, piece_count) = (network.groups.uplinks.size, network.pieces.size)
   var stocks = Stocks {
     groups: network.groups,
     present: PieceTable.new(group_count, piece_count),
+    overdue: PieceTable.new(group_count, piece_count),
     due: PieceTable.new(network.groups.lane_count(), piece_count),
     due_counts: List.filled(network.groups.lane_count(), 0),
     exports: PieceTable.new(1, piece_count),
@@ -51,7 +62,14 @@ pub fn Stocks.new(network: Network) -> Stocks {
     })
 
     for needer in piece.needers { stocks.count(needer.party, index, copies: 0, needs: 1) }
-    for holder in piece.holders { stocks.count(holder, index, copies: 1, needs: 0) }
+    for holder in piece.holders {
+      for group in network.groups.of_party[holder] {
+        stocks.journeys[index].stocks[group].is_new = false
+      }
+
+      stocks.count(holder, index, copies: 1, needs: 0)
+    }
+
     stocks.journeys[index].lanes_at_first = stocks.journeys[index].lanes_left
   }
 
@@ -67,6 +85,7 @@ pub fn Stocks.count(edit self, party: Int, piece: Int, copies: Int, needs: Int) 
     stock.rarity = doublings(stock.copies, stock.needs)
     is_due = stock.copies == 0 and stock.needs > 0
     @present.set(group, piece, stock.copies > 0)
+    @overdue.set(group, piece, stock.is_overdue())
     @set_due(lane_into(group), piece, is_due)
   }
 
@@ -78,6 +97,16 @@ pub fn Stocks.count(edit self, party: Int, piece: Int, copies: Int, needs: Int) 
     if is_due { @exports.add(0, piece) }
     @set_due(lane_out_of(group), piece, is_due)
   }
+}
+
+// Call this once a transfer can no longer be canceled.
+pub fn Stocks.note_departure(edit self, transfer: Transfer) {
+  @groups.each_lane(transfer.from, transfer.to, lane => {
+    if is_inward(lane) { return }
+    edit stock = @journeys[transfer.piece].stocks[group_of(lane)]
+    stock.is_new = false
+    @overdue.set(group_of(lane), transfer.piece, stock.is_overdue())
+  })
 }
 
 // Getting a first copy takes a round, as doubling does.
@@ -107,11 +136,16 @@ pub fn Stocks.rarity_among_groups(self, piece: Int) -> F64 {
   doublings(1 + journey.lanes_at_first - journey.lanes_left, journey.lanes_left)
 }
 
-// A word of the pieces that are due to enter one of a party's groups, or to leave any group.
-pub inline fn Stocks.due_for(self, party: Int, index: Int) -> u64 {
-  var due = @exports.word(0, index)
-  for group in @groups.of_party[party] { due |= @due.word(lane_into(group), index) }
-  due
+// A word of the pieces that are due to enter one of a party's groups, or to leave any group. It
+// leaves out those that would have to take a lane that's full.
+pub fn Stocks.due_for(self, party: Int, index: Int, traffic: Traffic) -> u64 {
+  var due = @exports.word(0, index), blocked = u64(0)
+  for group in @groups.of_party[party] {
+    due |= @due.word(lane_into(group), index)
+    if traffic.is_full(lane_into(group)) { blocked |= ~@present.word(group, index) }
+  }
+
+  due & ~blocked
 }
 
 // A word of the pieces that are due on a lane between these parties. It leaves out those that would
@@ -126,4 +160,27 @@ pub fn Stocks.due_between(self, from: Int, to: Int, index: Int) -> u64 {
   })
 
   due & ~wasteful
+}
+
+// A word of the pieces that are overdue in one of a party's groups.
+pub inline fn Stocks.overdue_for(self, party: Int, index: Int) -> u64 {
+  var overdue = u64(0)
+  for group in @groups.of_party[party] { overdue |= @overdue.word(group, index) }
+  overdue
+}
+
+// A word of the pieces that could go between these parties without leaving a group in which they're
+// overdue, or entering one that has them.
+pub fn Stocks.at_home_between(self, from: Int, to: Int, index: Int) -> u64 {
+  var astray = u64(0)
+  @groups.each_lane(from, to, lane => {
+    group = group_of(lane)
+    astray |= if is_inward(lane) {
+      @present.word(group, index)
+    } else {
+      @overdue.word(group, index)
+    }
+  })
+
+  ~astray
 }

@@ -4,15 +4,18 @@ import ./shapes { any_grouped_problem, broadcast, complete, runs }
 
 test "a piece is due on a lane until it has crossed, and again if that's canceled" {
   network = Network.of(Problem { ..broadcast(6, complete(6)), groups: runs(6, 2) })
-  var stocks = Stocks.new(network)
+  var stocks = Stocks.new(network), traffic = Traffic.new(network.groups)
   expect stocks.due_between(0, 1, 0) == 0 and stocks.due_between(0, 2, 0) == 1
 
   stocks.count(2, 0, copies: 1, needs: -1)
-  expect stocks.due_for(3, 0) == 0 and stocks.due_between(0, 3, 0) == 0
-  expect stocks.due_for(4, 0) == 1 and stocks.due_between(2, 4, 0) == 1
+  expect stocks.due_for(3, 0, traffic) == 0 and stocks.due_between(0, 3, 0) == 0
+  expect stocks.due_for(4, 0, traffic) == 1 and stocks.due_between(2, 4, 0) == 1
 
   stocks.count(2, 0, copies: -1, needs: 1)
-  expect stocks.due_for(3, 0) == 1 and stocks.due_between(0, 3, 0) == 1
+  expect stocks.due_for(3, 0, traffic) == 1 and stocks.due_between(0, 3, 0) == 1
+
+  traffic.add(Transfer { from: 4, to: 2, piece: 0 })
+  expect stocks.due_for(3, 0, traffic) == 0
 }
 
 test "a rack gets a piece from its own site, while the site waits for others" {
@@ -35,4 +38,21 @@ test "at first, the pieces that are due are those that the lower bound counts" (
       expect stocks.due.has(lane_out_of(group), index) == left.has(group)
     }
   }
+}
+
+test "a lone copy is overdue from the start, or once it has been sent out" {
+  network = Network.of(Problem { ..broadcast(6, complete(6)), groups: runs(6, 2) })
+  var stocks = Stocks.new(network)
+  expect stocks.overdue_for(1, 0) == 1
+
+  stocks.count(2, 0, copies: 1, needs: -1)
+  stocks.note_departure(Transfer { from: 0, to: 2, piece: 0 })
+  expect stocks.overdue_for(3, 0) == 0
+
+  stocks.count(4, 0, copies: 1, needs: -1)
+  stocks.note_departure(Transfer { from: 2, to: 4, piece: 0 })
+  expect stocks.overdue_for(3, 0) == 1
+
+  stocks.count(3, 0, copies: 1, needs: -1)
+  expect stocks.overdue_for(3, 0) == 0
 }
