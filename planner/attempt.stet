@@ -208,7 +208,7 @@ type Scope = on_route | off_route | either | due | overdue
 inline fn Scope.is_for_groups(self) -> Bool { self is :due | :overdue }
 
 // Sets the round's `choices` to the pieces that a party could receive, and says if there are any.
-fn Attempt.list_choices(edit self, party: Int, scope: Scope) -> ignorable Bool {
+inline fn Attempt.list_choices(edit self, party: Int, scope: Scope) -> ignorable Bool {
   @round.choices.clear()
   for index in 0..@progress.held.width {
     open = @progress.open(party, index)
@@ -249,16 +249,25 @@ data Choice { piece: Int, score: F64 }
 
 // The best of the round's `choices` that are supplied, and urgent enough. Without a scope the
 // groups are left out of the score, so that it can be compared with that of a party in fewer.
-fn Attempt.best_choice(edit self, party: Int, least_urgency: Int, scope: Scope? = none) -> Choice? {
-  if scope is none or @network.groups.is_empty() {
-    return @best_with(party, least_urgency, (_, _) => 0.0)
+inline fn Attempt.best_choice(
+  edit self,
+  party: Int,
+  least_urgency: Int,
+  scope: Scope? = none,
+) -> Choice? {
+  if scope is some(known) and not @network.groups.is_empty() {
+    return @best_for_groups(party, least_urgency, known)
   }
 
+  @best_with(party, least_urgency, (_, _) => 0.0)
+}
+
+fn Attempt.best_for_groups(edit self, party: Int, least_urgency: Int, scope: Scope) -> Choice? {
   @steps += @network.groups.of_party[party].size
     * @round.choices.sum(each => each.supplied.count_ones())
   weight = @style.group_rarity
   @best_with(party, least_urgency, (stocks, piece) => {
-    among_groups = if scope == :due { stocks.rarity_among_groups(piece) } else { 0.0 }
+    among_groups = if scope is :due { stocks.rarity_among_groups(piece) } else { 0.0 }
     weight * (stocks.rarity_near(party, piece) + among_groups)
   })
 }

@@ -119,13 +119,17 @@ fn Attempt.serve_by_displacing(edit self, request: Request) -> Bool {
   for sender in @network.incoming.successors(party) {
     @steps += 1
     if @round.sent[sender].is_empty() or @round.is_tried[sender] { continue }
-    if every slot in 0..@round.sent[sender].size { not @could_redirect(sender, slot, party) } {
+    if not @network.groups.is_empty()
+        and every slot in 0..@round.sent[sender].size { not @could_redirect(sender, slot, party) } {
       continue
     }
 
     @list_choices(party, request.scope)
-    for edit choices in @round.choices { choices.supplied = 0 }
-    @supply(sender, party, request.scope)
+    for edit choices in @round.choices {
+      choices.supplied &= @progress.held.word(sender, choices.index)
+    }
+
+    if request.scope.is_for_groups() { @keep_in_scope(sender, party, request.scope) }
 
     choice = @best_choice(party, request.least_urgency, request.scope) else continue
     wanted = Transfer { from: sender, to: party, piece: choice.piece }
@@ -205,28 +209,12 @@ fn Attempt.in_scope(edit self, from: Int, to: Int, scope: Scope, index: Int) -> 
   }
 }
 
-// Adds what a sender could send in a scope to the round's supplied `choices`, and says if that
-// leaves none without a sender.
-inline fn Attempt.supply(edit self, from: Int, to: Int, scope: Scope) -> ignorable Bool {
-  var missing = u64(0)
-  if not scope.is_for_groups() {
-    for edit choices in @round.choices {
-      choices.supplied |= choices.pieces & @progress.held.word(from, choices.index)
-      missing |= choices.pieces ^ choices.supplied
-    }
-
-    return missing == 0
-  }
-
+// Narrows the round's supplied `choices` to those that a scope lets this sender send.
+fn Attempt.keep_in_scope(edit self, from: Int, to: Int, scope: Scope) {
   for at in 0..@round.choices.size {
-    choices = @round.choices[at]
-    var found = choices.pieces & ~choices.supplied & @progress.held.word(from, choices.index)
-    if found != 0 { found &= @in_scope(from, to, scope, choices.index) }
-    missing |= choices.pieces ^ (choices.supplied | found)
-    @round.choices[at].supplied |= found
+    allowed = @in_scope(from, to, scope, @round.choices[at].index)
+    @round.choices[at].supplied &= allowed
   }
-
-  missing == 0
 }
 
 // Narrows the round's `choices` to the pieces that a neighbor has room to send.
@@ -236,8 +224,39 @@ fn Attempt.find_supplied(edit self, party: Int, scope: Scope = :either) {
     @steps += 1
     if not @can_send(sender, party) { continue }
     @steps += @round.choices.size / words_per_step
-    if @supply(sender, party, scope) { return }
+    missing = if scope.is_for_groups() {
+      @supply_in_scope(sender, party, scope)
+    } else {
+      @supply(sender)
+    }
+
+    if missing == 0 { return }
   }
+}
+
+// Marks the round's `choices` that a sender holds as supplied. It returns 0 if they all are now.
+inline fn Attempt.supply(edit self, sender: Int) -> u64 {
+  var missing = u64(0)
+  for edit choices in @round.choices {
+    choices.supplied |= choices.pieces & @progress.held.word(sender, choices.index)
+    missing |= choices.pieces ^ choices.supplied
+  }
+
+  missing
+}
+
+// The same, for a scope that depends on the sender. It's apart to keep the loop above fast.
+fn Attempt.supply_in_scope(edit self, from: Int, to: Int, scope: Scope) -> u64 {
+  var missing = u64(0)
+  for at in 0..@round.choices.size {
+    choices = @round.choices[at]
+    var found = choices.pieces & ~choices.supplied & @progress.held.word(from, choices.index)
+    if found != 0 { found &= @in_scope(from, to, scope, choices.index) }
+    missing |= choices.pieces ^ (choices.supplied | found)
+    @round.choices[at].supplied |= found
+  }
+
+  missing
 }
 
 // Picks at random among the neighbors that have room to send a piece, and take the fewest lanes.
@@ -249,6 +268,7 @@ fn Attempt.free_sender(edit self, party: Int, piece: Int, scope: Scope) -> Int {
     sender = senders[(start + offset) % senders.size]
     @steps += 1
     if not @progress.held.has(sender, piece) or not @can_send(sender, party) { continue }
+    if @network.groups.is_empty() { return sender }
     if (@in_scope(sender, party, scope, piece >> 6) & bit(piece)) == 0 { continue }
 
     var lanes = 0
