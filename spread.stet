@@ -96,6 +96,17 @@ pub fn plan(problem: Problem, options: Options = Options {}) -> Plan fails Unkno
       and result.lower_bound <= result.rounds.size
   }
 
+  // A group that's meant to be sealed never leaks a piece.
+  claim if succeeds {
+    every group in problem.groups {
+      if group.limits.sends == 0 or group.limits.total == 0 {
+        result.rounds.all(
+          round => round.all(each => group.members.has(each.to) or not group.members.has(each.from))
+        )
+      }
+    }
+  }
+
   // A caller is never told that a plan is optimal if a shorter one would do.
   claim if succeeds and result.is_optimal() {
     rules.is_lower_bound(problem, result.unreachable, result.rounds.size)
@@ -107,7 +118,12 @@ pub fn plan(problem: Problem, options: Options = Options {}) -> Plan fails Unkno
 
   network = Network.of(problem)
   (found, lower_bound) = schedule(network, options)
-  proof translation.keeps_bound(problem, network, lower_bound)
+  proof if timing.takes_at_least(network, lower_bound) {
+    translation.keeps_bound(problem, network, lower_bound)
+  } else {
+    crossings.keeps_bound(problem, network, lower_bound)
+  }
+
   rounds = found.map(round => for_caller(network, round))
   if checks.find_fault(problem, rounds, network.unreachable) is some(fault) {
     panic("the planner made a schedule that breaks a rule: {fault}")
@@ -123,6 +139,7 @@ pub fn plan(problem: Problem, options: Options = Options {}) -> Plan fails Unkno
 // Returns the rounds, and a lower bound on how many there have to be.
 fn schedule(network: Network, options: Options) -> (List<List<Transfer>>, Int) {
   claim timing.takes_at_least(network, result.1)
+    or crossings.uplinks_take_at_least(network, result.1)
 
   // A tree is solved as if the groups had room for anything. If they haven't, that's still a bound.
   on_tree = trees.solve(network)

@@ -107,8 +107,17 @@ fn check_groups(problem: Problem, rounds: [List<Transfer>]) -> Bool {
 }
 
 fn fits_groups(problem: Problem, memberships: Memberships, round: [Transfer]) -> Bool {
+  proved require are_memberships(problem, memberships, problem.groups.size, [])
+  claim result == rules.is_within_group_limits(problem, round)
+
   var sent = Map<Int, Int>(), received = Map<Int, Int>()
-  for transfer in round {
+  for at, transfer in round {
+    invariant every index, group in problem.groups {
+      (sent.get(index) else 0) == round[..at].count(done => rules.leaves(group, done.from, done.to))
+        and (received.get(index) else 0)
+          == round[..at].count(done => rules.leaves(group, done.to, done.from))
+    }
+
     count_left(edit sent, memberships[transfer.from], memberships[transfer.to])
     count_left(edit received, memberships[transfer.to], memberships[transfer.from])
   }
@@ -120,18 +129,43 @@ fn fits_groups(problem: Problem, memberships: Memberships, round: [Transfer]) ->
 
 // Adds 1 for each group that's in `from` and not in `to`.
 fn count_left(edit counts: Map<Int, Int>, from: Set<Int>, to: Set<Int>) {
+  claim every group: Int {
+    (counts.get(group) else 0)
+      == ((old counts).get(group) else 0)
+        + if from.has(group) and not to.has(group) { 1 } else { 0 }
+  }
+
   for group in from {
-    if not to.has(group) { counts.increment(group) }
+    if not to.has(group) { counts.get_or_insert(group, 0) += 1 }
   }
 }
 
 fn all_memberships(problem: Problem) -> Memberships {
+  claim are_memberships(problem, result, problem.groups.size, [])
+
   var memberships = List.filled(problem.parties.size, Set<Int>())
   for index, group in problem.groups {
-    for member in group.members { memberships[member].add(index) }
+    invariant are_memberships(problem, memberships, index, [])
+
+    for at, member in group.members {
+      invariant are_memberships(problem, memberships, index, group.members[..at])
+
+      memberships[member].add(index)
+    }
   }
 
   memberships
+}
+
+// The memberships are those of the groups before `next`, and `more` of that one's.
+spec fn are_memberships(problem: Problem, memberships: [Set<Int>], next: Int, more: [Int]) -> Bool {
+  memberships.size == problem.parties.size and every party in 0..memberships.size {
+    every index: Int {
+      memberships[party].has(index)
+        == ((index < next and problem.groups.get(index) is some(group) and group.members.has(party))
+          or (index == next and more.has(party)))
+    }
+  }
 }
 
 // Returns who has what at the end, or none if a piece is sent too soon or arrives twice.
@@ -289,6 +323,10 @@ fn usable_ways(problem: Problem) -> List<(Int, Int)> {
 
 // Whether the groups have room for one transfer between these parties.
 fn is_open(problem: Problem, memberships: Memberships, from: Int, to: Int) -> Bool {
+  claim if are_memberships(problem, memberships, problem.groups.size, []) {
+    result == rules.is_open(problem, from, to)
+  }
+
   memberships[from].all(group => {
     is_within(problem.groups[group].limits, 1, 0) or memberships[to].has(group)
   })
@@ -363,7 +401,9 @@ fn has_narrow_group(problem: Problem) -> Bool {
     .map(link => Transfer { from: link.to, to: link.from, piece: 0 })
 
   memberships = all_memberships(problem)
-  open = (forward + back).filter(each => is_open(problem, memberships, each.from, each.to))
+  all = forward + back
+  open = all.filter(each => is_open(problem, memberships, each.from, each.to))
+  prove open == all.filter(each => rules.is_open(problem, each.from, each.to))
   not fits_groups(problem, memberships, open)
 }
 

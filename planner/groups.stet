@@ -1,6 +1,6 @@
 // A problem's groups in the form that the planners use.
 
-import ../spread { Limits, Problem, UnknownParty }
+import ../spread { Group, Limits, Problem, UnknownParty }
 import ./rules
 
 // A group that has a party on each side of its edge. No transfer could count against any other.
@@ -8,9 +8,34 @@ pub data Uplink { members: Set<Int>, limits: Limits }
 
 // The planners know a group by its index in `uplinks`. `of_party` has each party's, in order.
 pub type Groups { pub readonly uplinks: List<Uplink>, pub readonly of_party: List<List<Int>> }
+  claim are_listed(@uplinks, @of_party, @uplinks.size)
+
+// `of_party` has the first `done` of the groups.
+spec fn are_listed(uplinks: [Uplink], of_party: [List<Int>], done: Int) -> Bool {
+  every party, listed in of_party {
+    every group: Int {
+      listed.has(group)
+        == (group < done and uplinks.get(group) is some(uplink) and uplink.members.has(party))
+    }
+  }
+}
+
+// Each of the groups is one of the problem's.
+pub spec fn Groups.are_from(self, problem: Problem) -> Bool {
+  every uplink in @uplinks {
+    any group in problem.groups { uplink.stands_for(group) }
+  }
+}
+
+pub spec fn Uplink.stands_for(self, group: Group) -> Bool {
+  @limits == group.limits and every party: Int { @members.has(party) == group.members.has(party) }
+}
 
 pub fn Groups.of(problem: Problem) -> Groups fails UnknownParty {
   claim fails == rules.has_unknown_member(problem)
+  claim if succeeds {
+    result.are_from(problem) and result.of_party.size == problem.parties.size
+  }
 
   party_count = problem.parties.size
   for index, group in problem.groups {
@@ -25,16 +50,70 @@ pub fn Groups.of(problem: Problem) -> Groups fails UnknownParty {
 
   var of_party = List.filled(party_count, List<Int>())
   for group, uplink in uplinks {
-    for party in uplink.members { of_party[party].push(group) }
+    invariant are_listed(uplinks, of_party, group)
+
+    join(edit of_party, group, uplink.members)
   }
 
   Groups { uplinks, of_party }
 }
 
+fn join(edit of_party: [List<Int>], group: Int, members: Set<Int>) {
+  claim every party, listed in of_party {
+    listed
+      == if members.has(party) { (old of_party)[party] + [group] } else { (old of_party)[party] }
+  }
+
+  for member in members {
+    invariant every party, listed in of_party {
+      listed
+        == if members.has(party) and not _rest.has(party) {
+          (old of_party)[party] + [group]
+        } else {
+          (old of_party)[party]
+        }
+    }
+
+    of_party[member].push(group)
+  }
+}
+
+// The groups that have at least one of these parties.
+pub fn Groups.of_any(self, parties: [Int]) -> Set<Int> {
+  claim every group, uplink in @uplinks {
+    result.has(group) == parties.any(party => uplink.members.has(party))
+  }
+
+  var found = Set<Int>()
+  for at, party in parties {
+    invariant every group, uplink in @uplinks {
+      found.has(group) == parties[..at].any(done => uplink.members.has(done))
+    }
+
+    found.extend(@of_party[party])
+  }
+
+  found
+}
+
 pub inline fn Groups.is_empty(self) -> Bool { @uplinks.is_empty() }
 
-// Whether no group's limit of 0 rules out a transfer between these parties.
-pub fn Groups.is_open(self, from: Int, to: Int) -> Bool {
+// Leaves out each pair of a sender and a receiver that a group's limit of 0 keeps apart.
+pub fn Groups.open_ways(self, ways: [(Int, Int)]) -> List<(Int, Int)> {
+  claim every problem: Problem, from: Int, to: Int {
+    if @are_from(problem) and ways.has((from, to)) and rules.is_open(problem, from, to) {
+      result.has((from, to))
+    }
+  }
+
+  ways.filter(((from, to)) => @is_open(from, to))
+}
+
+fn Groups.is_open(self, from: Int, to: Int) -> Bool {
+  claim every problem: Problem {
+    if @are_from(problem) and rules.is_open(problem, from, to) { result }
+  }
+
   @of_party[from].all(group => can_send(@uplinks[group].limits) or @uplinks[group].members.has(to))
     and @of_party[to].all(group => {
       can_receive(@uplinks[group].limits) or @uplinks[group].members.has(from)

@@ -60,6 +60,7 @@ pub fn Network.holder_flags(self, piece: Size) -> List<Bool> {
 pub spec fn Network.is_fair_to(self, problem: Problem) -> Bool {
   @room.size == problem.parties.size
     and has_usable_links(problem, @outgoing)
+    and @groups.are_from(problem)
     and (every party, room in @room {
       room.is_all_usable(
         problem.parties[party].limits,
@@ -102,9 +103,9 @@ pub fn Network.of(problem: Problem) -> Network fails UnknownParty {
   claim fails == (rules.has_unknown_party(problem) or rules.has_unknown_member(problem))
   claim if succeeds { result.is_fair_to(problem) }
 
-  var ways = usable_ways(problem)
+  linked = usable_ways(problem)
   groups = Groups.of(problem)
-  ways.retain(((from, to)) => groups.is_open(from, to))
+  ways = groups.open_ways(linked)
   outgoing = paths.graph_of(problem.parties.size, ways)
   incoming = paths.graph_of(problem.parties.size, ways.map(((from, to)) => (to, from)))
   all_wanted = wanted_pieces(problem)
