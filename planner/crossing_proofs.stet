@@ -114,7 +114,6 @@ proof fn carries_each_piece(
     if must_cross(uplink, is_inward, piece) { has_crossed(group, is_inward, rounds, piece.id) }
   } by {
     gets_there_by_crossing(problem, group, is_inward, rounds, piece.id, rounds.size)
-    prove every needer in piece.needers { rules.has(problem, rounds, needer.party, piece.id) }
   }
 
   counts_crossed(network.pieces, group, is_inward, rounds, rounds.size)

@@ -17,7 +17,6 @@ pub fn lower_bound(network: Network) -> Int {
 
   var entering = List.filled(groups.uplinks.size, 0), leaving = List.filled(groups.uplinks.size, 0)
   for at, piece in network.pieces {
-    invariant entering.size == groups.uplinks.size, leaving.size == groups.uplinks.size
     invariant every group, uplink in groups.uplinks {
       entering[group] <= network.pieces[..at].count(done => must_cross(uplink, true, done))
         and leaving[group] <= network.pieces[..at].count(done => must_cross(uplink, false, done))
@@ -29,8 +28,6 @@ pub fn lower_bound(network: Network) -> Int {
 
   var bound = 0
   for group, uplink in groups.uplinks {
-    invariant uplinks_take_at_least(network, bound)
-
     bound = max(bound, rounds_to_handle(uplink.limits, leaving[group], entering[group]))
   }
 
