@@ -2,9 +2,10 @@
 // argument, it only runs those whose names contain it.
 
 import random
-import spread { Limits, Link, Party, Problem }
+import spread { Group, Limits, Link, Party, Problem }
 
 const telephone = Limits { total: 1 }
+const two_each_way = Limits { sends: 2, receives: 2 }
 
 fn main() {
   run("complete, 1,000 parties, 100 pieces", () => broadcast(complete(1_000), 100))
@@ -36,6 +37,26 @@ fn main() {
   run("tree, 200 parties, 20 pieces", () => broadcast(mesh(200, 1), 20))
   run("tree, 1,000,000 parties, 1 piece", () => broadcast(mesh(1_000_000, 1), 1))
   run("tree, 10,000 parties, 2,000 idle cycles", () => with_idle_cycles(mesh(10_000, 1), 2_000))
+
+  run("racks, 200 parties, 40 pieces", () => in_runs(broadcast(complete(200), 40), 20))
+  run(
+    "racks, 200 parties in 2 sites",
+    () => in_runs(in_runs(broadcast(complete(200), 40), 20, two_each_way), 100),
+  )
+  run(
+    "racks, 1,000 parties, 100 pieces",
+    () => in_runs(broadcast(complete(1_000), 100), 40, two_each_way),
+  )
+  run(
+    "racks, 1,000 parties in 5 sites",
+    () => in_runs(in_runs(broadcast(complete(1_000), 100), 40, two_each_way), 200),
+  )
+  run("racks, 100 parties, all to all", () => in_runs(all_to_all(complete(100)), 10))
+  run("racks, 1,000 parties, 1,000 errands", () => in_runs(errands(complete(1_000), 1_000), 100))
+  run(
+    "racks, a mesh of 10,000, 100 pieces",
+    () => in_runs(broadcast(racked_mesh(10_000, 40), 100), 40, two_each_way),
+  )
 }
 
 fn run(name: Str, make: fn() -> Problem) {
@@ -101,6 +122,16 @@ fn with_idle_cycles(shape: Shape, count: Size) -> Problem {
   problem
 }
 
+// Adds a group for each run of this many parties.
+fn in_runs(take problem: Problem, size: Size, limits: Limits = Limits {}) -> Problem {
+  parties = numbers(problem.parties.size)
+  for members in parties.chunks(size) {
+    problem.groups.push(Group { members: copy members, limits })
+  }
+
+  problem
+}
+
 fn numbers(count: Size) -> List<Int> { List.filled_by(count, number => Int(number)) }
 
 // `neighbors` lists some of a party's neighbors. The others list it.
@@ -133,5 +164,15 @@ fn mesh(size: Size, links_each: Size) -> Shape {
   var rng = random.new(1)
   shape_of(size, party => {
     List.filled_by(links_each, nth => rng.below(if nth == 0 { max(party, 1) } else { size }))
+  })
+}
+
+// Each party links to the next in its rack, to two others there, and to one anywhere.
+fn racked_mesh(size: Size, rack_size: Size) -> Shape {
+  var rng = random.new(1)
+  shape_of(size, party => {
+    first = party - party % rack_size
+    in_rack = [(party + 1) % rack_size, rng.below(rack_size), rng.below(rack_size)]
+    in_rack.map(place => first + place) + [rng.below(size)]
   })
 }

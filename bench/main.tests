@@ -59,3 +59,65 @@ test "300 errands cross a mesh of 300" {
 test "64 parties on a grid all hear from each other" {
   expect_rounds(all_to_all(grid(8)), bound: 63, first: 70, retried: 65)
 }
+
+test "40 pieces reach 10 racks of 20" {
+  problem = in_runs(broadcast(complete(200), 40), 20)
+  expect_rounds(problem, bound: 47, first: 54, retried: 54)
+}
+
+test "40 pieces reach 12 racks in 4 sites" {
+  problem = in_runs(in_runs(broadcast(complete(240), 40), 20), 60)
+  expect_rounds(problem, bound: 47, first: 59, retried: 59)
+}
+
+test "30 pieces reach 40 racks of 4" {
+  problem = in_runs(broadcast(complete(160), 30), 4)
+  expect_rounds(problem, bound: 37, first: 45, retried: 45)
+}
+
+test "40 pieces reach racks of fast parties" {
+  problem = in_runs(broadcast(complete(100), 40, Limits { sends: 4, receives: 4 }), 10)
+  expect_rounds(problem, bound: 40, first: 47, retried: 47)
+}
+
+test "30 pieces reach racks whose uplinks go one way at a time" {
+  problem = in_runs(broadcast(complete(100), 30), 10, telephone)
+  expect_rounds(problem, bound: 36, first: 63, retried: 62)
+}
+
+test "30 pieces reach racks that send nothing, from one that receives nothing" {
+  var problem = in_runs(broadcast(complete(100), 30), 20, Limits { sends: 0 })
+  problem.groups[0].limits = Limits { sends: 4, receives: 0 }
+  expect_rounds(problem, bound: 36, first: 44, retried: 42)
+}
+
+test "40 pieces leave a rack for parties that are in none" {
+  var problem = in_runs(broadcast(complete(200), 40), 20)
+  problem.groups.truncate(1)
+  expect_rounds(problem, bound: 47, first: 49, retried: 49)
+}
+
+test "30 pieces reach racks that overlap" {
+  var problem = in_runs(broadcast(complete(120), 30), 20, two_each_way)
+  problem.groups += problem.groups.map(rack => Group {
+    ..rack,
+    members: rack.members.map(party => (party + 10) % 120),
+  })
+
+  expect_rounds(problem, bound: 36, first: 44, retried: 43)
+}
+
+test "40 pieces cross a mesh of racks" {
+  problem = in_runs(broadcast(racked_mesh(300, 20), 40), 20)
+  expect_rounds(problem, bound: 48, first: 63, retried: 61)
+}
+
+test "uplinks that never fill cost 200 parties next to nothing" {
+  problem = in_runs(broadcast(complete(200), 24), 20, Limits { sends: 20, receives: 20 })
+  expect_rounds(problem, bound: 31, first: 34, retried: 34)
+}
+
+test "200 errands cross 10 racks" {
+  problem = in_runs(errands(complete(100), 200), 10)
+  expect_rounds(problem, bound: 24, first: 24, retried: 24)
+}

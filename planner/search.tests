@@ -1,7 +1,7 @@
 import ../spread { Limits, Problem }
 import ./bounds { lower_bound }
 import ./model { fewest_rounds }
-import ./shapes { any_problem, broadcast, complete }
+import ./shapes { any_grouped_problem, any_problem, broadcast, complete }
 
 fn rounds_of(problem: Problem, options: Options = Options {}) -> List<List<Transfer>> {
   network = Network.of(problem)
@@ -17,6 +17,15 @@ test "the search finds the fewest rounds for each of these small problems" {
   for seed in 0..350 {
     var rng = random.new(seed)
     problem = any_problem(edit rng, party_count, piece_count)
+    expect rounds_of(problem).size == fewest_rounds(problem)
+  }
+}
+
+test "the search finds the fewest rounds for each of these small problems with groups" {
+  (party_count, piece_count) = each((3, 3), (4, 2), (5, 2), (8, 1))
+  for seed in 0..350 {
+    var rng = random.new(seed)
+    problem = any_grouped_problem(edit rng, party_count, piece_count)
     expect rounds_of(problem).size == fewest_rounds(problem)
   }
 }
