@@ -5,7 +5,7 @@
 // should.
 
 import random { Rng }
-import ../spread { Limits, Link, Options, Party, Problem }
+import ../spread { Group, Limits, Link, Options, Party, Problem }
 import ../planner/network { Network }
 import ../planner/search { search }
 
@@ -19,6 +19,17 @@ fn main() -> u8 {
       for percent_held in [0, 50, 95] {
         name = "{parties} parties, {links_each} links each, {percent_held}% of {pieces} pieces held"
         problem = any_fleet(edit rng, parties, pieces, links_each, percent_held)
+        if not is_in_time(name, problem) { passed = false }
+      }
+    }
+  }
+
+  for (parties, pieces) in [(300, 1), (100, 30), (10, 1_000)] {
+    for links_each in [2, parties / 2] {
+      for (group_count, group_size) in [(10, parties / 10), (parties, 2), (100, parties / 2)] {
+        name = "{parties} parties, {links_each} links each, {pieces} pieces, {group_count} groups of {group_size}"
+        var problem = any_fleet(edit rng, parties, pieces, links_each, 0)
+        problem.groups = any_groups(edit rng, parties, group_count, group_size)
         if not is_in_time(name, problem) { passed = false }
       }
     }
@@ -94,6 +105,15 @@ fn any_fleet(
   }
 
   Problem { parties, links: mesh(edit rng, party_count, links_each) }
+}
+
+// They overlap by chance, so a party may be in very many.
+fn any_groups(edit rng: Rng, party_count: Size, count: Size, size: Size) -> List<Group> {
+  limits = usual_limits[rng.below(usual_limits.size)]
+  List.filled_by(count, _ => Group {
+    members: List.filled_by(size, _ => Int(rng.below(party_count))),
+    limits,
+  })
 }
 
 // Each party links to one that came before it, which makes a tree, and then to any others.
