@@ -1,7 +1,7 @@
 # Notes
 
 ## Open questions
-None.
+- Is it acceptable that a search's time grows with the square of the parties that each have to be served through one narrow uplink, as it does with a hub's leaves? README.md gives the times. For now no size is refused.
 
 ## Rules that always hold
 1. A piece only travels along a link, and nobody sends it before the round after receiving it.

@@ -29,20 +29,56 @@ the fewest possible: true
 ```
 demo/main.stet is a longer example, with names, several pieces and a relay.
 
+## Racks and sites
+If all that enters or leaves some parties shares one uplink, make them a `Group`.
+
+```stet
+import local/spread { Group, Limits, Link, Party, Problem }
+
+fn main() {
+  // Six machines are all linked. The first has a piece, and the others need it.
+  var parties = List.filled(6, Party { needs: [7] }), links = List<Link>()
+  parties[0] = Party { holds: [7] }
+  for from in 0..6 {
+    for to in 0..from { links.push(Link { from, to }) }
+  }
+
+  // One rack's uplink carries a piece each way in a round, and the other's just one in all.
+  groups: List<Group> = [
+    Group { members: [0, 1, 2] },
+    Group { members: [3, 4, 5], limits: Limits { total: 1 } },
+  ]
+
+  plan = spread.plan(Problem { parties, links, groups })
+  for index, round in plan.rounds {
+    for each in round { Console.print("round {index + 1}: {each.from} to {each.to}") }
+  }
+}
+```
+```text
+round 1: 0 to 1
+round 2: 0 to 5
+round 2: 1 to 2
+round 3: 0 to 4
+round 3: 5 to 3
+```
+A site is just another group, with the members of all its racks. A transfer counts against every group that it leaves or enters, and no other. Only the rounds are made few, so a piece may cross an uplink again if there's room to spare, as it does here in round 3.
+
 ## What goes in and comes out
 | Type | What it holds |
 |-|-|
 | `Party` | The pieces that it `holds` and `needs`, and its `limits`. A party is known by its index in the list, and a piece by any number. |
-| `Limits` | The most that a party `sends` and `receives` in a round (1 each by default), and optionally the `total` of both. `Limits { total: 1 }` is a person with a telephone. |
+| `Limits` | The most that a party or a group `sends` and `receives` in a round (1 each by default), and optionally the `total` of both. `Limits { total: 1 }` is a person with a telephone. |
 | `Link` | Two parties. It works both ways unless `is_one_way`. If it names a party that isn't there, `plan` fails with `UnknownParty`. |
+| `Group` | Its `members`, and the `limits` on what they send to non-members and receive from them, all together. Groups may nest or overlap, and make no links. A limit of 0 closes the group's edge in that direction. If a member isn't there, and no link is bad, `plan` fails with an `UnknownParty` whose `group` is set and whose `link` is -1. |
 | `Plan` | The `rounds` of transfers, the `unreachable` needs, and a `lower_bound` on the rounds of any schedule that meets the others. |
 | `Options` | An optional second argument: the most `retries` and `steps` for the search, and its `seed`. The same input always gives the same plan. |
 
 ## How short is the plan?
-- **One piece on a tree** or a forest takes the fewest rounds possible, with any holders, limits, one-way links and options, and the bound is that number. Only the links that could help have to form a forest: those on a path from a holder to a need that visits nobody twice, and no other holder.
-- **Anything else is searched.** Each round matches senders to receivers, favoring rare pieces and distant needs. The search then replans with other weights until it reaches the lower bound, or has worked for about a second. It always finishes its first schedule, which takes longer than that for a large problem. Its plan may not be the shortest.
+- **One piece on a tree** or a forest takes the fewest rounds possible, with any holders, limits, one-way links and options, and the bound is that number. Only the links that could help have to form a forest: those on a path from a holder to a need that visits nobody twice, and no other holder. With groups, that's so if each has room for all those links at once, each used once in a direction that could help. If not, the problem may be searched.
+- **Anything else is searched.** Each round matches senders to receivers, favoring rare pieces and distant needs. An uplink goes first to the pieces that have to cross it. The search then replans with other weights until it reaches the lower bound, or has worked for about a second. It always finishes its first schedule, which takes longer than that for a large problem. Its plan may not be the shortest.
 
-`is_optimal()` is true when the plan reaches the bound. A gap may be the plan's fault or the bound's, which is loose where many pieces share one bottleneck.
+`is_optimal()` is true when the plan reaches the bound. A gap may be the plan's fault or the bound's, which is loose where many pieces share one bottleneck. The bound counts the pieces that have to enter and leave each group, but takes the groups one at a time.
 
 These come from bench/main.stet, on one core. One party starts with every piece, and all need them.
 
@@ -58,7 +94,20 @@ These come from bench/main.stet, on one core. One party starts with every piece,
 | A tree | 200 | 20 | 164 | 86 | 1 |
 | A tree | 1,000,000 | 1 | 33 | 33 | 3 |
 
+These have groups, whose limits are for each direction. Everyone is linked to everyone, except in the last. They were timed on a slower machine, so the third row repeats a fleet from above.
+
+| Groups | Parties | Pieces | Rounds | Bound | Seconds |
+|-|-:|-:|-:|-:|-:|
+| 10 racks, limit 1 | 200 | 40 | 52 | 47 | 0.5 |
+| 10 racks, limit 2, in 2 sites, limit 1 | 200 | 40 | 51 | 47 | 0.5 |
+| None | 1,000 | 100 | 110 | 109 | 6 |
+| 25 racks, limit 2 | 1,000 | 100 | 115 | 109 | 5 |
+| 25 racks, limit 2, in 5 sites, limit 1 | 1,000 | 100 | 125 | 109 | 7 |
+| 250 racks, limit 2, with about 8 random links each, mostly in the rack | 10,000 | 100 | 129 | 113 | 5 |
+
 Memory and time grow with parties times pieces, even if few need each piece. A search's time also grows with the square of the number of pieces, and of a hub's leaves, and those multiply: a hub that collects a piece from each leaf takes 5 s for 5,000 leaves, and 36 s for 10,000. `plan` panics if there are more than about 2^30 parties, or 2^29 two-way links.
+
+With groups, memory also grows with groups times pieces, and time with the number of groups that a party is in. A narrow uplink is like a hub if the parties behind it can't pass pieces to each other. With a binary tree's leaves as one group, one piece took 11 s for 8,192 leaves, and hadn't finished after 150 s for 32,768.
 
 With one piece, ruling out the cycles that can't help usually takes a few passes over the links. With very many holders, and one-way links that close many such cycles among linked parties, it can take a pass or two for each holder, and `steps` doesn't limit that. It took 5 to 9 s for 20,000 parties with 4,000 holders, 20 s for 100,000 with 1,000, and a minute for 50,000 with 10,000.
 
@@ -66,21 +115,23 @@ With one piece, ruling out the cycles that can't help usually takes a few passes
 The claims are on `plan` in spread.stet, and planner/rules.stet defines their terms. They cover the calls that return, and rely on the claims of Stet's own libraries.
 
 **Proved.**
-- No schedule meets the needs that aren't named as unreachable in fewer rounds than `lower_bound`. That's any schedule that follows the links, keeps the limits and only sends what it has, for a problem of any size. So if `is_optimal()` is true, there's no shorter plan. For one piece on a tree, this proof starts from the tree that the planner picked out of the links, and it's checked on each such call that the tree has every link that could help.
-- `plan` fails with `UnknownParty` only if a link names a party that isn't there, and never returns a plan for such a problem.
+- No schedule meets the needs that aren't named as unreachable in fewer rounds than `lower_bound`. That's any schedule that follows the links, keeps the parties' and the groups' limits and only sends what it has, for a problem of any size. So if `is_optimal()` is true, there's no shorter plan. For one piece on a tree, this proof starts from the tree that the planner picked out of the links, and it's checked on each such call that the tree has every link that could help.
+- `plan` fails with `UnknownParty` only if a link or a group names a party that isn't there, and never returns a plan for such a problem.
 
 **Checked on every call.** `plan` checks its own answer, and would panic before returning a bad one. It's proved that an answer which passes keeps these rules:
 - Every transfer follows a link, and nobody sends a piece before the round after receiving it.
 - Nobody exceeds a limit, or receives a piece that they already have or are also getting from someone else.
+- No round sends more into or out of a group than its limits allow, so nothing ever leaves a group that sends 0.
 - Every need is met or named as unreachable, and no schedule of any length could meet one that's named.
 - Everyone who receives a piece needs it or passes it on.
 - No round is empty. A round's transfers are in order of sender, receiver and piece, and the unreachable needs in order of party and piece, with no repeats.
-- If all the needs are for one piece and the links form no cycle, the plan reaches the bound, and so takes the fewest rounds possible.
+- If all the needs are for one piece and the links form no cycle, the plan reaches the bound, and so takes the fewest rounds possible. With groups, that's if each has room for every listed link at once, in each direction that no group closes.
 
 **Only tested.**
 - That `plan` ends and doesn't panic, on generated problems, including trees of up to 400 parties.
 - That a problem still counts as a tree if it has other pieces that don't move, or cycles that can't help, as NOTES.md defines that. The cycles are compared with following every path, for up to 20 parties, with any holders and one-way links.
-- That the bound is of any use outside trees, since a bound of 0 would satisfy the proof. Tests give its value for familiar shapes, and compare it with each piece's distances and doubling for up to 40 parties.
-- How short a searched plan is. The search finds the shortest for each of 1,400 small problems. bench/main.tests has a ceiling on the rounds for 11 fleets of 64 to 400 parties, with 20 to 300 pieces.
-- That `steps` limits the search's time. test/search_time.stet times it on 37 fleets, and test/many_pieces.stet counts the steps for 25,600 pieces.
-- That repeats in the input don't change the plan, and which link and party an `UnknownParty` names.
+- That a tree is still exact if its groups only have room for the links that could help, for up to 20 parties.
+- That the bound is of any use outside trees, since a bound of 0 would satisfy the proof. Tests give its value for familiar shapes, and compare it with each piece's distances and doubling for up to 40 parties. With groups, they compare it with what each uplink has to carry, and with the bound without the groups.
+- How short a searched plan is. The search finds the shortest for each of 2,800 small problems, half of them with groups. bench/main.tests has a ceiling on the rounds for 22 fleets of 64 to 400 parties, with 20 to 300 pieces, half of them with groups. test/many_racks.stet has one for 1,000 parties in racks.
+- That `steps` limits the search's time. test/search_time.stet times it on 55 fleets, and test/many_pieces.stet counts the steps for 25,600 pieces.
+- That repeats in the input, and groups of nobody or everybody, don't change the plan, and which link, group and party an `UnknownParty` names.

@@ -1,4 +1,5 @@
-// Finds the shortest schedule for one piece on a tree or a forest, with any number of holders.
+// Finds the shortest schedule for one piece on a tree or a forest, with any number of holders. It
+// takes no account of a group's limits, except those of 0, whose links the network has left out.
 //
 // For a given last round, one pass from the leaves up settles whether that's enough time. A subtree
 // that can serve itself always should, and then all that matters is how soon it could serve its
