@@ -7,6 +7,7 @@ pub module
 import ./planner/bounds
 import ./planner/checks
 import ./planner/crossings
+import ./planner/detours
 import ./planner/network { Network }
 import ./planner/rules
 import ./planner/search { search }
@@ -148,7 +149,9 @@ fn schedule(network: Network, options: Options) -> (List<List<Transfer>>, Int) {
   }
 
   lower_bound = max(on_tree?.size else bounds.lower_bound(network), crossings.lower_bound(network))
-  (search(network, lower_bound, options), lower_bound)
+
+  // Cutting detours during the search would steer it elsewhere, and could cost a round.
+  (detours.cut_out(network, search(network, lower_bound, options)), lower_bound)
 }
 
 // Gives the pieces the caller's numbers again, and sorts the round.

@@ -336,6 +336,46 @@ test "repeated members, and groups of nobody or everybody, don't change a plan" 
   expect plan(padded, options) == plan(problem, options)
 }
 
+test "each log goes straight to the collector, even from another rack" {
+  (size, groups) = each<(Size, List<Group>)>((4, []), (200, []), (200, runs(200, 20)))
+  logs = List.filled_by(size - 1, at => at + 1)
+  parties = [Party { needs: logs }] + logs.map(log => Party { holds: [log] })
+  found = plan(Problem { parties, links: complete(size), groups })
+  expect found.rounds.size == size - 1 and found.lower_bound == size - 1
+  expect found.rounds.flat_map(round => round).sorted_by(transfer => transfer.piece)
+    == logs.map(log => Transfer { from: log, to: 0, piece: log })
+}
+
+test "a fast sender serves a slow receiver by itself" {
+  pieces = List.filled_by(20, piece => Int(piece))
+  var parties = List.filled(10, Party {})
+  parties[0] = Party { holds: pieces, limits: Limits { sends: 4 } }
+  parties[1] = Party { needs: pieces }
+  found = plan(Problem { parties, links: complete(10) })
+  expect found.rounds.size == 20
+  expect found.rounds.all(round => round is [Transfer { from: 0, to: 1, .. }])
+}
+
+test "a piece goes through a go-between if the only other link points the wrong way" {
+  expect plan(delivery(3, line(3) + one_way([(2, 0)]), [2])).rounds
+    == [[Transfer { from: 0, to: 1, piece: 0 }], [Transfer { from: 1, to: 2, piece: 0 }]]
+}
+
+test "a party that needs a piece still passes it on" {
+  expect plan(broadcast(4, complete(4))).rounds == [
+    [Transfer { from: 0, to: 3, piece: 0 }],
+    [Transfer { from: 0, to: 1, piece: 0 }, Transfer { from: 3, to: 2, piece: 0 }],
+  ]
+}
+
+test "a go-between stays where going straight would break a limit, or else cost a round" {
+  var problem = delivery(10, complete(10), [2, 3, 4, 5, 6, 7, 8, 9])
+  problem.parties[1].limits.sends = 7
+  for party in 2..10 { problem.parties[party].limits.sends = 0 }
+  found = plan(problem)
+  expect found.rounds.map(round => round.map(each => each.from)) == [[0], [0, 1, 1, 1, 1, 1, 1, 1]]
+}
+
 // The spec's rules, followed plainly and without the package's own check.
 fn expect_rules(problem: Problem, found: Plan) {
   var held = problem.parties.map(party => party.holds)

@@ -45,6 +45,12 @@ pub spec fn Piece.has_to_move(self, links: Graph) -> Bool {
 
 pub fn Network.party_count(self) -> Size { @room.size }
 
+// Whether a link can carry a piece from one party to the other. Each party's links are in order.
+pub fn Network.has_way(self, from: Int, to: Int) -> Bool {
+  targets = @outgoing.successors(from)
+  targets.get(targets.partition_point(target => target < to)) == u32(to)
+}
+
 // Whether each party starts with a piece.
 pub fn Network.holder_flags(self, piece: Size) -> List<Bool> {
   require piece < @pieces.size
