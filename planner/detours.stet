@@ -1,21 +1,30 @@
 // Cuts the needless go-betweens out of a finished schedule. A go-between is a party that gets a
 // piece without needing it. The search hands out such copies freely, since one may save a round.
+//
+// A cut can show a detour in a later round, and make room in an earlier one, thousands of times in
+// turn. So a transfer that can't go straight is only tried again when what stopped it changes.
 
 import ../spread { Transfer }
+import ./loads { Loads, Station, each_station }
 import ./network { Network }
 import ./piece_table { PieceTable }
-import ./traffic { Traffic }
 
-// Who gives a go-between its copy of a piece, and how many times it passes that on.
-data Stopover { supplier: Int, departures: Int = 0 }
+// A transfer's round, and its index there.
+type Slot = (Int, Int)
 
-// `stopovers` is keyed by party and piece. The rest is the load in the round that's being visited.
+// A go-between's copy of a piece. `waiting` has the departures to try again if it comes from
+// somebody else. Once it has no departures, its arrival is no longer part of the schedule.
+data Stopover { arrival: Slot, departures: Int = 0, waiting: List<Slot> = [] }
+
 type Cutter {
   network: read Network,
-  stopovers: Map<(Int, Int), Stopover>,
-  sent: List<Int>,
-  received: List<Int>,
-  traffic: Traffic,
+  rounds: List<List<Transfer>>,
+  // By party and piece.
+  stopovers: Map<(Int, Int), Stopover> = Map(),
+  loads: Loads,
+  // The transfers to try again if a station gets more room in a round.
+  blocked: Map<(Int, Station), List<Slot>> = Map(),
+  to_try: List<Slot> = [],
 }
 
 // Has a go-between's supplier send in its place, wherever a link and that round's limits allow.
@@ -23,117 +32,104 @@ type Cutter {
 pub fn cut_out(network: Network, take rounds: List<List<Transfer>>) -> List<List<Transfer>> {
   claim result.size <= (old rounds).size
 
-  var cutter = Cutter.new(network, rounds), is_backward = true
-  if cutter.stopovers.is_empty() { return rounds }
+  var cutter = Cutter { network, rounds, loads: Loads.new(network) }
+  cutter.find_stopovers()
 
-  // A cut can make room in an earlier round, and can show a detour in a later one. Sweeping each
-  // way in turn follows a long run of either at once. Going backward first clears a round of the
-  // copies that aren't needed after all, before they can be in the way there.
-  // allow(may-not-terminate): each cut takes a go-between out of a piece's path.
-  while cutter.sweep(edit rounds, is_backward) { is_backward = not is_backward }
+  // allow(may-not-terminate): only a cut adds to `to_try`, and each shortens a piece's path.
+  while not cutter.to_try.is_empty() {
+    var slots = replace(edit cutter.to_try, []).sorted()
+    slots.dedup()
 
-  rounds.retain(round => not round.is_empty())
-  rounds
-}
-
-fn Cutter.new(network: Network, rounds: [List<Transfer>]) -> Cutter {
-  idle = List.filled(network.party_count(), 0)
-  Cutter {
-    network,
-    stopovers: find_stopovers(network, rounds),
-    sent: idle,
-    received: idle,
-    traffic: Traffic.new(network.groups),
-  }
-}
-
-fn find_stopovers(network: Network, rounds: [List<Transfer>]) -> Map<(Int, Int), Stopover> {
-  var needed = PieceTable.new(network.party_count(), network.pieces.size)
-  for index, piece in network.pieces {
-    for needer in piece.needers { needed.add(needer.party, index) }
-  }
-
-  var stopovers = Map<(Int, Int), Stopover>()
-  for round in rounds {
-    for each in round {
-      if edit stopovers.get((each.from, each.piece)) is some(stopover) { stopover.departures += 1 }
-      if not needed.has(each.to, each.piece) {
-        stopovers[(each.to, each.piece)] = Stopover { supplier: each.from }
-      }
+    // Going backward clears a round of the copies that aren't needed after all, before they can be
+    // in the way there.
+    for slot in reverse slots {
+      while cutter.cut(slot) {}
     }
   }
 
-  stopovers
+  cutter.rounds
+    .map(round => round.filter(transfer => not cutter.is_dropped(transfer)))
+    .filter(round => not round.is_empty())
 }
 
-// Visits every round once, and says whether it cut anything.
-fn Cutter.sweep(edit self, edit rounds: [List<Transfer>], is_backward: Bool) -> Bool {
-  var has_cut = false
-  for step in 0..rounds.size {
-    at = if is_backward { rounds.size - 1 - step } else { step }
-    if @visit(edit rounds[at]) { has_cut = true }
+// Notes each go-between's copy, and that its departures have to be tried.
+fn Cutter.find_stopovers(edit self) {
+  var needed = PieceTable.new(@network.party_count(), @network.pieces.size)
+  for index, piece in @network.pieces {
+    for needer in piece.needers { needed.add(needer.party, index) }
   }
 
-  has_cut
+  for round, transfers in @rounds {
+    for index, each in transfers {
+      if edit @stopovers.get((each.from, each.piece)) is some(stopover) {
+        stopover.departures += 1
+        @to_try.push((round, index))
+      }
+
+      if not needed.has(each.to, each.piece) {
+        @stopovers[(each.to, each.piece)] = Stopover { arrival: (round, index) }
+      }
+    }
+  }
 }
 
-// Drops the round's copies that are no longer passed on, and says whether it then cut anything.
-fn Cutter.visit(edit self, edit round: List<Transfer>) -> Bool {
-  round.retain(each => @stopovers.get((each.to, each.piece))?.departures != 0)
-  for transfer in round { @add(transfer) }
+fn Cutter.is_dropped(self, transfer: Transfer) -> Bool {
+  @stopovers.get((transfer.to, transfer.piece))?.departures == 0
+}
 
-  var has_cut = false
-  for edit transfer in round {
-    while @cut(edit transfer) { has_cut = true }
+// Skips a transfer's sender, if that's a go-between whose supplier could send in its place.
+fn Cutter.cut(edit self, slot: Slot) -> Bool {
+  (round, index) = slot
+  transfer = @rounds[round][index]
+  if @is_dropped(transfer) { return false }
+  edit stopover = @stopovers.get((transfer.from, transfer.piece)) else return false
+  arrival = stopover.arrival
+  straight = Transfer { ..transfer, from: @rounds[arrival.0][arrival.1].from }
+  if not @network.has_way(straight.from, straight.to) {
+    stopover.waiting.push(slot)
+    return false
   }
 
-  for transfer in round { @remove(transfer) }
-  has_cut
-}
+  // The go-between's own transfer may be what fills an uplink, so that's taken out first.
+  @loads.track(round, @rounds[round])
+  @loads.count(round, transfer, -1)
+  if @loads.find_full(round, straight) is some(station) {
+    @loads.count(round, transfer, 1)
+    @blocked.get_or_insert((round, station), []).push(slot)
+    stopover.waiting.push(slot)
+    return false
+  }
 
-// If the sender is a go-between whose supplier could send in its place, makes it so.
-fn Cutter.cut(edit self, edit transfer: Transfer) -> Bool {
-  stopover = @stopovers.get((transfer.from, transfer.piece)) else return false
-  straight = Transfer { ..transfer, from: stopover.supplier }
-  if not @network.has_way(straight.from, straight.to) { return false }
-
-  // The go-between's own transfer may be what fills an uplink, so that's taken off first.
-  @remove(transfer)
-  has_room = @can_send(straight.from, straight.to)
-  if has_room { @reroute(replace(edit transfer, straight), straight.from) }
-  @add(transfer)
-  has_room
-}
-
-// Notes that a go-between's transfer is now made by its supplier.
-fn Cutter.reroute(edit self, transfer: Transfer, supplier: Int) {
-  piece = transfer.piece
-  if edit @stopovers.get((transfer.to, piece)) is some(next) { next.supplier = supplier }
-  edit skipped = @stopovers.get((transfer.from, piece)) else panic("the sender was a go-between")
-  skipped.departures -= 1
-
-  // If the go-between no longer gets the piece, its supplier sends it as many times as before.
-  if skipped.departures > 0 and edit @stopovers.get((supplier, piece)) is some(earlier) {
+  @loads.count(round, straight, 1)
+  @rounds[round][index] = straight
+  stopover.departures -= 1
+  if stopover.departures == 0 {
+    // The supplier sends the piece as many times as before.
+    @drop(arrival)
+  } else if edit @stopovers.get((straight.from, straight.piece)) is some(earlier) {
     earlier.departures += 1
   }
+
+  @unblock(round, transfer)
+  if edit @stopovers.get((straight.to, straight.piece)) is some(later) {
+    @to_try.append(replace(edit later.waiting, []))
+  }
+
+  true
 }
 
-// Whether a sender and the groups have room for one more transfer to this receiver.
-fn Cutter.can_send(self, from: Int, to: Int) -> Bool {
-  room = @network.room[from]
-  @sent[from] < room.sends
-    and @sent[from] + @received[from] < room.total
-    and @traffic.has_room(from, to)
+// Frees the room that a go-between's arrival took.
+fn Cutter.drop(edit self, slot: Slot) {
+  (round, index) = slot
+  transfer = @rounds[round][index]
+  @loads.track(round, @rounds[round])
+  @loads.count(round, transfer, -1)
+  @unblock(round, transfer)
 }
 
-fn Cutter.add(edit self, transfer: Transfer) {
-  @sent[transfer.from] += 1
-  @received[transfer.to] += 1
-  @traffic.add(transfer)
-}
-
-fn Cutter.remove(edit self, transfer: Transfer) {
-  @sent[transfer.from] -= 1
-  @received[transfer.to] -= 1
-  @traffic.remove(transfer)
+// Has those tried again that wait for the room which this transfer took.
+fn Cutter.unblock(edit self, round: Int, transfer: Transfer) {
+  each_station(@network, transfer, (station, _) => {
+    if @blocked.swap_remove((round, station)) is some(slots) { @to_try.extend(slots) }
+  })
 }

@@ -37,13 +37,28 @@ test "a link around two go-betweens doesn't make a detour of either" {
   expect cut(delivery(4, chain([0, 1, 2, 3, 0]), [3]), relayed(4)) == relayed(4)
 }
 
-// With a sweep for each go-between, this would take hours.
+// It would run out of time if each cut had the whole schedule gone over again.
 test "a long run of go-betweens is cut out, from whichever end the links allow" {
   last = 49_999
   end = each(0, last)
   spokes = List.filled_by(last + 1, party => (Int(party), end))
   problem = delivery(last + 1, line(last + 1) + links(spokes), [last])
   expect cut(problem, relayed(last + 1)) == [[pass(0, last)]]
+}
+
+// Party 0 is busy with the next piece whenever one could skip a party, so each cut waits for
+// another.
+test "cuts that each make room for the next are all made, without going over the rest again" {
+  count = 20_000
+  pieces = List.filled_by(count, piece => Int(piece))
+  parties: List<Party> = [Party { holds: pieces }, Party {}, Party {}, Party { needs: pieces }]
+  var rounds = List.filled(count + 2, List<Transfer>())
+  for piece in pieces {
+    for from in 0..3 { rounds[piece + from].push(pass(from, from + 1, piece)) }
+  }
+
+  problem = Problem { parties, links: line(4) + links([(0, 2), (0, 3)]) }
+  expect cut(problem, rounds) == pieces.map(piece => List.filled(1, pass(0, 3, piece)))
 }
 
 test "a detour stays if the supplier has no room in the go-between's round" {
