@@ -1,8 +1,8 @@
 import random
-import ./planner/model { fewest_rounds, pieces_to_cross, soonest_arrivals }
+import ./planner/model { fewest_rounds, pieces_to_cross, soonest_arrivals, with_one_cut }
 import ./planner/shapes {
-  any_grouped_problem, any_problem, broadcast, chain, complete, delivery, line, links, one_piece,
-  one_way, runs, star,
+  any_errands, any_grouped_problem, any_problem, broadcast, chain, complete, delivery, line, links,
+  one_piece, one_way, runs, star,
 }
 
 test "a plan uses the caller's numbers, and names what can't be reached" {
@@ -376,6 +376,48 @@ test "a go-between stays where going straight would break a limit, or else cost 
   expect found.rounds.map(round => round.map(each => each.from)) == [[0], [0, 1, 1, 1, 1, 1, 1, 1]]
 }
 
+test "a plan with many go-betweens keeps every rule" (seed: u32) {
+  var rng = random.new(seed)
+  (party_count, piece_count) = (rng.between(3, 17), rng.between(1, 15))
+  problem = any_errands(edit rng, party_count, piece_count)
+  expect_rules(problem, plan(problem, Options { retries: 5, seed }))
+}
+
+test "a plan is the search's own schedule, after some run of the model's cuts" {
+  var changed = 0
+  for seed in 0..1_000 {
+    var rng = random.new(seed)
+    problem = any_errands(edit rng, 7, 4)
+    network = Network.of(problem)
+    if trees.solve(network) is not none { continue }
+
+    options = Options { retries: 5, seed }
+    found = plan(problem, options)
+    searched = search(network, found.lower_bound, options).map(round => for_caller(network, round))
+    expect straightened(problem, searched).has(found.rounds)
+    if found.rounds != searched { changed += 1 }
+  }
+
+  expect changed >= 100
+}
+
+// Each schedule that's left when the model has cut all that it can, in any order.
+fn straightened(problem: Problem, take rounds: List<List<Transfer>>) -> List<List<List<Transfer>>> {
+  var pending: List<List<List<Transfer>>> = [rounds], seen = Set<List<List<Transfer>>>()
+  var finished = List<List<List<Transfer>>>()
+  while pending.pop() is some(next) {
+    tidy = next
+      .filter(round => not round.is_empty())
+      .map(round => round.sorted_by(each => (each.from, each.to, each.piece)))
+
+    if not seen.add(tidy) { continue }
+    cuts = with_one_cut(problem, tidy)
+    if cuts.is_empty() { finished.push(tidy) } else { pending.append(cuts) }
+  }
+
+  finished
+}
+
 // The spec's rules, followed plainly and without the package's own check.
 fn expect_rules(problem: Problem, found: Plan) {
   var held = problem.parties.map(party => party.holds)
@@ -424,5 +466,6 @@ fn expect_rules(problem: Problem, found: Plan) {
     }
   }
 
+  expect with_one_cut(problem, found.rounds).is_empty()
   expect found.lower_bound <= found.rounds.size
 }

@@ -1,7 +1,7 @@
 // Finds the fewest rounds by trying every set of transfers in every round. It's written from the
 // spec alone, and calls nothing of the package's.
 
-import ../spread { Limits, Problem }
+import ../spread { Limits, Problem, Transfer }
 
 // A party and a piece.
 type Pair = (Int, Int)
@@ -136,4 +136,33 @@ pub fn pieces_to_cross(problem: Problem, members: [Int]) -> (Int, Int) {
   }
 
   (entering, leaving)
+}
+
+// Every schedule that comes from cutting out one of this one's detours, and keeps the limits. It
+// may have an empty round.
+pub fn with_one_cut(problem: Problem, rounds: [List<Transfer>]) -> List<List<List<Transfer>>> {
+  all = rounds.flat_map(round => round)
+  var found = List<List<List<Transfer>>>()
+  for at, round in rounds {
+    for index, onward in round {
+      (go_between, piece) = (onward.from, onward.piece)
+      if problem.parties[go_between].needs.has(piece) { continue }
+      arrival = all.first_where(each => each.to == go_between and each.piece == piece) else continue
+      if not is_linked(problem, arrival.from, onward.to) { continue }
+
+      var cut = copy rounds
+      cut[at].remove(index)
+      cut[at].push(Transfer { ..onward, from: arrival.from })
+      passes = cut[at].map(each => Pass { from: each.from, to: each.to, piece: each.piece })
+      if not fits(problem, passes) { continue }
+
+      if all.count(each => each.from == go_between and each.piece == piece) == 1 {
+        for edit transfers in cut { transfers.retain(each => each != arrival) }
+      }
+
+      found.push(cut)
+    }
+  }
+
+  found
 }

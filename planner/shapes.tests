@@ -101,6 +101,25 @@ pub fn any_grouped_problem(edit rng: Rng, party_count: Size, piece_count: Size) 
   Problem { ..problem, groups: any_groups(edit rng, party_count) }
 }
 
+// Many links, and pieces that only a few parties need, which leaves the rest free to be
+// go-betweens. The pieces are numbered from 0, and half of the problems have groups.
+pub fn any_errands(edit rng: Rng, party_count: Size, piece_count: Size) -> Problem {
+  var parties = List.filled_by(party_count, _ => Party { limits: any_limits(edit rng) })
+  collectors = rng.between(1, party_count)
+  for piece in 0..piece_count {
+    parties[rng.below(party_count)].holds.push(piece)
+    for _ in 0..rng.between(1, 4) { parties[rng.below(collectors)].needs.push(piece) }
+  }
+
+  share = 0.3 + rng.float()
+  all = complete(party_count)
+    .filter(_ => rng.chance(share))
+    .map(link => Link { ..link, is_one_way: rng.chance(0.1) })
+
+  groups = if rng.chance(0.5) { any_groups(edit rng, party_count) } else { [] }
+  Problem { parties, links: all, groups }
+}
+
 fn any_limits(edit rng: Rng) -> Limits {
   Limits {
     sends: any_limit(edit rng),
