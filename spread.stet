@@ -89,6 +89,7 @@ pub fn plan(problem: Problem, options: Options = Options {}) -> Plan fails Unkno
       and rules.meets_or_names_needs(problem, result.rounds, result.unreachable)
       and rules.names_only_hopeless_needs(problem, result.unreachable)
       and rules.wastes_nothing(problem, result.rounds)
+      and rules.goes_straight(problem, result.rounds)
       and rules.is_tidy(result.rounds, result.unreachable)
   }
 

@@ -13,6 +13,7 @@ pub type Fault =
   | need_unaccounted
   | not_cut_off
   | wasted
+  | detour
   | untidy
 
 // A party and a piece.
@@ -20,6 +21,12 @@ type Holding = (Int, Int)
 
 // The indexes of the groups that each party is in.
 type Memberships = List<Set<Int>>
+
+// How many transfers each party, or each group, sends and receives in a round.
+data Loads { sent: Map<Int, Int>, received: Map<Int, Int> }
+
+fn Loads.sent_by(self, index: Int) -> Int { @sent.get(index) else 0 }
+fn Loads.received_by(self, index: Int) -> Int { @received.get(index) else 0 }
 
 pub fn find_fault(problem: Problem, rounds: [List<Transfer>], unreachable: [Need]) -> Fault? {
   claim if result is none {
@@ -30,10 +37,12 @@ pub fn find_fault(problem: Problem, rounds: [List<Transfer>], unreachable: [Need
       and rules.meets_or_names_needs(problem, rounds, unreachable)
       and rules.names_only_hopeless_needs(problem, unreachable)
       and rules.wastes_nothing(problem, rounds)
+      and rules.goes_straight(problem, rounds)
       and rules.is_tidy(rounds, unreachable)
   }
 
-  if not check_links(problem, rounds) { return :no_link }
+  ways = all_ways(problem)
+  if not check_links(ways, rounds) { return :no_link }
   if not rounds.all(round => check_limits(problem, round)) { return :over_limit }
   if not check_groups(problem, rounds) { return :over_group_limit }
   held = replay(problem, rounds) else return :out_of_turn
@@ -41,14 +50,12 @@ pub fn find_fault(problem: Problem, rounds: [List<Transfer>], unreachable: [Need
   if not check_needs(needs, held, unreachable) { return :need_unaccounted }
   if not check_cut_off(problem, unreachable) { return :not_cut_off }
   if not check_use(needs, rounds) { return :wasted }
+  if not check_straight(problem, ways, needs, rounds) { return :detour }
   if not check_tidy(rounds, unreachable) { return :untidy }
   none
 }
 
-fn check_links(problem: Problem, rounds: [List<Transfer>]) -> Bool {
-  claim if result { rules.follows_links(problem, rounds) }
-
-  ways = all_ways(problem)
+fn check_links(ways: Set<(Int, Int)>, rounds: [List<Transfer>]) -> Bool {
   rounds.all(round => round.all(transfer => ways.has((transfer.from, transfer.to))))
 }
 
@@ -71,6 +78,18 @@ fn all_ways(problem: Problem) -> Set<(Int, Int)> {
 fn check_limits(problem: Problem, round: [Transfer]) -> Bool {
   claim if result { rules.is_within_limits(problem, round) }
 
+  loads = party_loads(round)
+  round.all(transfer => [transfer.from, transfer.to].all(party => {
+    has_room(problem, party, loads.sent_by(party), loads.received_by(party))
+  }))
+}
+
+fn party_loads(round: [Transfer]) -> Loads {
+  claim every party: Int {
+    result.sent_by(party) == round.count(each => each.from == party)
+      and result.received_by(party) == round.count(each => each.to == party)
+  }
+
   var sent = Map<Int, Int>(), received = Map<Int, Int>()
   for at, transfer in round {
     invariant every party: Int {
@@ -82,9 +101,7 @@ fn check_limits(problem: Problem, round: [Transfer]) -> Bool {
     received.increment(transfer.to)
   }
 
-  round.all(transfer => [transfer.from, transfer.to].all(party => {
-    has_room(problem, party, sent.get(party) else 0, received.get(party) else 0)
-  }))
+  Loads { sent, received }
 }
 
 fn has_room(problem: Problem, party: Int, sent: Int, received: Int) -> Bool {
@@ -110,6 +127,19 @@ fn fits_groups(problem: Problem, memberships: Memberships, round: [Transfer]) ->
   proved require are_memberships(problem, memberships, problem.groups.size, [])
   claim result == rules.is_within_group_limits(problem, round)
 
+  loads = group_loads(problem, memberships, round)
+  (loads.sent.keys() + loads.received.keys()).all(group => {
+    is_within(problem.groups[group].limits, loads.sent_by(group), loads.received_by(group))
+  })
+}
+
+fn group_loads(problem: Problem, memberships: Memberships, round: [Transfer]) -> Loads {
+  proved require are_memberships(problem, memberships, problem.groups.size, [])
+  claim every index, group in problem.groups {
+    result.sent_by(index) == round.count(each => rules.leaves(group, each.from, each.to))
+      and result.received_by(index) == round.count(each => rules.leaves(group, each.to, each.from))
+  }
+
   var sent = Map<Int, Int>(), received = Map<Int, Int>()
   for at, transfer in round {
     invariant every index, group in problem.groups {
@@ -122,9 +152,7 @@ fn fits_groups(problem: Problem, memberships: Memberships, round: [Transfer]) ->
     count_left(edit received, memberships[transfer.to], memberships[transfer.from])
   }
 
-  (sent.keys() + received.keys()).all(group => {
-    is_within(problem.groups[group].limits, sent.get(group) else 0, received.get(group) else 0)
-  })
+  Loads { sent, received }
 }
 
 // Adds 1 for each group that's in `from` and not in `to`.
@@ -364,6 +392,111 @@ fn all_sent(rounds: [List<Transfer>]) -> Set<Holding> {
   }
 
   sent
+}
+
+fn check_straight(
+  problem: Problem,
+  ways: Set<(Int, Int)>,
+  needs: Set<Holding>,
+  rounds: [List<Transfer>],
+) -> Bool {
+  proved require every from: Int, to: Int {
+    ways.has((from, to)) == rules.is_linked(problem, from, to)
+  }
+
+  proved require every party: Int, piece: Int {
+    needs.has((party, piece)) == rules.needs(problem, party, piece)
+  }
+
+  claim if result { rules.goes_straight(problem, rounds) }
+
+  suppliers = all_suppliers(needs, rounds) else return false
+  if suppliers.is_empty() { return true }
+  memberships = all_memberships(problem)
+  rounds.all(round => {
+    instead = round.map(each => shortcut(ways, suppliers, each))
+    instead.all(from => from is none) or lacks_room(problem, memberships, round, instead)
+  })
+}
+
+// Who sends each piece to each party that doesn't need it, or none if one arrives twice.
+fn all_suppliers(needs: Set<Holding>, rounds: [List<Transfer>]) -> Map<Holding, Int>? {
+  claim if result is some(suppliers) {
+    every round in rounds {
+      every each in round {
+        needs.has((each.to, each.piece)) or suppliers.get((each.to, each.piece)) == each.from
+      }
+    }
+  }
+
+  var suppliers = Map<Holding, Int>()
+  for round in rounds {
+    for each in round {
+      if needs.has((each.to, each.piece)) { continue }
+      if suppliers.get_or_insert((each.to, each.piece), each.from) != each.from { return none }
+    }
+  }
+
+  suppliers
+}
+
+// If a transfer ends a detour, the party that the piece could come straight from.
+fn shortcut(ways: Set<(Int, Int)>, suppliers: Map<Holding, Int>, transfer: Transfer) -> Int? {
+  from = try suppliers.get((transfer.from, transfer.piece))
+  if ways.has((from, transfer.to)) { from } else { none }
+}
+
+// Whether each of these other senders would break a limit by making the transfer at its index.
+fn lacks_room(
+  problem: Problem,
+  memberships: Memberships,
+  round: [Transfer],
+  instead: [Int?],
+) -> Bool {
+  proved require are_memberships(problem, memberships, problem.groups.size, [])
+  proved require instead.size == round.size
+  claim if result {
+    every index, other in instead {
+      if other is some(from) { not rules.could_send_instead(problem, round, index, from) }
+    }
+  }
+
+  parties = party_loads(round)
+  groups = group_loads(problem, memberships, round)
+  for index, transfer in round {
+    from = instead[index] else continue
+    if from == transfer.from { return false }
+    if has_room(problem, from, parties.sent_by(from) + 1, parties.received_by(from))
+        and not overfills_group(problem, memberships, groups, transfer, from) {
+      return false
+    }
+  }
+
+  true
+}
+
+// Whether a group would go over a limit if another party made one of the round's transfers.
+fn overfills_group(
+  problem: Problem,
+  memberships: Memberships,
+  loads: Loads,
+  transfer: Transfer,
+  from: Int,
+) -> Bool {
+  before = memberships[transfer.from]
+  after = memberships[from]
+
+  // Only a group with just one of the two senders carries anything else.
+  (before.keys() + after.keys()).any(group => {
+    change = Int(after.has(group)) - Int(before.has(group))
+    (sent, received) = (loads.sent_by(group), loads.received_by(group))
+    limits = problem.groups[group].limits
+    if memberships[transfer.to].has(group) {
+      not is_within(limits, sent, received - change)
+    } else {
+      not is_within(limits, sent + change, received)
+    }
+  })
 }
 
 fn check_tidy(rounds: [List<Transfer>], unreachable: [Need]) -> Bool {

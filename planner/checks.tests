@@ -1,5 +1,5 @@
 import ../spread { Group, Link, Party }
-import ./shapes { broadcast, line, links }
+import ./shapes { broadcast, complete, delivery, line, links, one_way }
 
 // Party 0 has two pieces. 2 needs one of them by way of 1, and so does 3, who has no link.
 fn relay(middle: Limits = Limits {}) -> Problem {
@@ -86,6 +86,50 @@ test "a group only cuts off a need if it's closed in the direction that the piec
 
 test "a transfer has to lead to a need" {
   expect fault([[pass(0, 1)], [pass(1, 2), pass(0, 1, 6)]]) == :wasted
+}
+
+test "a piece can't go through a party that doesn't need it, if a link leads around" {
+  (link, needers, expected) = each<((Int, Int), List<Int>, Fault?)>(
+    ((0, 2), [2], :detour),
+    ((2, 0), [2], none),
+    ((0, 2), [1, 2], none),
+  )
+
+  problem = delivery(3, line(3) + one_way([link]), needers)
+  expect find_fault(problem, [[pass(0, 1, 0)], [pass(1, 2, 0)]], []) == expected
+}
+
+test "a detour is allowed just if its first sender has no room in the go-between's round" {
+  (limits, other, expected) = each<(Limits, Transfer, Fault?)>(
+    (Limits {}, pass(0, 3), none),
+    (Limits { sends: 2 }, pass(0, 3), :detour),
+    (Limits { total: 1 }, pass(3, 0), none),
+    (Limits {}, pass(3, 0), :detour),
+  )
+
+  var problem = delivery(4, complete(4), [2])
+  problem.parties[0].limits = limits
+  problem.parties[other.from].holds.push(5)
+  problem.parties[other.to].needs.push(5)
+  last = [pass(1, 2, 0), other].sorted_by(each => each.from)
+  expect find_fault(problem, [[pass(0, 1, 0)], last], []) == expected
+}
+
+test "a detour is allowed just if an uplink has no room for the piece to go straight instead" {
+  (members, limits, expected) = each<(List<Int>, Limits, Fault?)>(
+    ([0, 3], Limits {}, none),
+    ([0, 3], Limits { sends: 2 }, :detour),
+    ([1, 2, 4], Limits {}, none),
+    ([0, 4], Limits { total: 1 }, none),
+    ([0, 4], Limits {}, :detour),
+    ([0, 1], Limits {}, :detour),
+    ([2], Limits { total: 1 }, :detour),
+  )
+
+  var problem = Problem { ..delivery(5, complete(5), [2]), groups: [Group { members, limits }] }
+  problem.parties[3] = Party { holds: [5] }
+  problem.parties[4] = Party { needs: [5] }
+  expect find_fault(problem, [[pass(0, 1, 0)], [pass(1, 2, 0), pass(3, 4)]], []) == expected
 }
 
 test "no round may be empty" {

@@ -138,6 +138,37 @@ pub spec fn wastes_nothing(problem: Problem, rounds: [List<Transfer>]) -> Bool {
   }
 }
 
+// The first transfer brings a piece to a party that doesn't need it, the second passes it on, and a
+// link leads straight from the first's sender to the second's receiver.
+pub spec fn is_detour(problem: Problem, first: Transfer, second: Transfer) -> Bool {
+  first.to == second.from
+    and first.piece == second.piece
+    and not needs(problem, first.to, first.piece)
+    and is_linked(problem, first.from, second.to)
+}
+
+// Whether a round would keep every limit if another party made its transfer at this index.
+pub spec fn could_send_instead(problem: Problem, round: [Transfer], index: Int, from: Int) -> Bool {
+  if not 0 <= index < round.size { return false }
+  changed = round.with_item_at(index, Transfer { ..round[index], from })
+  is_within_limits(problem, changed) and is_within_group_limits(problem, changed)
+}
+
+// A piece only takes a detour where going straight, in the go-between's round, would break a limit.
+pub spec fn goes_straight(problem: Problem, rounds: [List<Transfer>]) -> Bool {
+  every round in rounds {
+    every index, second in round {
+      every other in rounds {
+        every first in other {
+          if is_detour(problem, first, second) {
+            not could_send_instead(problem, round, index, first.from)
+          }
+        }
+      }
+    }
+  }
+}
+
 // No round is empty, and the transfers and needs are in the order that Plan gives, each just once.
 pub spec fn is_tidy(rounds: [List<Transfer>], unreachable: [Need]) -> Bool {
   (every round in rounds {
