@@ -29,6 +29,8 @@ the fewest possible: true
 ```
 demo/main.stet is a longer example, with names, several pieces and a relay.
 
+A piece may go through a party that doesn't need it. But if whoever sent it there has a link to the next party too, and the limits leave room in the round in which it's passed on, it goes straight and skips that go-between.
+
 ## Racks and sites
 If all that enters or leaves some parties shares one uplink, make them a `Group`.
 
@@ -116,6 +118,7 @@ The claims are on `plan` in spread.stet, and planner/rules.stet defines their te
 
 **Proved.**
 - No schedule meets the needs that aren't named as unreachable in fewer rounds than `lower_bound`. That's any schedule that follows the links, keeps the parties' and the groups' limits and only sends what it has, for a problem of any size. So if `is_optimal()` is true, there's no shorter plan. For one piece on a tree, this proof starts from the tree that the planner picked out of the links, and it's checked on each such call that the tree has every link that could help.
+- Skipping go-betweens never adds a round to the schedule that the search found. That claim is in planner/detours.stet.
 - `plan` fails with `UnknownParty` only if a link or a group names a party that isn't there, and never returns a plan for such a problem.
 
 **Checked on every call.** `plan` checks its own answer, and would panic before returning a bad one. It's proved that an answer which passes keeps these rules:
@@ -124,6 +127,7 @@ The claims are on `plan` in spread.stet, and planner/rules.stet defines their te
 - No round sends more into or out of a group than its limits allow, so nothing ever leaves a group that sends 0.
 - Every need is met or named as unreachable, and no schedule of any length could meet one that's named.
 - Everyone who receives a piece needs it or passes it on.
+- If A sends a piece to B, who doesn't need it, and B passes it on to C, then either no link leads from A to C, or A would break its own or a group's limit by sending it in B's place in that round.
 - No round is empty. A round's transfers are in order of sender, receiver and piece, and the unreachable needs in order of party and piece, with no repeats.
 - If all the needs are for one piece and the links form no cycle, the plan reaches the bound, and so takes the fewest rounds possible. With groups, that's if each has room for every listed link at once, in each direction that no group closes.
 
@@ -133,5 +137,6 @@ The claims are on `plan` in spread.stet, and planner/rules.stet defines their te
 - That a tree is still exact if its groups only have room for the links that could help, for up to 20 parties.
 - That the bound is of any use outside trees, since a bound of 0 would satisfy the proof. Tests give its value for familiar shapes, and compare it with each piece's distances and doubling for up to 40 parties. With groups, they compare it with what each uplink has to carry, and with the bound without the groups.
 - How short a searched plan is. The search finds the shortest for each of 2,800 small problems, half of them with groups. bench/main.tests has a ceiling on the rounds for 22 fleets of 64 to 400 parties, with 20 to 300 pieces, half of them with groups. test/many_racks.stet has one for 1,000 parties in racks.
+- That skipping go-betweens changes nothing else, so a schedule with none to skip stays as it is. It's compared with a model that skips one at a time, on those of 1,000 small problems that are searched.
 - That `steps` limits the search's time. test/search_time.stet times it on 55 fleets, and test/many_pieces.stet counts the steps for 25,600 pieces.
 - That repeats in the input, and groups of nobody or everybody, don't change the plan, and which link, group and party an `UnknownParty` names.
