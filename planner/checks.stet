@@ -42,7 +42,7 @@ pub fn find_fault(problem: Problem, rounds: [List<Transfer>], unreachable: [Need
   }
 
   ways = all_ways(problem)
-  if not check_links(ways, rounds) { return :no_link }
+  if not check_links(problem, ways, rounds) { return :no_link }
   if not rounds.all(round => check_limits(problem, round)) { return :over_limit }
   if not check_groups(problem, rounds) { return :over_group_limit }
   held = replay(problem, rounds) else return :out_of_turn
@@ -55,8 +55,15 @@ pub fn find_fault(problem: Problem, rounds: [List<Transfer>], unreachable: [Need
   none
 }
 
-fn check_links(ways: Set<(Int, Int)>, rounds: [List<Transfer>]) -> Bool {
+fn check_links(problem: Problem, ways: Set<(Int, Int)>, rounds: [List<Transfer>]) -> Bool {
+  proved require are_ways(problem, ways)
+  claim if result { rules.follows_links(problem, rounds) }
+
   rounds.all(round => round.all(transfer => ways.has((transfer.from, transfer.to))))
+}
+
+spec fn are_ways(problem: Problem, ways: Set<(Int, Int)>) -> Bool {
+  every from: Int, to: Int { ways.has((from, to)) == rules.is_linked(problem, from, to) }
 }
 
 fn all_ways(problem: Problem) -> Set<(Int, Int)> {
@@ -400,10 +407,7 @@ fn check_straight(
   needs: Set<Holding>,
   rounds: [List<Transfer>],
 ) -> Bool {
-  proved require every from: Int, to: Int {
-    ways.has((from, to)) == rules.is_linked(problem, from, to)
-  }
-
+  proved require are_ways(problem, ways)
   proved require every party: Int, piece: Int {
     needs.has((party, piece)) == rules.needs(problem, party, piece)
   }
