@@ -127,16 +127,16 @@ The claims are on `plan` in spread.stet, and planner/rules.stet defines their te
 - No round sends more into or out of a group than its limits allow, so nothing ever leaves a group that sends 0.
 - Every need is met or named as unreachable, and no schedule of any length could meet one that's named.
 - Everyone who receives a piece needs it or passes it on.
-- If A sends a piece to B, who doesn't need it, and B passes it on to C, then either no link leads from A to C, or A would break its own or a group's limit by sending it in B's place in that round.
+- A piece skips a go-between wherever it can in the same round. Say that A sends it to B, who doesn't need it, and B passes it on to C. Then either no link leads from A to C, or A would break its own or a group's limit by sending it in B's place. So a plan may still have more transfers than it needs.
 - No round is empty. A round's transfers are in order of sender, receiver and piece, and the unreachable needs in order of party and piece, with no repeats.
-- If all the needs are for one piece and the links form no cycle, the plan reaches the bound, and so takes the fewest rounds possible. With groups, that's if each has room for every listed link at once, in each direction that no group closes.
+- If all the needs are for one piece and the links form a tree or a forest, the plan reaches the bound, and so takes the fewest rounds possible. Two different routes between the same parties don't make a tree, even if their links are one-way. With groups, each must have room for a transfer along every listed link at once, in each direction that no group closes.
 
 **Only tested.**
 - That `plan` ends and doesn't panic, on generated problems, including trees of up to 400 parties.
 - That a problem still counts as a tree if it has other pieces that don't move, or cycles that can't help, as NOTES.md defines that. The cycles are compared with following every path, for up to 20 parties, with any holders and one-way links.
 - That a tree is still exact if its groups only have room for the links that could help, for up to 20 parties.
 - That the bound is of any use outside trees, since a bound of 0 would satisfy the proof. Tests give its value for familiar shapes, and compare it with each piece's distances and doubling for up to 40 parties. With groups, they compare it with what each uplink has to carry, and with the bound without the groups.
-- How short a searched plan is. The search finds the shortest for each of 2,800 small problems, half of them with groups. bench/main.tests has a ceiling on the rounds for 22 fleets of 64 to 400 parties, with 20 to 300 pieces, half of them with groups. test/many_racks.stet has one for 1,000 parties in racks.
+- How short a searched plan is. Nothing proves that it's near the shortest, so compare its rounds with `lower_bound`. The search finds the shortest for each of 2,800 small problems, half of them with groups. bench/main.tests has a ceiling on the rounds for 22 fleets of 64 to 400 parties, with 20 to 300 pieces, half of them with groups. test/many_racks.stet has one for 1,000 parties in racks.
 - That skipping go-betweens changes nothing else, so a schedule with none to skip stays as it is. It's compared with a model that skips one at a time, on those of 1,000 small problems that are searched.
 - That `steps` limits the search's time. test/search_time.stet times it on 55 fleets, and test/many_pieces.stet counts the steps for 25,600 pieces.
 - That repeats in the input, and groups of nobody or everybody, don't change the plan, and which link, group and party an `UnknownParty` names.
