@@ -1,7 +1,7 @@
 # Notes
 
 ## Open questions
-- Should a detour stay if its first sender, or an uplink, has no room in the round in which the go-between passes the piece on? Cutting it out there would break rule 2, so for now it stays. No transfer is moved to another round or sender to make room.
+None.
 
 ## Rules that always hold
 1. A piece only travels along a link, and nobody sends it before the round after receiving it.
@@ -22,11 +22,12 @@
 - A problem that names a party that isn't there is refused. The refusal names the first bad link, or if there's none, the first bad member of the first bad group. Both are an `UnknownParty`, so that callers from before there were groups still compile.
 - A transfer carries one piece. A link has no limit of its own.
 - A party may pass on a piece that it doesn't need, unless its limits stop it.
-- No size is refused, beyond the panic that README.md names. The times that it gives for large hubs, many pieces and many parties behind one narrow uplink are acceptable.
+- No size is refused, beyond the panic that README.md names. The times that it gives for large hubs, many pieces, many unreachable needs and many parties behind one narrow uplink are acceptable.
 - A piece's number may be repeated in a list, and a link may be repeated or join a party to itself. A group may repeat a member, or have nobody or everybody. None of those changes the plan.
 - A need for a piece that the party holds is already met. A need for a piece that nobody holds is unreachable, and so is one that's cut off by a party's or a group's limit of 0.
 - A plan has no empty rounds. Only the number of rounds is made small, so a transfer may come later than it could have, and a piece may enter a group more than once if there's room.
 - Detours are cut out of the schedule that the search ends with, one at a time, until none is left that has room. A sends the piece to C in the round in which B would have, and B no longer gets it unless B passes it on to somebody else. A round that this empties is left out. Nothing else changes, so a go-between stays if no link leads around that one party, even if a link leads around several.
+- A detour stays if its first sender, or an uplink, has no room in the round in which the go-between passes the piece on. No transfer is moved to another round or sender to make room.
 - A link could help if it's on a path from a holder to a need that visits nobody twice, and no other holder. It can't help in a direction that's closed. A problem with a cycle of such links, whichever way they point, is searched.
 - A piece must enter a group if no member holds it and a member has a reachable need for it. It must leave if no non-member holds it and a non-member has a reachable need for it. For each group, the lower bound is at least the pieces that must enter, those that must leave, and their sum, each divided by the matching limit and rounded up.
 - If no group has a limit of 0, the lower bound is at least what it would be without the groups.

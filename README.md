@@ -66,6 +66,8 @@ round 3: 5 to 3
 ```
 A site is just another group, with the members of all its racks. A transfer counts against every group that it leaves or enters, and no other. Only the rounds are made few, so a piece may cross an uplink again if there's room to spare, as it does here in round 3.
 
+Leave out a group whose limits can never be reached. It restricts nothing, but it still steers the search, and may make the plan longer.
+
 ## What goes in and comes out
 | Type | What it holds |
 |-|-|
@@ -108,6 +110,8 @@ These have groups, whose limits are for each direction. Everyone is linked to ev
 | 250 racks, limit 2, with about 8 random links each, mostly in the rack | 10,000 | 100 | 129 | 113 | 5 |
 
 Memory and time grow with parties times pieces, even if few need each piece. A search's time also grows with the square of the number of pieces, and of a hub's leaves, and those multiply: a hub that collects a piece from each leaf takes 5 s for 5,000 leaves, and 36 s for 10,000. `plan` panics if there are more than about 2^30 parties, or 2^29 two-way links.
+
+Time also grows with links times pieces. If 1,000 parties are all linked, sending 1,000 pieces to all of them takes 83 s, and naming 20,000 unreachable needs beside such a fleet takes 63 s.
 
 With groups, memory also grows with groups times pieces, and time with the number of groups that a party is in. A narrow uplink is like a hub if the parties behind it can't pass pieces to each other. With a binary tree's leaves as one group, one piece took 11 s for 8,192 leaves, and hadn't finished after 150 s for 32,768.
 
