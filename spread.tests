@@ -1,8 +1,8 @@
 import random
 import ./planner/model { fewest_rounds, pieces_to_cross, soonest_arrivals, with_one_cut }
 import ./planner/shapes {
-  any_errands, any_grouped_problem, any_problem, broadcast, chain, complete, delivery, line, links,
-  one_piece, one_way, runs, star,
+  any_errands, any_grouped_problem, any_problem, broadcast, chain, complete, delivery, grid, line,
+  linked_runs, links, one_piece, one_way, runs, shipment, star, telephone,
 }
 
 test "a plan uses the caller's numbers, and names what can't be reached" {
@@ -399,6 +399,34 @@ test "a plan is the search's own schedule, after some run of the model's cuts" {
   }
 
   expect changed >= 100
+}
+
+test "a line of telephones passes each piece on at once" {
+  (size, piece_count, retries, rounds) =
+    each((5, 3, 0, 8), (1_000, 100, 0, 1_197), (1_000, 100, Options {}.retries, 1_197))
+
+  problem = shipment(size, line(size), piece_count, [size - 1], telephone)
+  expect plan(problem, Options { retries }).rounds.size == rounds
+}
+
+test "1,000 pieces go down a tree of telephones to one leaf" {
+  tree = List.filled_by(1_022, i => Link { from: i + 1, to: i / 2 })
+  expect plan(shipment(1_023, tree, 1_000, [1_022], telephone)).rounds.size <= 2_200
+}
+
+test "100 pieces go both ways round a ring of telephones" {
+  ring = line(1_000) + links([(999, 0)])
+  expect plan(shipment(1_000, ring, 100, [200, 400, 700], telephone)).rounds.size <= 700
+}
+
+test "300 pieces cross a grid whose rows' uplinks go one way at a time" {
+  problem = Problem { ..shipment(500, grid(500, 5), 300, [499]), groups: runs(500, 5, telephone) }
+  expect plan(problem).rounds.size <= 800
+}
+
+test "1,000 pieces cross a row of racks whose uplinks go one way at a time" {
+  problem = shipment(100, linked_runs(100, 5), 1_000, [99])
+  expect plan(Problem { ..problem, groups: runs(100, 5, telephone) }).rounds.size <= 2_200
 }
 
 // Each schedule that's left when the model has cut all that it can, in any order.

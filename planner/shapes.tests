@@ -3,6 +3,8 @@
 import random { Rng }
 import ../spread { Group, Limits, Link, Party, Problem }
 
+pub const telephone = Limits { total: 1 }
+
 pub fn links(pairs: [(Int, Int)]) -> List<Link> { pairs.map(((from, to)) => Link { from, to }) }
 
 pub fn one_way(pairs: [(Int, Int)]) -> List<Link> {
@@ -27,6 +29,22 @@ pub fn broadcast(
   var parties = List.filled(party_count, Party { needs: pieces, limits })
   parties[0] = Party { holds: pieces, limits }
   Problem { parties, links }
+}
+
+// Party 0 holds every piece, and only these parties need them.
+pub fn shipment(
+  party_count: Size,
+  take links: List<Link>,
+  piece_count: Size,
+  needers: [Int],
+  limits: Limits = Limits {},
+) -> Problem {
+  var problem = broadcast(party_count, links, piece_count, limits)
+  for index, edit party in problem.parties {
+    if not needers.has(index) { party.needs = [] }
+  }
+
+  problem
 }
 
 // Party 0 holds piece 0, and only these parties need it.
@@ -55,6 +73,18 @@ pub fn complete(size: Size) -> List<Link> {
   }
 
   all
+}
+
+// The parties are numbered row by row, and linked to those beside, above and below them.
+pub fn grid(size: Size, width: Size) -> List<Link> {
+  complete(size).filter(link => {
+    link.from - link.to == width or (link.from - link.to == 1 and link.from % width > 0)
+  })
+}
+
+// Each party is linked to all of its own run of this many, and of the next.
+pub fn linked_runs(size: Size, run_size: Size) -> List<Link> {
+  complete(size).filter(link => link.from / run_size - link.to / run_size <= 1)
 }
 
 // A group for each run of this many parties.
