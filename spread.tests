@@ -1,4 +1,4 @@
-import random
+import random { Rng }
 import ./planner/model { fewest_rounds, pieces_to_cross, soonest_arrivals, with_one_cut }
 import ./planner/shapes {
   any_errands, any_grouped_problem, any_problem, broadcast, chain, complete, delivery, grid, line,
@@ -427,6 +427,66 @@ test "300 pieces cross a grid whose rows' uplinks go one way at a time" {
 test "1,000 pieces cross a row of racks whose uplinks go one way at a time" {
   problem = shipment(100, linked_runs(100, 5), 1_000, [99])
   expect plan(Problem { ..problem, groups: runs(100, 5, telephone) }).rounds.size <= 2_200
+}
+
+test "a line of telephones takes a round for each link, and two for each later piece" (
+  shape: u32,
+  seed: Int,
+  retries: u8,
+  steps: u16,
+) {
+  var rng = random.new(shape)
+  (size, piece_count) = (rng.between(2, 40), rng.between(1, 80))
+  var order = List.filled_by(size, party => Int(party))
+  rng.shuffle(edit order)
+
+  var parties = List.filled_by(size, _ => Party {
+    limits: Limits { sends: rng.between(1, 4), receives: rng.between(1, 4), total: 1 },
+  })
+
+  pieces = List.filled_by(piece_count, piece => 7 * piece - 100)
+  parties[order[0]].holds = pieces
+  parties[order[size - 1]].needs = pieces
+  all = chain(order).map(link => Link { ..link, is_one_way: rng.chance(0.2) })
+  found = plan(Problem { parties, links: all }, Options { retries, steps: 10 * Int(steps), seed })
+  expect found.rounds.size <= size - 1 + 2 * (piece_count - 1)
+}
+
+// Whatever the parties' limits, a piece can start in every other round and be passed on at once. A
+// rack may make that every third round, if entering, crossing and leaving it rule each other out,
+// and may hold a piece up for one. Each further needer may add a round for each piece.
+test "pieces follow each other closely through any parties and racks" (seed: u32) {
+  var rng = random.new(seed)
+  (width, piece_count) = (rng.between(1, 5), rng.between(20, 70))
+  size = width * rng.between(5, 30)
+  tree = List.filled_by(size - 1, i => Link { from: i + 1, to: max(0, i - rng.below(width)) })
+  ring = line(size) + links([(0, size - 1)])
+  shape = rng.below(4)
+  all = [grid(size, width), linked_runs(size, width), ring, tree][shape]
+  needers = List.filled_by(rng.between(1, 3), _ => rng.between(size / 2, size - 1))
+
+  var problem = shipment(size, all, piece_count, needers)
+  for edit party in problem.parties { party.limits = any_open_limits(edit rng) }
+  if shape < 3 and rng.chance(0.5) {
+    problem.groups = runs(size, width)
+    for edit group in problem.groups { group.limits = any_open_limits(edit rng) }
+  }
+
+  arrivals = soonest_arrivals(problem, 0)
+  distance = needers.filter_map(party => arrivals[party]).max() else panic("they're all reached")
+  pace = needers.size + if problem.groups.is_empty() { 1 } else { 2 }
+  enough = distance + problem.groups.size + pace * piece_count
+  expect plan(problem, Options { retries: 0, seed }).rounds.size <= enough + enough / 10
+}
+
+// Limits that close nothing. Most have a total that's too low to send and receive in full at once.
+fn any_open_limits(edit rng: Rng) -> Limits {
+  each_way = if rng.chance(0.8) { 1 } else { 2 }
+  Limits {
+    sends: each_way,
+    receives: each_way,
+    total: if rng.chance(0.8) { each_way } else { none },
+  }
 }
 
 // Each schedule that's left when the model has cut all that it can, in any order.
