@@ -13,6 +13,7 @@ None.
 7. If just one piece has to move, and the links that could help it form no cycle, the plan takes the fewest rounds possible and the lower bound is that number. That's so with any holders, limits, one-way links and options, so long as no group could go over a limit even if all those links were used in one round, each once, in any direction in which it could help.
 8. No piece takes a detour where it could have gone straight. A detour is when A sends a piece to B, who doesn't need it, B later sends it to C, and a link leads from A to C. It could have gone straight if B's round would still keep rule 2 with A as that transfer's sender.
 9. Cutting out detours never adds a round.
+10. On a line of telephones (parties with a total of 1), where the first holds every piece and only the last needs them, the plan takes at most a round for each link, plus two for each piece after the first. That's so with any options.
 
 ## Other rules
 - A party has three limits for each round: pieces sent, pieces received, and both together.

@@ -1,10 +1,11 @@
 // Builds one schedule, a round at a time. This file decides who comes first, and matching.stet
 // finds them senders.
 
-part matching
+part matching, relaying
 
 import random { Rng }
 import ../spread { Transfer }
+import ./groups { group_of, is_inward }
 import ./network { Network }
 import ./piece_table { bit, each_piece }
 import ./progress { Progress }
@@ -37,6 +38,8 @@ pub data Style {
   crosses_first: Bool = true,
   // Whether a group gets a second copy of a piece before its first is sent out again and again.
   keeps_a_copy: Bool = true,
+  // Whether a relay passes pieces on before it takes more. relaying.stet says what a relay is.
+  passes_on_first: Bool = true,
 }
 
 // Redrawing every route in every round would swamp a large problem. So each round earns as many
@@ -53,6 +56,7 @@ pub type Attempt {
   round: Round,
   traffic: Traffic,
   stocks: Stocks,
+  relays: Relays,
   // For each piece, how many more times its copies have to double.
   rarity: List<F64>,
   // The parties that may have something to receive, so that a round needn't look at the others.
@@ -60,6 +64,8 @@ pub type Attempt {
   is_waiting: List<Bool>,
   // A party's is kept until its choices change.
   priority: List<F64?>,
+  // The urgency of the choice that gave each party its priority.
+  urgency: List<Int>,
   // The pieces that have moved since their routes were drawn, oldest first.
   stale: Deque<Int> = Deque(),
   is_stale: List<Bool>,
@@ -82,9 +88,11 @@ pub fn Attempt.new(network: Network, take start: Progress, style: Style, seed: u
     round: Round.new(party_count),
     traffic: Traffic.new(network.groups),
     stocks: Stocks.new(network),
+    relays: Relays.new(network),
     rarity: List.filled(network.pieces.size, 0.0),
     is_waiting: List.filled(party_count, false),
     priority: List.filled(party_count, none),
+    urgency: List.filled(party_count, 0),
     is_stale: List.filled(network.pieces.size, false),
     // Taking stock goes through each group's members for each piece.
     steps: network.pieces.size * network.groups.uplinks.sum(uplink => uplink.members.size),
@@ -196,6 +204,7 @@ fn Attempt.rank_waiting(edit self) {
 fn Attempt.find_priority(edit self, party: Int) -> F64? {
   @list_choices(party, :either)
   best = try @best_choice(party, 0)
+  @urgency[party] = @routes.urgency(party, best.piece)
   room = @network.room[party]
   backlog = F64(@progress.needs_of_party[party]) / F64(room.receives)
   best.score + @style.backlog * backlog + @style.strength * F64(1 + room.sends).log2()

@@ -1,5 +1,5 @@
 import ../spread { Limits, Link, Party, Problem }
-import ./shapes { broadcast, complete, delivery, line, links, runs, star }
+import ./shapes { broadcast, complete, delivery, line, links, runs, shipment, star, telephone }
 
 fn rounds_of(problem: Problem, style: Style = Style {}) -> List<List<Transfer>> {
   network = Network.of(problem)
@@ -66,6 +66,24 @@ test "a source serves its own rack too, if nothing can come back in" {
   problem.groups[0].limits.receives = 0
   expect rounds_of(problem).size <= 38  // The bound is 32, and would leave nobody in the rack idle.
   expect rounds_of(problem, Style { keeps_a_copy: false }).size >= 2 * 30
+}
+
+test "a relay passes a piece on before it takes the next, whether it's a party or a group" {
+  problem = each(shipment(5, line(5), 3, [4], telephone), Problem {
+    ..shipment(5, line(5), 3, [4]),
+    groups: runs(5, 1, telephone),
+  })
+
+  expect rounds_of(problem).size == 4 + 2 * 2
+  expect rounds_of(problem, Style { passes_on_first: false }).size == 4 * 3
+}
+
+test "a relay takes an urgent piece before it passes on those that can wait" {
+  var problem = shipment(32, line(31) + links([(1, 31)]), 1, [30], telephone)
+  errands = List.filled_by(20, at => at + 1)
+  problem.parties[1].holds = errands
+  problem.parties[31].needs = errands
+  expect rounds_of(problem).size == 30
 }
 
 test "an attempt carries on from the rounds that it's given, and gives up at its limit" {

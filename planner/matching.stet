@@ -56,32 +56,40 @@ fn Round.end(edit self) -> List<Transfer> {
 }
 
 fn Attempt.choose_transfers(edit self) -> List<Transfer> {
-  if not @network.groups.is_empty() {
-    if @style.keeps_a_copy { @serve_first(:overdue) }
-    if @style.crosses_first { @serve_first(:due) }
+  if @style.passes_on_first and @relays.are_any {
+    (ready, giving_way) = @split_waiting()
+    @serve_routes(ready)
+    @serve_routes(giving_way)
+  } else {
+    @serve_routes(@waiting)
   }
 
-  if @style.recruits_helpers {
-    @serve_waiting(:either)
-  } else {
-    @serve_waiting(:on_route)
-    @serve_waiting(:off_route)
-  }
+  if not @style.recruits_helpers { @serve_in_turn(@waiting, :off_route) }
 
   transfers = @round.end()
   for transfer in transfers { @traffic.remove(transfer) }
   transfers
 }
 
+// Gives these parties the pieces that they're on a route for.
+fn Attempt.serve_routes(edit self, take receivers: List<Int>) {
+  if receivers.is_empty() { return }
+  if not @network.groups.is_empty() {
+    if @style.keeps_a_copy { @serve_first(receivers, :overdue) }
+    if @style.crosses_first { @serve_first(receivers, :due) }
+  }
+
+  @serve_in_turn(receivers, if @style.recruits_helpers { :either } else { :on_route })
+}
+
 // Serves a scope that matters more than the rest, so its receivers aren't moved for later ones.
-fn Attempt.serve_first(edit self, scope: Scope) {
-  @serve_waiting(scope)
+fn Attempt.serve_first(edit self, take receivers: List<Int>, scope: Scope) {
+  @serve_in_turn(receivers, scope)
   for sender in @round.senders { @round.is_tried[sender] = true }
 }
 
 // The parties take turns, a piece at a time, until none can get any more.
-fn Attempt.serve_waiting(edit self, scope: Scope) {
-  var receivers = copy @waiting
+fn Attempt.serve_in_turn(edit self, take receivers: List<Int>, scope: Scope) {
   while not receivers.is_empty() {
     receivers.retain(party => {
       @round.can_receive(@network, party) and @serve(Request { party, scope })

@@ -11,6 +11,8 @@ pub type Routes {
   urgencies: List<u32>,
   // The pieces whose urgency for a party isn't 0.
   pub readonly on_route: PieceTable,
+  // For each party, how many of those there are.
+  pub readonly counts: List<Int>,
   // Whether routes should merge, which takes fewer transfers, or fan out, which takes fewer rounds.
   should_merge: Bool,
 }
@@ -23,6 +25,7 @@ pub fn Routes.new(network: Network, should_merge: Bool) -> Routes {
     piece_count: network.pieces.size,
     urgencies: List.filled(network.party_count() * network.pieces.size, u32(0)),
     on_route: PieceTable.new(network.party_count(), network.pieces.size),
+    counts: List.filled(network.party_count(), 0),
     should_merge,
   }
 }
@@ -60,6 +63,7 @@ pub fn Routes.draw(
 
   for party, stop in stops {
     if @urgency(party, piece) == stop.urgency { continue }
+    @counts[party] += Int(stop.urgency > 0) - Int(@urgency(party, piece) > 0)
     @urgencies[party * @piece_count + piece] = u32(stop.urgency)
     if stop.urgency > 0 { @on_route.add(party, piece) } else { @on_route.remove(party, piece) }
     on_change(party)

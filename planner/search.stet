@@ -3,13 +3,13 @@
 
 import random { Rng }
 import ../spread { Options, Transfer }
-import ./attempt { Attempt, Style }
+import ./attempt { Attempt, Style, has_relays }
 import ./network { Network }
 import ./progress { Progress }
 
 // Stops early if it reaches `lower_bound`.
 pub fn search(network: Network, lower_bound: Int, options: Options) -> List<List<Transfer>> {
-  start = Progress.new(network)
+  (start, is_relayed) = (Progress.new(network), has_relays(network))
   var rng = random.new(options.seed), best_style = Style {}
   var first = Attempt.new(network, start, best_style, rng.next())
   var best = first.finish() else panic("the first attempt has no limit"), steps = first.steps
@@ -18,6 +18,7 @@ pub fn search(network: Network, lower_bound: Int, options: Options) -> List<List
     if best.size <= lower_bound or steps >= options.steps { break }
     var style = vary(best_style, edit rng)
     if not network.groups.is_empty() { style = vary_for_groups(style, edit rng) }
+    if is_relayed and rng.chance(0.5) { style.passes_on_first = rng.chance(0.6) }
     kept = if rng.chance(0.4) { 0 } else { rng.below(best.size) }
     var attempt = Attempt.new(network, start, style, rng.next())
     attempt.follow(best[..kept])
