@@ -1,0 +1,59 @@
+// Checks the rounds and the time of large fleets that stress one part of the search each.
+//
+// Machines differ and the scripts run side by side, so a second here is stretched to what a search
+// of the default steps takes, and each fleet gets three tries.
+
+import ../spread { Link, Options, Party, Problem }
+import ./fleets { each_way, numbers, shipment }
+
+fn main() -> u8 {
+  var results = List<Bool>()
+  results.push(retries_are_brief(shipment(1_000, 2_000, 2, each_way(1_000)), seed: 0))
+  for seed in 0..=5 {
+    results.push(retries_are_brief(shipment(1_000, 1_000, 2, each_way(500)), seed))
+  }
+
+  if results.has(false) { 1 } else { 0 }
+}
+
+// The retries at most double the time, and add two seconds.
+fn retries_are_brief(problem: Problem, seed: Int) -> Bool {
+  is_in_time("two needers among fast parties, seed {seed}", problem, 3, Options { seed }, () => {
+    2.0 * timed(problem, Options { retries: 0, seed }).1 + 2.0 * second()
+  })
+}
+
+fn is_in_time(
+  name: Str,
+  problem: Problem,
+  most_rounds: Int,
+  options: Options,
+  most_seconds: fn() -> F64,
+) -> Bool {
+  for _ in 0..3 {
+    (rounds, seconds) = timed(problem, options)
+    allowed = most_seconds()
+    if rounds <= most_rounds and seconds <= allowed { return true }
+    Console.print("{name}: {rounds} rounds in {seconds.to_fixed(1)} s of {allowed.to_fixed(1)}")
+  }
+
+  false
+}
+
+// Returns the plan's rounds, and the seconds that it took.
+fn timed(problem: Problem, options: Options = Options {}) -> (Int, F64) {
+  start = Clock.monotonic()
+  rounds = (spread.plan(problem, options) catch _ {
+    panic("the fleets have no unknown party")
+  }).rounds.size
+
+  (rounds, (Clock.monotonic() - start).float_seconds())
+}
+
+// 20 pieces go down a binary tree of 200. It can't reach its bound, so it takes all of the steps.
+fn second() -> F64 {
+  var parties = List.filled(200, Party { needs: numbers(20) })
+  parties[0].holds = numbers(20)
+  links = numbers(199).map(at => Link { from: at + 1, to: at / 2 })
+  max(1.0, timed(Problem { parties, links }).1)
+}
