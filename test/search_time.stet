@@ -35,13 +35,26 @@ fn main() -> u8 {
     }
   }
 
+  // Another style may hand out far more copies than the first did, and all in one round.
+  for (parties, pieces) in [(30, 1_000), (100, 500), (300, 100)] {
+    for links_each in [4, parties] {
+      for limit in [10, pieces / 2] {
+        name = "{parties} parties, {links_each} links each, {pieces} pieces, limits of {limit}"
+        problem = few_needers(edit rng, parties, pieces, links_each, limit)
+        for seed in 0..4 {
+          if not is_in_time("{name}, seed {seed}", problem, seed) { passed = false }
+        }
+      }
+    }
+  }
+
   if passed { 0 } else { 1 }
 }
 
 // It's measured up to three times, since other work on the machine can spoil one.
-fn is_in_time(name: Str, problem: Problem) -> Bool {
+fn is_in_time(name: Str, problem: Problem, seed: Int = 0) -> Bool {
   for _ in 0..3 {
-    times_slower = seconds_retrying(problem) / seconds_retrying(yardstick())
+    times_slower = seconds_retrying(problem, seed) / seconds_retrying(yardstick())
     if times_slower <= most_times_slower { return true }
     Console.print("{name}: the retries took {times_slower.to_fixed(1)} times as long as usual")
   }
@@ -49,9 +62,9 @@ fn is_in_time(name: Str, problem: Problem) -> Bool {
   false
 }
 
-fn seconds_retrying(problem: Problem) -> F64 {
+fn seconds_retrying(problem: Problem, seed: Int = 0) -> F64 {
   network = Network.of(problem)
-  seconds(network, Options { steps }) - seconds(network, Options { retries: 0 })
+  seconds(network, Options { steps, seed }) - seconds(network, Options { retries: 0, seed })
 }
 
 // The bound is given as 0, so that only the options can stop the search.
@@ -105,6 +118,25 @@ fn any_fleet(
   }
 
   Problem { parties, links: mesh(edit rng, party_count, links_each) }
+}
+
+// Party 0 holds every piece, and a few of its neighbors need them.
+fn few_needers(
+  edit rng: Rng,
+  party_count: Size,
+  piece_count: Size,
+  links_each: Size,
+  limit: Size,
+) -> Problem {
+  var parties = List.filled(party_count, Party { limits: Limits { sends: limit, receives: limit } })
+  var links = mesh(edit rng, party_count, links_each)
+  parties[0].holds = numbers(piece_count)
+  for needer in 1..=rng.between(2, 4) {
+    parties[needer].needs = numbers(piece_count)
+    links.push(Link { from: 0, to: needer })
+  }
+
+  Problem { parties, links }
 }
 
 // They overlap by chance, so a party may be in very many.
