@@ -14,6 +14,7 @@ None.
 8. No piece takes a detour where it could have gone straight. A detour is when A sends a piece to B, who doesn't need it, B later sends it to C, and a link leads from A to C. It could have gone straight if B's round would still keep rule 2 with A as that transfer's sender.
 9. Cutting out detours never adds a round.
 10. On a line of telephones (parties with a total of 1), where the first holds every piece and only the last needs them, the plan takes at most a round for each link, plus two for each piece after the first. That's so with any options.
+11. With the default retries and steps, and any seed, planning takes at most about twice as long as with no retries, plus two seconds.
 
 ## Other rules
 - A party has three limits for each round: pieces sent, pieces received, and both together.

@@ -80,7 +80,7 @@ Leave out a group whose limits can never be reached. It restricts nothing, but i
 
 ## How short is the plan?
 - **One piece on a tree** or a forest takes the fewest rounds possible, with any holders, limits, one-way links and options, and the bound is that number. Only the links that could help have to form a forest: those on a path from a holder to a need that visits nobody twice, and no other holder. With groups, that's so if each has room for all those links at once, each used once in a direction that could help. If not, the problem may be searched.
-- **Anything else is searched.** Each round matches senders to receivers, favoring rare pieces and distant needs. An uplink goes first to the pieces that have to cross it. A party or a group whose `total` makes it choose passes pieces on before it takes more, unless those are more urgent. The search then replans with other weights until it reaches the lower bound, or has worked for about a second. It always finishes its first schedule, which takes longer than that for a large problem. Its plan may not be the shortest.
+- **Anything else is searched.** Each round matches senders to receivers, favoring rare pieces and distant needs. An uplink goes first to the pieces that have to cross it. A party or a group whose `total` makes it choose passes pieces on before it takes more, unless those are more urgent. The search then replans with other weights until it reaches the lower bound, or has worked for about a second, and gives up a retry that would take it past that. It always finishes its first schedule, which takes longer than that for a large problem. Its plan may not be the shortest.
 
 `is_optimal()` is true when the plan reaches the bound. A gap may be the plan's fault or the bound's, which is loose where many pieces share one bottleneck. The bound counts the pieces that have to enter and leave each group, but takes the groups one at a time.
 
@@ -143,5 +143,5 @@ The claims are on `plan` in spread.stet, and planner/rules.stet defines their te
 - How short a searched plan is. Nothing proves that it's near the shortest, so compare its rounds with `lower_bound`. The search finds the shortest for each of 2,800 small problems, half of them with groups. bench/main.tests has a ceiling on the rounds for 22 fleets of 64 to 400 parties, with 20 to 300 pieces, half of them with groups. test/many_racks.stet has one for 1,000 parties in racks.
 - That pieces follow each other closely through telephones, and through racks whose uplinks go one way at a time. On drawn lines of up to 40 telephones, with any options, the plan takes at most a round for each link and two for each piece after the first. Drawn grids, rings, trees and rows of racks are compared with a simple pipeline.
 - That skipping go-betweens changes nothing else, so a schedule with none to skip stays as it is. It's compared with a model that skips one at a time, on those of 1,000 small problems that are searched.
-- That `steps` limits the search's time. test/search_time.stet times it on 55 fleets, and test/many_pieces.stet counts the steps for 25,600 pieces.
+- That `steps` limits the search's time. test/search_time.stet times it on 67 fleets, test/large_fleets.stet on two of 1,000 parties with the default steps, and test/many_pieces.stet counts the steps for 25,600 pieces.
 - That repeats in the input, and groups of nobody or everybody, don't change the plan, and which link, group and party an `UnknownParty` names.

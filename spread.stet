@@ -37,7 +37,8 @@ pub data Problem { parties: List<Party>, links: List<Link>, groups: List<Group> 
 // retries for a shorter one until it reaches the lower bound or either limit.
 pub data Options {
   retries: Size = 1_000,
-  // No retry starts once this much work has been done. The default is roughly a second's worth.
+  // No retry starts once this much work has been done, and one is given up once the retries alone
+  // have done this much. The default is roughly a second's worth.
   steps: Size = 100_000_000,
   // Another seed makes other choices where there's a tie.
   seed: Int = 0,

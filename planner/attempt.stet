@@ -72,6 +72,8 @@ pub type Attempt {
   drawing_credit: Int = 0,
   // A measure of the work done, which is the same on every machine.
   pub readonly steps: Int = 0,
+  // The work stops once the steps reach this, and `finish` then gives up.
+  step_limit: Int = Int.max_value(),
 }
 
 // `start` is the network's progress before any round. Working that out visits each holder's links
@@ -105,6 +107,7 @@ pub fn Attempt.follow(edit self, rounds: [List<Transfer>]) {
     for transfer in transfers {
       @progress.book(transfer.to, transfer.piece)
       @update_stocks(transfer, 1)
+      @count_delivery_steps(transfer.to)
     }
 
     @end_round(transfers)
@@ -112,10 +115,17 @@ pub fn Attempt.follow(edit self, rounds: [List<Transfer>]) {
 }
 
 // Plans rounds until every need is met, and returns them without the transfers that led nowhere. It
-// gives up and returns none if that takes more than `most_rounds`.
-pub fn Attempt.finish(edit self, most_rounds: Int? = none) -> List<List<Transfer>>? {
+// gives up and returns none if that takes more than `most_rounds`, or as soon as it has taken
+// `most_steps`, even in the middle of a round.
+pub fn Attempt.finish(
+  edit self,
+  most_rounds: Int? = none,
+  most_steps: Int = Int.max_value(),
+) -> List<List<Transfer>>? {
+  @step_limit = most_steps
   for party in 0..@network.party_count() { @wake(party) }
   for piece in 0..@network.pieces.size {
+    if @steps >= most_steps { return none }
     @update_rarity(piece)
     _ = @draw_routes(piece)
   }
@@ -125,6 +135,7 @@ pub fn Attempt.finish(edit self, most_rounds: Int? = none) -> List<List<Transfer
     steps_before = @steps
     @rank_waiting()
     transfers = @choose_transfers()
+    if @steps >= @step_limit { return none }
     if transfers.is_empty() { panic("a need that can be met always has a next step") }
     @end_round(transfers)
     @drawing_credit += @steps - steps_before + drawing_steps_per_round
@@ -140,7 +151,6 @@ fn Attempt.end_round(edit self, take transfers: List<Transfer>) {
     @progress.deliver(@network, transfer.to, transfer.piece, party => woken.push(party))
     if not @network.groups.is_empty() { @stocks.note_departure(transfer) }
     @priority[transfer.to] = none
-    @steps += 1 + @network.outgoing.successors(transfer.to).size
     if not replace(edit @is_stale[transfer.piece], true) { @stale.push_back(transfer.piece) }
   }
 
@@ -154,7 +164,7 @@ fn Attempt.wake(edit self, party: Int) {
 }
 
 fn Attempt.redraw_stale_routes(edit self) {
-  while @drawing_credit > 0 and @stale.pop_front() is some(piece) {
+  while @drawing_credit > 0 and @steps < @step_limit and @stale.pop_front() is some(piece) {
     @is_stale[piece] = false
     @drawing_credit -= @draw_routes(piece)
   }
@@ -184,10 +194,17 @@ inline fn Attempt.count_lane_steps(edit self, from: Int, to: Int) {
   @steps += @network.groups.of_party[from].size + @network.groups.of_party[to].size
 }
 
+// Delivering a piece goes through the receiver's links. That's counted as soon as it's booked, or
+// a round that had kept to the step limit could go far past it as it ended.
+inline fn Attempt.count_delivery_steps(edit self, to: Int) {
+  @steps += 1 + @network.outgoing.successors(to).size
+}
+
 // Puts the waiting parties in order of priority, and drops those with nothing to receive.
 fn Attempt.rank_waiting(edit self) {
   var ranked = List<(F64, Int)>()
   for party in replace(edit @waiting, []) {
+    if @steps >= @step_limit { break }
     if @priority[party] is none { @priority[party] = @find_priority(party) }
     if @priority[party] is some(priority) {
       ranked.push((-priority, party))

@@ -98,6 +98,19 @@ test "an attempt carries on from the rounds that it's given, and gives up at its
   }
 }
 
+test "an attempt gives up soon after its last step, even in the middle of a round" {
+  var problem = shipment(60, complete(60), 100, [1, 2], Limits { sends: 100, receives: 100 })
+  problem.parties[0].limits.sends = 10_000
+  network = Network.of(problem)
+  var whole = Attempt.new(network, Progress.new(network), Style {}, 1)
+  expect whole.finish() is some([_])
+
+  most_steps = whole.steps / each(2, 5, 10)
+  var attempt = Attempt.new(network, Progress.new(network), Style {}, 1)
+  expect attempt.finish(most_steps: most_steps) is none
+  expect most_steps <= attempt.steps <= most_steps + 1_000
+}
+
 // Timing can't tell a search that runs twice as long from a busy machine, so this counts instead.
 test "each part of serving a party takes more steps, the more pieces it goes through" {
   (piece_count, store_count) = (each(1_024, 4_096, 16_384), each(1, 7, 40))

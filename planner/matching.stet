@@ -92,7 +92,9 @@ fn Attempt.serve_first(edit self, take receivers: List<Int>, scope: Scope) {
 fn Attempt.serve_in_turn(edit self, take receivers: List<Int>, scope: Scope) {
   while not receivers.is_empty() {
     receivers.retain(party => {
-      @round.can_receive(@network, party) and @serve(Request { party, scope })
+      is_served = @round.can_receive(@network, party) and @serve(Request { party, scope })
+      if is_served { @count_delivery_steps(party) }
+      is_served
     })
   }
 }
@@ -104,7 +106,7 @@ data Request { party: Int, scope: Scope, least_urgency: Int = 0, depth: Int = 0 
 // Books a piece for a party. If there's no way to, it returns false and the round is as it was.
 fn Attempt.serve(edit self, request: Request) -> Bool {
   party = request.party
-  if not @list_choices(party, request.scope) { return false }
+  if @steps >= @step_limit or not @list_choices(party, request.scope) { return false }
   @find_supplied(party, request.scope)
 
   // allow(may-not-terminate): each level adds to `depth`, which stops at `longest_chain`.

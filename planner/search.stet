@@ -12,10 +12,10 @@ pub fn search(network: Network, lower_bound: Int, options: Options) -> List<List
   (start, is_relayed) = (Progress.new(network), has_relays(network))
   var rng = random.new(options.seed), best_style = Style {}
   var first = Attempt.new(network, start, best_style, rng.next())
-  var best = first.finish() else panic("the first attempt has no limit"), steps = first.steps
+  var best = first.finish() else panic("the first attempt has no limit"), retry_steps = 0
 
   for _ in 0..options.retries {
-    if best.size <= lower_bound or steps >= options.steps { break }
+    if best.size <= lower_bound or first.steps + retry_steps >= options.steps { break }
     var style = vary(best_style, edit rng)
     if not network.groups.is_empty() { style = vary_for_groups(style, edit rng) }
     if is_relayed and rng.chance(0.5) { style.passes_on_first = rng.chance(0.6) }
@@ -23,13 +23,16 @@ pub fn search(network: Network, lower_bound: Int, options: Options) -> List<List
     var attempt = Attempt.new(network, start, style, rng.next())
     attempt.follow(best[..kept])
 
+    // Another style can take a thousand times the first one's work, so a retry may be cut short.
+    found = attempt.finish(most_rounds: best.size, most_steps: options.steps - retry_steps)
+
     // A tie is taken too, so that the search keeps moving.
-    if attempt.finish(most_rounds: best.size) is some(rounds) and cost(rounds) <= cost(best) {
+    if found is some(rounds) and cost(rounds) <= cost(best) {
       best = rounds
       best_style = style
     }
 
-    steps += attempt.steps
+    retry_steps += attempt.steps
   }
 
   best
