@@ -4,7 +4,7 @@
 // of the default steps takes, and each fleet gets three tries.
 
 import ../spread { Link, Options, Party, Problem }
-import ./fleets { each_way, numbers, shipment }
+import ./fleets { circle, collection, complete, each_way, handout, numbers, shipment }
 
 fn main() -> u8 {
   var results = List<Bool>()
@@ -12,6 +12,11 @@ fn main() -> u8 {
   for seed in 0..=5 {
     results.push(retries_are_brief(shipment(1_000, 1_000, 2, each_way(500)), seed))
   }
+
+  sparse = circle(2_000, [1, 13, 170, 611])
+  results.push(is_quick("collecting, all linked", collection(2_000, complete(2_000)), 1_999))
+  results.push(is_quick("collecting, 8 links each", collection(2_000, sparse), 1_999))
+  results.push(is_quick("handing out, all linked", handout(1_000, complete(1_000)), 999))
 
   if results.has(false) { 1 } else { 0 }
 }
@@ -21,6 +26,10 @@ fn retries_are_brief(problem: Problem, seed: Int) -> Bool {
   is_in_time("two needers among fast parties, seed {seed}", problem, 3, Options { seed }, () => {
     2.0 * timed(problem, Options { retries: 0, seed }).1 + 2.0 * second()
   })
+}
+
+fn is_quick(name: Str, problem: Problem, most_rounds: Int) -> Bool {
+  is_in_time(name, problem, most_rounds, Options {}, () => 5.0 * second())
 }
 
 fn is_in_time(
