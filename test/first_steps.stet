@@ -1,0 +1,48 @@
+// Checks that a first schedule's work is in proportion to the job, on drawn fleets. It counts steps
+// and doesn't time, so it's the same on every machine.
+
+import random { Rng }
+import ../spread { Limits, Problem }
+import ../planner/attempt { Attempt, Style }
+import ../planner/network { Network }
+import ../planner/progress { Progress }
+import ./fleets { circle, collection, complete, each_way, handout, racks }
+
+fn main() -> u8 {
+  var rng = random.new(1), results = List<Bool>()
+  for _ in 0..16 { results.push(idle_parties_cost_little(edit rng)) }
+  if results.has(false) { 1 } else { 0 }
+}
+
+// If each piece has just one needer, the work grows with parties times pieces, whatever the links.
+fn idle_parties_cost_little(edit rng: Rng) -> Bool {
+  size = rng.between(700, 900)
+  is_dense = rng.chance(0.5)
+  links = if is_dense { complete(size) } else { circle(size, [1, 7, rng.between(20, 300), 333]) }
+  is_collection = rng.chance(0.6)
+  var problem = if is_collection { collection(size, links) } else { handout(size, links) }
+
+  limits = [Limits {}, Limits { total: 1 }, each_way(2)][rng.below(3)]
+  for edit party in problem.parties { party.limits = limits }
+  if rng.chance(0.4) { problem.groups = racks(size, rng.between(20, 100), limits) }
+
+  job = if is_collection { "collecting from" } else { "handing out to" }
+  name =
+    "{job} {size} parties with {problem.links.size} links, {problem.groups.size} racks, {limits}"
+  is_within(name, first_steps(problem), 400 * size * size)
+}
+
+fn is_within(name: Str, steps: Int, most_steps: Int) -> Bool {
+  if steps > most_steps {
+    Console.print("{name}: {steps} steps, where {most_steps} should do")
+  }
+
+  steps <= most_steps
+}
+
+fn first_steps(problem: Problem) -> Int {
+  network = Network.of(problem) catch _ { panic("the fleets have no unknown party") }
+  var attempt = Attempt.new(network, Progress.new(network), Style {}, 1)
+  _ = attempt.finish()
+  attempt.steps
+}
