@@ -80,7 +80,7 @@ Leave out a group whose limits can never be reached. It restricts nothing, but i
 
 ## How short is the plan?
 - **One piece on a tree** or a forest takes the fewest rounds possible, with any holders, limits, one-way links and options, and the bound is that number. Only the links that could help have to form a forest: those on a path from a holder to a need that visits nobody twice, and no other holder. With groups, that's so if each has room for all those links at once, each used once in a direction that could help. If not, the problem may be searched.
-- **Anything else is searched.** Each round matches senders to receivers, favoring rare pieces and distant needs. An uplink goes first to the pieces that have to cross it. A party or a group whose `total` makes it choose passes pieces on before it takes more, unless those are more urgent. The search then replans with other weights until it reaches the lower bound, or has worked for about a second, and gives up a retry that would take it past that. It always finishes its first schedule, which takes longer than that for a large problem. Its plan may not be the shortest.
+- **Anything else is searched.** Each round matches senders to receivers, favoring rare pieces and distant needs. An uplink goes first to the pieces that have to cross it. A party or a group whose `total` makes it choose passes pieces on before it takes more, unless those are more urgent. The search then replans with other weights until it reaches the lower bound, or has worked for about a second, and gives up a retry that would take it past that. It always finishes its first schedule, which takes longer than that for a large problem. Spare room carries pieces off the shortest routes too, unless that's a lot of work and shows no gain. Its plan may not be the shortest.
 
 `is_optimal()` is true when the plan reaches the bound. A gap may be the plan's fault or the bound's, which is loose where many pieces share one bottleneck. The bound counts the pieces that have to enter and leave each group, but takes the groups one at a time.
 

@@ -28,6 +28,8 @@ pub data Style {
   // A helper is a party that's on none of a piece's routes. Usually it only gets the piece if
   // there's room to spare, but with this it competes with the others.
   recruits_helpers: Bool = false,
+  // Whether helpers stop getting that spare room, once it has taken far more work than the routes.
+  may_drop_helpers: Bool = true,
   merges_routes: Bool = false,
   // Whether receivers move to other senders to make room. The fullest round isn't always the best.
   displaces: Bool = true,
@@ -45,6 +47,14 @@ pub data Style {
 // Redrawing every route in every round would swamp a large problem. So each round earns as many
 // steps for that as it took itself, and these besides, which keep a small problem's routes fresh.
 const drawing_steps_per_round = 1_000
+
+// Left to themselves, helpers would copy every piece to everyone, though few may need it. So they
+// get these steps, which are plenty for a small problem, and a few for each that the routes take.
+const free_helping_steps = 20_000_000
+const helping_steps_per_route_step = 5
+
+// An attempt is ahead of another if it has gained a need on it for each run of this many rounds.
+const rounds_per_gain = 50
 
 pub type Attempt {
   network: read Network,
@@ -70,6 +80,11 @@ pub type Attempt {
   stale: Deque<Int> = Deque(),
   is_stale: List<Bool>,
   drawing_credit: Int = 0,
+  helping_credit: Int = free_helping_steps,
+  // Once that credit has run out, helpers get no more spare room.
+  pub readonly has_dropped_helpers: Bool = false,
+  // How many needs had been met by the end of each round.
+  pub readonly needs_met: List<Int> = [],
   // A measure of the work done, which is the same on every machine.
   pub readonly steps: Int = 0,
   // The work stops once the steps reach this, and `finish` then gives up.
@@ -116,13 +131,14 @@ pub fn Attempt.follow(edit self, rounds: [List<Transfer>]) {
 
 // Plans rounds until every need is met, and returns them without the transfers that led nowhere. It
 // gives up and returns none if that takes more than `most_rounds`, or as soon as it has taken
-// `most_steps`, even in the middle of a round.
+// `most_steps`, even in the middle of a round. If it's given a rival attempt's `needs_met`, there's
+// no limit on its steps while it's ahead.
 pub fn Attempt.finish(
   edit self,
   most_rounds: Int? = none,
   most_steps: Int = Int.max_value(),
+  rival: [Int] = [],
 ) -> List<List<Transfer>>? {
-  @step_limit = most_steps
   for party in 0..@network.party_count() { @wake(party) }
   for piece in 0..@network.pieces.size {
     if @steps >= most_steps { return none }
@@ -132,6 +148,7 @@ pub fn Attempt.finish(
 
   while @progress.needs_left > 0 {
     if most_rounds is some(most) and @rounds.size >= most { return none }
+    @step_limit = if @is_ahead_of(rival) { Int.max_value() } else { most_steps }
     steps_before = @steps
     @rank_waiting()
     transfers = @choose_transfers()
@@ -145,6 +162,12 @@ pub fn Attempt.finish(
   @progress.prune(replace(edit @rounds, []))
 }
 
+// A lead has to keep growing to count, since one that stays the same saves next to nothing.
+fn Attempt.is_ahead_of(self, rival: [Int]) -> Bool {
+  met = @needs_met.last() else return false
+  rival.get(@rounds.size - 1) is some(to_beat) and met - to_beat > @rounds.size / rounds_per_gain
+}
+
 fn Attempt.end_round(edit self, take transfers: List<Transfer>) {
   var woken = List<Int>()
   for transfer in transfers {
@@ -155,6 +178,8 @@ fn Attempt.end_round(edit self, take transfers: List<Transfer>) {
   }
 
   for party in woken { @wake(party) }
+  met = transfers.count(each => @progress.needed.has(each.to, each.piece))
+  @needs_met.push((@needs_met.last() else 0) + met)
   @rounds.push(transfers)
 }
 
@@ -236,6 +261,13 @@ inline fn Scope.is_for_groups(self) -> Bool { self is :due | :overdue }
 // Sets the round's `choices` to the pieces that a party could receive, and says if there are any.
 inline fn Attempt.list_choices(edit self, party: Int, scope: Scope) -> ignorable Bool {
   @round.choices.clear()
+
+  // Where few need each piece, most of the waiting parties are on no route at all.
+  if scope is :on_route | :due | :overdue and @routes.counts[party] == 0 {
+    @steps += 1
+    return false
+  }
+
   for index in 0..@progress.held.width {
     open = @progress.open(party, index)
     on_route = @routes.on_route.word(party, index)

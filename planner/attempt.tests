@@ -111,6 +111,17 @@ test "an attempt gives up soon after its last step, even in the middle of a roun
   expect most_steps <= attempt.steps <= most_steps + 1_000
 }
 
+test "an attempt goes on past its last step only while it's ahead of its rival" {
+  network = Network.of(broadcast(8, complete(8), 40))
+  var whole = Attempt.new(network, Progress.new(network), Style {}, 1)
+  _ = whole.finish()
+
+  is_ahead = each(true, false)
+  rival = if is_ahead { whole.needs_met.map(met => met / 2) } else { whole.needs_met }
+  var attempt = Attempt.new(network, Progress.new(network), Style {}, 1)
+  expect (attempt.finish(most_steps: whole.steps / 2, rival: rival) is not none) == is_ahead
+}
+
 // Timing can't tell a search that runs twice as long from a busy machine, so this counts instead.
 test "each part of serving a party takes more steps, the more pieces it goes through" {
   (piece_count, store_count) = (each(1_024, 4_096, 16_384), each(1, 7, 40))

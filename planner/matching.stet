@@ -56,6 +56,7 @@ fn Round.end(edit self) -> List<Transfer> {
 }
 
 fn Attempt.choose_transfers(edit self) -> List<Transfer> {
+  steps_before = @steps
   if @style.passes_on_first and @relays.are_any {
     (ready, giving_way) = @split_waiting()
     @serve_routes(ready)
@@ -64,7 +65,8 @@ fn Attempt.choose_transfers(edit self) -> List<Transfer> {
     @serve_routes(@waiting)
   }
 
-  if not @style.recruits_helpers { @serve_in_turn(@waiting, :off_route) }
+  @helping_credit += (@steps - steps_before) * helping_steps_per_route_step
+  if not @style.recruits_helpers and not @has_dropped_helpers { @serve_helpers() }
 
   transfers = @round.end()
   for transfer in transfers { @traffic.remove(transfer) }
@@ -88,11 +90,28 @@ fn Attempt.serve_first(edit self, take receivers: List<Int>, scope: Scope) {
   for sender in @round.senders { @round.is_tried[sender] = true }
 }
 
-// The parties take turns, a piece at a time, until none can get any more.
-fn Attempt.serve_in_turn(edit self, take receivers: List<Int>, scope: Scope) {
+// Gives the room that's left over to parties that are on no route for a piece.
+fn Attempt.serve_helpers(edit self) {
+  steps_before = @steps
+  last_step = if @style.may_drop_helpers { @steps + @helping_credit } else { Int.max_value() }
+  @serve_in_turn(@waiting, :off_route, last_step)
+  @helping_credit -= @steps - steps_before
+  if @steps >= last_step { @has_dropped_helpers = true }
+}
+
+// The parties take turns, a piece at a time, until none can get any more or the steps reach
+// `last_step`.
+fn Attempt.serve_in_turn(
+  edit self,
+  take receivers: List<Int>,
+  scope: Scope,
+  last_step: Int = Int.max_value(),
+) {
   while not receivers.is_empty() {
     receivers.retain(party => {
-      is_served = @round.can_receive(@network, party) and @serve(Request { party, scope })
+      is_served = @steps < last_step
+        and @round.can_receive(@network, party)
+        and @serve(Request { party, scope })
       if is_served { @count_delivery_steps(party) }
       is_served
     })

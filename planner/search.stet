@@ -11,11 +11,11 @@ import ./progress { Progress }
 pub fn search(network: Network, lower_bound: Int, options: Options) -> List<List<Transfer>> {
   (start, is_relayed) = (Progress.new(network), has_relays(network))
   var rng = random.new(options.seed), best_style = Style {}
-  var first = Attempt.new(network, start, best_style, rng.next())
-  var best = first.finish() else panic("the first attempt has no limit"), retry_steps = 0
+  (first, first_steps) = first_schedule(network, start, lower_bound, rng.next())
+  var best = first, retry_steps = 0
 
   for _ in 0..options.retries {
-    if best.size <= lower_bound or first.steps + retry_steps >= options.steps { break }
+    if best.size <= lower_bound or first_steps + retry_steps >= options.steps { break }
     var style = vary(best_style, edit rng)
     if not network.groups.is_empty() { style = vary_for_groups(style, edit rng) }
     if is_relayed and rng.chance(0.5) { style.passes_on_first = rng.chance(0.6) }
@@ -36,6 +36,32 @@ pub fn search(network: Network, lower_bound: Int, options: Options) -> List<List
   }
 
   best
+}
+
+// Helpers that are kept on get this many steps, and thrice those of the attempt that dropped them,
+// in which to show that they meet needs sooner.
+const trial_steps = 200_000_000
+
+// Returns the schedule, and the steps that it took. An attempt drops its helpers if they take too
+// much work. But they can make a schedule many times shorter, so unless it ends within 1% of the
+// bound anyway, another attempt keeps them on.
+fn first_schedule(
+  network: Network,
+  start: Progress,
+  lower_bound: Int,
+  seed: u64,
+) -> (List<List<Transfer>>, Int) {
+  var first = Attempt.new(network, start, Style {}, seed)
+  rounds = first.finish() else panic("the first attempt has no limit")
+  if not first.has_dropped_helpers or rounds.size <= lower_bound + lower_bound / 100 {
+    return (rounds, first.steps)
+  }
+
+  var helped = Attempt.new(network, start, Style { may_drop_helpers: false }, seed)
+  most_steps = trial_steps + 3 * first.steps
+  found = helped.finish(rounds.size, most_steps, rival: first.needs_met)
+  best = if found is some(other) and cost(other) < cost(rounds) { other } else { rounds }
+  (best, first.steps + helped.steps)
 }
 
 // Of two schedules of one length, the one with less in its last round is closer to a shorter one.

@@ -17,8 +17,18 @@ fn main() -> u8 {
   results.push(is_quick("collecting, all linked", collection(2_000, complete(2_000)), 1_999))
   results.push(is_quick("collecting, 8 links each", collection(2_000, sparse), 1_999))
   results.push(is_quick("handing out, all linked", handout(1_000, complete(1_000)), 999))
+  results.push(is_quick("two fast parties among slow ones", wide_ends(), 280))
 
   if results.has(false) { 1 } else { 0 }
+}
+
+// It takes helpers to keep all 8 links of each end busy, and they're so much work that the first
+// attempt drops them.
+fn wide_ends() -> Problem {
+  var parties = List.filled(1_000, Party {})
+  parties[0] = Party { holds: numbers(2_000), limits: each_way(8) }
+  parties[500] = Party { needs: numbers(2_000), limits: each_way(8) }
+  Problem { parties, links: circle(1_000, [1, 13, 170, 611]) }
 }
 
 // The retries at most double the time, and add two seconds.
