@@ -135,7 +135,7 @@ test "each part of serving a party takes more steps, the more pieces it goes thr
   var attempt = Attempt.new(network, Progress.new(network), Style {}, 1)
   attempt.list_choices(0, :either)
   listed = attempt.steps
-  attempt.find_supplied(0)
+  attempt.find_supplied(0, network.incoming.successors(0))
   supplied = attempt.steps
   _ = attempt.best_choice(0, 0)
 

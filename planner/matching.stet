@@ -126,11 +126,13 @@ data Request { party: Int, scope: Scope, least_urgency: Int = 0, depth: Int = 0 
 fn Attempt.serve(edit self, request: Request) -> Bool {
   party = request.party
   if @steps >= @step_limit or not @list_choices(party, request.scope) { return false }
-  @find_supplied(party, request.scope)
+  few = @progress.few_senders(@network, party)
+  senders = if few is some(list) { list[..] } else { @network.incoming.successors(party) }
+  @find_supplied(party, senders, request.scope)
 
   // allow(may-not-terminate): each level adds to `depth`, which stops at `longest_chain`.
   choice = @best_choice(party, request.least_urgency, request.scope)
-    else return @serve_by_displacing(request)
+    else return @serve_by_displacing(request, senders)
 
   from = @free_sender(party, choice.piece, request.scope)
   transfer = Transfer { from, to: party, piece: choice.piece }
@@ -142,10 +144,10 @@ fn Attempt.serve(edit self, request: Request) -> Bool {
 
 // Takes a busy sender's turn from a receiver who can be served just as well by someone else. That's
 // an augmenting path, as in a maximum matching.
-fn Attempt.serve_by_displacing(edit self, request: Request) -> Bool {
+fn Attempt.serve_by_displacing(edit self, request: Request, senders: [u32]) -> Bool {
   if not @style.displaces or request.depth >= longest_chain { return false }
   party = request.party
-  for sender in @network.incoming.successors(party) {
+  for sender in senders {
     @steps += 1
     if @round.sent[sender].is_empty() or @round.is_tried[sender] { continue }
     if not @network.groups.is_empty()
@@ -246,10 +248,10 @@ fn Attempt.keep_in_scope(edit self, from: Int, to: Int, scope: Scope) {
   }
 }
 
-// Narrows the round's `choices` to the pieces that a neighbor has room to send.
-fn Attempt.find_supplied(edit self, party: Int, scope: Scope = :either) {
+// Narrows the round's `choices` to the pieces that one of these neighbors has room to send.
+fn Attempt.find_supplied(edit self, party: Int, senders: [u32], scope: Scope = :either) {
   for edit choices in @round.choices { choices.supplied = 0 }
-  for sender in @network.incoming.successors(party) {
+  for sender in senders {
     @steps += 1
     if not @can_send(sender, party) { continue }
     @steps += @round.choices.size / words_per_step

@@ -1,4 +1,6 @@
-import ./shapes { broadcast, delivery, line, links }
+import random
+import ../spread { Link }
+import ./shapes { broadcast, complete, delivery, line, links }
 
 test "a piece is offered onward once it's delivered, and not while it's booked" {
   network = Network.of(broadcast(3, line(3)))
@@ -23,6 +25,31 @@ test "canceling undoes booking" {
 test "a dead end isn't offered a piece that it doesn't need" {
   progress = Progress.new(Network.of(delivery(4, links([(0, 1), (1, 2), (0, 3)]), [2])))
   expect progress.open(1, 0) == 1 and progress.open(3, 0) == 0
+}
+
+test "the few senders are the neighbors that hold a piece which is still needed" (seed: u32) {
+  var rng = random.new(seed), problem = delivery(80, complete(80), [])
+  problem.links = problem.links.map(link => Link { ..link, is_one_way: rng.chance(0.1) })
+  for piece in 0..6 {
+    problem.parties[rng.below(2)].holds.push(piece)
+    for _ in 0..2 { problem.parties[rng.between(2, 79)].needs.push(piece) }
+  }
+
+  network = Network.of(problem)
+  var progress = Progress.new(network)
+  for index, piece in network.pieces {
+    for needer in piece.needers {
+      progress.book(needer.party, index)
+      progress.deliver(network, needer.party, index, _ => {})
+      party = rng.below(80)
+      expect progress.few_senders(network, party)
+        == network.incoming.successors(party).filter(sender => {
+          any other in 0..network.pieces.size {
+            progress.held.has(sender, other) and progress.needs_of_piece[other] > 0
+          }
+        })
+    }
+  }
 }
 
 test "pruning drops a whole branch that leads to no need" {

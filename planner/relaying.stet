@@ -66,7 +66,9 @@ fn Attempt.pull_on_relays(edit self, party: Int) {
   if not @list_choices(party, :on_route) { return }
   groups = @network.groups
   strength = @urgency[party] + @routes.counts[party]
-  for sender in @network.incoming.successors(party) {
+  few = @progress.few_senders(@network, party)
+  senders = if few is some(list) { list[..] } else { @network.incoming.successors(party) }
+  for sender in senders {
     @steps += 1
     @pull(sender, sender, strength + 1)
     if groups.is_empty() { continue }
