@@ -4,7 +4,7 @@
 // of the default steps takes, and each fleet gets three tries.
 
 import ../spread { Link, Options, Party, Problem }
-import ./fleets { circle, collection, complete, each_way, handout, numbers, shipment }
+import ./fleets { circle, collection, complete, each_way, handout, numbers, racks, shipment }
 
 fn main() -> u8 {
   var results = List<Bool>()
@@ -18,8 +18,17 @@ fn main() -> u8 {
   results.push(is_quick("collecting, 8 links each", collection(2_000, sparse), 1_999))
   results.push(is_quick("handing out, all linked", handout(1_000, complete(1_000)), 999))
   results.push(is_quick("two fast parties among slow ones", wide_ends(), 280))
+  results.push(is_in_time("fast racks", in_racks(100), 6, Options {}, () => {
+    2.0 * timed(in_racks(1)).1
+  }))
 
   if results.has(false) { 1 } else { 0 }
+}
+
+// 200 pieces go to 25 racks of 40. The parties and the racks all have this limit.
+fn in_racks(limit: Size) -> Problem {
+  limits = each_way(limit)
+  Problem { ..shipment(1_000, 200, 999, limits), groups: racks(1_000, 40, limits) }
 }
 
 // It takes helpers to keep all 8 links of each end busy, and they're so much work that the first
