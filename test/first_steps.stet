@@ -6,11 +6,12 @@ import ../spread { Limits, Problem }
 import ../planner/attempt { Attempt, Style }
 import ../planner/network { Network }
 import ../planner/progress { Progress }
-import ./fleets { circle, collection, complete, each_way, handout, racks }
+import ./fleets { circle, collection, complete, each_way, handout, racks, shipment }
 
 fn main() -> u8 {
   var rng = random.new(1), results = List<Bool>()
   for _ in 0..16 { results.push(idle_parties_cost_little(edit rng)) }
+  for _ in 0..8 { results.push(high_limits_cost_little(edit rng)) }
   if results.has(false) { 1 } else { 0 }
 }
 
@@ -30,6 +31,24 @@ fn idle_parties_cost_little(edit rng: Rng) -> Bool {
   name =
     "{job} {size} parties with {problem.links.size} links, {problem.groups.size} racks, {limits}"
   is_within(name, first_steps(problem), 400 * size * size)
+}
+
+// The same transfers are no more work if high limits fit them into few rounds.
+fn high_limits_cost_little(edit rng: Rng) -> Bool {
+  (size, piece_count, rack_size) =
+    (rng.between(300, 500), rng.between(100, 200), rng.between(20, 60))
+  (has_sites, has_totals) = (rng.chance(0.3), rng.chance(0.2))
+  (party_limit, rack_limit) = (rng.between(20, 100), rng.between(20, 100))
+  steps = [(1, 1), (party_limit, rack_limit)].map(((of_party, of_rack)) => {
+    var problem = shipment(size, piece_count, size - 1, each_way(of_party))
+    uplink = Limits { ..each_way(of_rack), total: if has_totals { of_rack } else { none } }
+    problem.groups = racks(size, rack_size, uplink)
+    if has_sites { problem.groups += racks(size, 3 * rack_size, uplink) }
+    first_steps(problem)
+  })
+
+  name = "{size} parties with limits of {party_limit}, in racks of {rack_size} with {rack_limit}"
+  is_within(name, steps[1], steps[0])
 }
 
 fn is_within(name: Str, steps: Int, most_steps: Int) -> Bool {
