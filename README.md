@@ -145,4 +145,5 @@ The claims are on `plan` in spread.stet, and planner/rules.stet defines their te
 - That skipping go-betweens changes nothing else, so a schedule with none to skip stays as it is. It's compared with a model that skips one at a time, on those of 1,000 small problems that are searched.
 - That `steps` limits the search's time. test/search_time.stet times it on 67 fleets, test/large_fleets.stet on two of 1,000 parties with the default steps, and test/many_pieces.stet counts the steps for 25,600 pieces.
 - That idle parties cost little time. test/first_steps.stet counts the steps for 16 drawn fleets that collect or hand out a piece for each party, and test/large_fleets.stet times three more.
+- That high limits cost no time with racks. The same two scripts compare 8 drawn fleets, and one of 1,000 parties, with the same fleet at limits of 1.
 - That repeats in the input, and groups of nobody or everybody, don't change the plan, and which link, group and party an `UnknownParty` names.

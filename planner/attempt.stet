@@ -5,7 +5,7 @@ part matching, relaying
 
 import random { Rng }
 import ../spread { Transfer }
-import ./groups { group_of, is_inward }
+import ./groups { Lane, group_of, is_inward }
 import ./network { Network }
 import ./piece_table { bit, each_piece }
 import ./progress { Progress }

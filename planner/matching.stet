@@ -16,6 +16,10 @@ type Round {
   senders: List<Int> = [],
   // The senders whose receivers are being moved, or couldn't be. They aren't tried again.
   is_tried: List<Bool>,
+  // The receivers who couldn't be moved to another sender. They aren't tried again either.
+  is_fixed: List<Bool>,
+  // How many of each sender's transfers take each lane.
+  lane_uses: Map<(Int, Lane), Int> = Map(),
   // The pieces that are being considered for one receiver.
   choices: List<Choices> = [],
 }
@@ -28,6 +32,7 @@ fn Round.new(party_count: Size) -> Round {
     sent: List.filled(party_count, []),
     received: List.filled(party_count, 0),
     is_tried: List.filled(party_count, false),
+    is_fixed: List.filled(party_count, false),
   }
 }
 
@@ -50,7 +55,12 @@ fn Round.end(edit self) -> List<Transfer> {
     @is_tried[sender] = false
   }
 
-  for transfer in transfers { @received[transfer.to] = 0 }
+  for transfer in transfers {
+    @received[transfer.to] = 0
+    @is_fixed[transfer.to] = false
+  }
+
+  @lane_uses.clear()
   @senders.clear()
   transfers
 }
@@ -150,10 +160,7 @@ fn Attempt.serve_by_displacing(edit self, request: Request, senders: [u32]) -> B
   for sender in senders {
     @steps += 1
     if @round.sent[sender].is_empty() or @round.is_tried[sender] { continue }
-    if not @network.groups.is_empty()
-        and every slot in 0..@round.sent[sender].size { not @could_redirect(sender, slot, party) } {
-      continue
-    }
+    if not @takes_full_lanes(sender, party) { continue }
 
     @list_choices(party, request.scope)
     for edit choices in @round.choices {
@@ -166,7 +173,9 @@ fn Attempt.serve_by_displacing(edit self, request: Request, senders: [u32]) -> B
     wanted = Transfer { from: sender, to: party, piece: choice.piece }
     @round.is_tried[sender] = true
     for slot in 0..@round.sent[sender].size {
-      if @round.sent[sender][slot].to == party or not @could_redirect(sender, slot, party) {
+      to = @round.sent[sender][slot].to
+      if to == party or @round.is_fixed[to] or not @could_redirect(sender, slot, party) {
+        @steps += 1
         continue
       }
 
@@ -183,10 +192,21 @@ fn Attempt.serve_by_displacing(edit self, request: Request, senders: [u32]) -> B
       }
 
       _ = @swap_transfer(slot, displaced)
+      @round.is_fixed[to] = true
     }
   }
 
   false
+}
+
+// Whether a sender has a transfer on each full lane between it and this receiver. If not, none of
+// its transfers could be redirected there.
+inline fn Attempt.takes_full_lanes(edit self, from: Int, to: Int) -> Bool {
+  if @network.groups.is_empty() { return true }
+  @count_lane_steps(from, to)
+  @network.groups.find_lane(from, to, lane => {
+    @traffic.is_full(lane) and (@round.lane_uses.get((from, lane)) else 0) == 0
+  }) is none
 }
 
 // Whether the groups would have room for one of a sender's transfers if it went to this receiver.
@@ -203,6 +223,7 @@ fn Attempt.could_redirect(edit self, sender: Int, slot: Int, to: Int) -> Bool {
 fn Attempt.swap_transfer(edit self, slot: Int, transfer: Transfer) -> Transfer {
   displaced = replace(edit @round.sent[transfer.from][slot], transfer)
   @traffic.remove(displaced)
+  @count_lane_uses(displaced, -1)
   @round.received[displaced.to] -= 1
   @progress.cancel(displaced.to, displaced.piece)
   @update_rarity(displaced.piece)
@@ -214,9 +235,16 @@ fn Attempt.swap_transfer(edit self, slot: Int, transfer: Transfer) -> Transfer {
 fn Attempt.book(edit self, transfer: Transfer) {
   @round.received[transfer.to] += 1
   @traffic.add(transfer)
+  @count_lane_uses(transfer, 1)
   @progress.book(transfer.to, transfer.piece)
   @update_rarity(transfer.piece)
   @update_stocks(transfer, 1)
+}
+
+inline fn Attempt.count_lane_uses(edit self, transfer: Transfer, change: Int) {
+  @network.groups.each_lane(transfer.from, transfer.to, lane => {
+    @round.lane_uses.get_or_insert((transfer.from, lane), 0) += change
+  })
 }
 
 // Whether a sender and the groups have room for one more transfer to this receiver.
