@@ -23,6 +23,8 @@ fn main() {
   run("star, 1,000 parties, 100 pieces", () => broadcast(star(1_000), 100))
   run("star, 10,000 parties, 2 pieces", () => broadcast(star(10_000), 2))
   run("star, 3,000 parties, all to one", () => all_to_one(star(3_000)))
+  run("complete, 2,000 parties, all to one", () => all_to_one(complete(2_000)))
+  run("mesh, 2,000 parties, all to one", () => all_to_one(mesh(2_000, 4)))
   run("complete, 20 parties, 20,000 pieces", () => broadcast(complete(20), 20_000))
   run("complete, 300 fast parties, 300 pieces", () => broadcast(complete(300), 300, Limits {
     sends: 50,
@@ -57,6 +59,10 @@ fn main() {
     "racks, a mesh of 10,000, 100 pieces",
     () => in_runs(broadcast(racked_mesh(10_000, 40), 100), 40, two_each_way),
   )
+  run("racks, 1,000 fast parties, 200 pieces", () => {
+    fast = Limits { sends: 100, receives: 100 }
+    in_runs(broadcast(complete(1_000), 200, fast), 40, fast)
+  })
 }
 
 fn run(name: Str, make: fn() -> Problem) {

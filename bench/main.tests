@@ -121,3 +121,16 @@ test "200 errands cross 10 racks" {
   problem = in_runs(errands(complete(100), 200), 10)
   expect_rounds(problem, bound: 24, first: 24, retried: 24)
 }
+
+// These are the fleets in README.md's tables that are small enough. Run the benchmark for the rest.
+test "README.md's small fleets take at most 2% more rounds than it says" {
+  set_time_limit(120s)
+  (problem, rounds) = each(
+    (broadcast(complete(64), 64), 69),
+    (broadcast(mesh(200, 1), 20), 164),
+    (in_runs(broadcast(complete(200), 40), 20), 52),
+    (in_runs(in_runs(broadcast(complete(200), 40), 20, two_each_way), 100), 51),
+  )
+
+  expect spread.plan(problem).rounds.size <= rounds + rounds / 50
+}

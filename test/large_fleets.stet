@@ -1,7 +1,7 @@
 // Checks the rounds and the time of large fleets that stress one part of the search each.
 //
-// Machines differ and the scripts run side by side, so a second here is stretched to what a search
-// of the default steps takes, and each fleet gets three tries.
+// Machines differ and may be busy, so a fleet that's late gets two more tries, in which a second is
+// stretched to what a search of the default steps takes.
 
 import ../spread { Link, Options, Party, Problem }
 import ./fleets { circle, collection, complete, each_way, handout, numbers, racks, shipment }
@@ -18,7 +18,7 @@ fn main() -> u8 {
   results.push(is_quick("collecting, 8 links each", collection(2_000, sparse), 1_999))
   results.push(is_quick("handing out, all linked", handout(1_000, complete(1_000)), 999))
   results.push(is_quick("two fast parties among slow ones", wide_ends(), 280))
-  results.push(is_in_time("fast racks", in_racks(100), 6, Options {}, () => {
+  results.push(is_in_time("fast racks", in_racks(100), 6, Options {}, _ => {
     2.0 * timed(in_racks(1)).1
   }))
 
@@ -42,25 +42,26 @@ fn wide_ends() -> Problem {
 
 // The retries at most double the time, and add two seconds.
 fn retries_are_brief(problem: Problem, seed: Int) -> Bool {
-  is_in_time("two needers among fast parties, seed {seed}", problem, 3, Options { seed }, () => {
-    2.0 * timed(problem, Options { retries: 0, seed }).1 + 2.0 * second()
+  is_in_time("two needers among fast parties, seed {seed}", problem, 3, Options { seed }, second => {
+    2.0 * timed(problem, Options { retries: 0, seed }).1 + 2.0 * second
   })
 }
 
 fn is_quick(name: Str, problem: Problem, most_rounds: Int) -> Bool {
-  is_in_time(name, problem, most_rounds, Options {}, () => 5.0 * second())
+  is_in_time(name, problem, most_rounds, Options {}, second => 5.0 * second)
 }
 
+// `most_seconds` is given the length of a second.
 fn is_in_time(
   name: Str,
   problem: Problem,
   most_rounds: Int,
   options: Options,
-  most_seconds: fn() -> F64,
+  most_seconds: fn(F64) -> F64,
 ) -> Bool {
-  for _ in 0..3 {
+  for tries in 0..3 {
     (rounds, seconds) = timed(problem, options)
-    allowed = most_seconds()
+    allowed = most_seconds(if tries == 0 { 1.0 } else { stretched_second() })
     if rounds <= most_rounds and seconds <= allowed { return true }
     Console.print("{name}: {rounds} rounds in {seconds.to_fixed(1)} s of {allowed.to_fixed(1)}")
   }
@@ -79,7 +80,7 @@ fn timed(problem: Problem, options: Options = Options {}) -> (Int, F64) {
 }
 
 // 20 pieces go down a binary tree of 200. It can't reach its bound, so it takes all of the steps.
-fn second() -> F64 {
+fn stretched_second() -> F64 {
   var parties = List.filled(200, Party { needs: numbers(20) })
   parties[0].holds = numbers(20)
   links = numbers(199).map(at => Link { from: at + 1, to: at / 2 })

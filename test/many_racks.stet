@@ -7,7 +7,7 @@ fn main() -> u8 {
   start = Clock.monotonic()
   found = spread.plan(problem)
   took = Clock.monotonic() - start
-  if found.rounds.size > 140 or found.lower_bound < 109 or took >= 1m {
+  if found.rounds.size > 117 or found.lower_bound < 109 or took >= 1m {
     Console.print("{found.rounds.size} rounds and a bound of {found.lower_bound} took {took}")
     return 1
   }
