@@ -28,7 +28,7 @@ None.
 - A piece's number may be repeated in a list, and a link may be repeated or join a party to itself. A group may repeat a member, or have nobody or everybody. None of those changes the plan.
 - A need for a piece that the party holds is already met. A need for a piece that nobody holds is unreachable, and so is one that's cut off by a party's or a group's limit of 0.
 - A plan has no empty rounds. Only the number of rounds is made small, so a transfer may come later than it could have, and a piece may enter a group more than once if there's room.
-- Parties that are on no shortest route get pieces when there's spare room, in case that helps. If that takes far more work than the routes do, it stops. It's then tried again in full, unless the plan is within 1% of the bound, and given up after a few seconds if it isn't meeting needs any sooner. So a large plan may be longer than one that took minutes would have been.
+- Spare room goes to parties that are on no shortest route, until that has taken far more work than the routes have. If it's stopped and the plan is more than 1% over the bound, a second schedule is made without stopping it, whatever the options say. That one is given up if it takes several times as long and isn't meeting needs any sooner.
 - Detours are cut out of the schedule that the search ends with, one at a time, until none is left that has room. A sends the piece to C in the round in which B would have, and B no longer gets it unless B passes it on to somebody else. A round that this empties is left out. Nothing else changes, so a go-between stays if no link leads around that one party, even if a link leads around several.
 - A detour stays if its first sender, or an uplink, has no room in the round in which the go-between passes the piece on. No transfer is moved to another round or sender to make room.
 - A link could help if it's on a path from a holder to a need that visits nobody twice, and no other holder. It can't help in a direction that's closed. A problem with a cycle of such links, whichever way they point, is searched.

@@ -80,7 +80,7 @@ Leave out a group whose limits can never be reached. It restricts nothing, but i
 
 ## How short is the plan?
 - **One piece on a tree** or a forest takes the fewest rounds possible, with any holders, limits, one-way links and options, and the bound is that number. Only the links that could help have to form a forest: those on a path from a holder to a need that visits nobody twice, and no other holder. With groups, that's so if each has room for all those links at once, each used once in a direction that could help. If not, the problem may be searched.
-- **Anything else is searched.** Each round matches senders to receivers, favoring rare pieces and distant needs. An uplink goes first to the pieces that have to cross it. A party or a group whose `total` makes it choose passes pieces on before it takes more, unless those are more urgent. The search then replans with other weights until it reaches the lower bound, or has worked for about a second, and gives up a retry that would take it past that. It always finishes its first schedule, which takes longer than that for a large problem. Spare room carries pieces off the shortest routes too, unless that's a lot of work and shows no gain. Its plan may not be the shortest.
+- **Anything else is searched.** Each round matches senders to receivers, favoring rare pieces and distant needs. An uplink goes first to the pieces that have to cross it. A party or a group whose `total` makes it choose passes pieces on before it takes more, unless those are more urgent. Spare room carries pieces off the shortest routes too, unless that's a lot of work and shows no gain. The search then replans with other weights until it reaches the lower bound, or has worked for about a second. It always finishes its first schedule, which takes longer than that for a large problem, but it gives up a retry that runs out of steps. So the default retries at most about double the time, plus two seconds. Its plan may not be the shortest.
 
 `is_optimal()` is true when the plan reaches the bound. A gap may be the plan's fault or the bound's, which is loose where many pieces share one bottleneck. The bound counts the pieces that have to enter and leave each group, but takes the groups one at a time.
 
@@ -108,6 +108,8 @@ These have groups, whose limits are for each direction. Everyone is linked to ev
 | 25 racks, limit 2 | 1,000 | 100 | 115 | 109 | 5 |
 | 25 racks, limit 2, in 5 sites, limit 1 | 1,000 | 100 | 125 | 109 | 7 |
 | 250 racks, limit 2, with about 8 random links each, mostly in the rack | 10,000 | 100 | 129 | 113 | 5 |
+
+Collecting a piece from each of 2,000 parties takes 1 to 2 s, whether all are linked or each has about 8 links. 200 pieces for 1,000 linked parties in 25 racks take 3 to 4 s, whether every limit is 1 or 100.
 
 Memory and time grow with parties times pieces, even if few need each piece. A search's time also grows with the square of the number of pieces, and of a hub's leaves, and those multiply: a hub that collects a piece from each leaf takes 5 s for 5,000 leaves, and 36 s for 10,000. `plan` panics if there are more than about 2^30 parties, or 2^29 two-way links.
 
@@ -140,10 +142,10 @@ The claims are on `plan` in spread.stet, and planner/rules.stet defines their te
 - That a problem still counts as a tree if it has other pieces that don't move, or cycles that can't help, as NOTES.md defines that. The cycles are compared with following every path, for up to 20 parties, with any holders and one-way links.
 - That a tree is still exact if its groups only have room for the links that could help, for up to 20 parties.
 - That the bound is of any use outside trees, since a bound of 0 would satisfy the proof. Tests give its value for familiar shapes, and compare it with each piece's distances and doubling for up to 40 parties. With groups, they compare it with what each uplink has to carry, and with the bound without the groups.
-- How short a searched plan is. Nothing proves that it's near the shortest, so compare its rounds with `lower_bound`. The search finds the shortest for each of 2,800 small problems, half of them with groups. bench/main.tests has a ceiling on the rounds for 22 fleets of 64 to 400 parties, with 20 to 300 pieces, half of them with groups. test/many_racks.stet has one for 1,000 parties in racks.
+- How short a searched plan is. Nothing proves that it's near the shortest, so compare its rounds with `lower_bound`. The search finds the shortest for each of 2,800 small problems, half of them with groups. bench/main.tests has a ceiling on the rounds for 22 fleets of 64 to 400 parties, with 20 to 300 pieces, half of them with groups, and for four in the tables above. test/many_racks.stet has one for 1,000 parties in racks.
 - That pieces follow each other closely through telephones, and through racks whose uplinks go one way at a time. On drawn lines of up to 40 telephones, with any options, the plan takes at most a round for each link and two for each piece after the first. Drawn grids, rings, trees and rows of racks are compared with a simple pipeline.
 - That skipping go-betweens changes nothing else, so a schedule with none to skip stays as it is. It's compared with a model that skips one at a time, on those of 1,000 small problems that are searched.
 - That `steps` limits the search's time. test/search_time.stet times it on 67 fleets, test/large_fleets.stet on two of 1,000 parties with the default steps, and test/many_pieces.stet counts the steps for 25,600 pieces.
 - That idle parties cost little time. test/first_steps.stet counts the steps for 16 drawn fleets that collect or hand out a piece for each party, and test/large_fleets.stet times three more.
-- That high limits cost no time with racks. The same two scripts compare 8 drawn fleets, and one of 1,000 parties, with the same fleet at limits of 1.
+- That high limits add little time with racks. The same two scripts compare 8 drawn fleets, and one of 1,000 parties, with the same fleet at limits of 1.
 - That repeats in the input, and groups of nobody or everybody, don't change the plan, and which link, group and party an `UnknownParty` names.

@@ -9,7 +9,8 @@ import ./progress { Progress }
 
 // Stops early if it reaches `lower_bound`.
 pub fn search(network: Network, lower_bound: Int, options: Options) -> List<List<Transfer>> {
-  (start, is_relayed) = (Progress.new(network), has_relays(network))
+  start = Progress.new(network)
+  is_relayed = has_relays(network)
   var rng = random.new(options.seed), best_style = Style {}
   (first, first_steps) = first_schedule(network, start, lower_bound, rng.next())
   var best = first, retry_steps = 0

@@ -42,9 +42,15 @@ fn wide_ends() -> Problem {
 
 // The retries at most double the time, and add two seconds.
 fn retries_are_brief(problem: Problem, seed: Int) -> Bool {
-  is_in_time("two needers among fast parties, seed {seed}", problem, 3, Options { seed }, second => {
-    2.0 * timed(problem, Options { retries: 0, seed }).1 + 2.0 * second
-  })
+  is_in_time(
+    "two needers among fast parties, seed {seed}",
+    problem,
+    3,
+    Options { seed },
+    second => {
+      2.0 * timed(problem, Options { retries: 0, seed }).1 + 2.0 * second
+    },
+  )
 }
 
 fn is_quick(name: Str, problem: Problem, most_rounds: Int) -> Bool {
