@@ -557,3 +557,91 @@ fn expect_rules(problem: Problem, found: Plan) {
   expect with_one_cut(problem, found.rounds).is_empty()
   expect found.lower_bound <= found.rounds.size
 }
+
+test "each party on a one-way ring passes on the piece that it has just received" {
+  parties = List.filled_by(4, party => Party { holds: [party], needs: [0, 1, 2, 3] })
+  rounds = List.filled_by(3, round => List.filled_by(4, from => {
+    Transfer { from, to: (from + 1) % 4, piece: (from - round).floor_mod(4) }
+  }))
+
+  expect plan(Problem { parties, links: one_way([(0, 1), (1, 2), (2, 3), (3, 0)]) })
+    == Plan { rounds, unreachable: [], lower_bound: 3 }
+}
+
+test "two parties swap pieces in one round, unless one of them is a telephone" {
+  parties: List<Party> = [Party { holds: [1], needs: [2] }, Party { holds: [2], needs: [1] }]
+  var problem = Problem { parties, links: line(2) }
+  expect plan(problem).rounds
+    == [[Transfer { from: 0, to: 1, piece: 1 }, Transfer { from: 1, to: 0, piece: 2 }]]
+
+  problem.parties[0].limits = telephone
+  found = plan(problem)
+  expect found.rounds.size == 2 and found.lower_bound == 2
+}
+
+test "a plan that's as short as any isn't called optimal if the bound is lower" {
+  parties: List<Party> = [
+    Party { holds: [1], needs: [2], limits: telephone },
+    Party { limits: telephone },
+    Party { holds: [2], needs: [1], limits: telephone },
+  ]
+
+  problem = Problem { parties, links: line(3) }
+  found = plan(problem, Options { retries: each(0, Options {}.retries) })
+  expect found.rounds.map(round => round.size) == [1, 1, 1, 1] and fewest_rounds(problem) == 4
+  expect found.lower_bound == 3 and not found.is_optimal()
+}
+
+test "a party with a total of 2 receives two pieces and sends two, in turn" {
+  var problem = shipment(3, line(3), 4, [2])
+  problem.parties[0].limits.sends = 2
+  problem.parties[1].limits = Limits { sends: 2, receives: 2, total: 2 }
+  problem.parties[2].limits.receives = 2
+  found = plan(problem, Options { retries: each(0, Options {}.retries) })
+  expect found.rounds.map(round => round.map(each => each.to)) == [[1, 1], [2, 2], [1, 1], [2, 2]]
+  expect found.lower_bound == 3
+}
+
+test "a round is in order of the caller's numbers for the pieces, however large" {
+  pieces: List<Int> = [Int.max_value(), Int.min_value(), 0]
+  parties: List<Party> = [
+    Party { holds: pieces, limits: Limits { sends: 3 } },
+    Party { needs: pieces, limits: Limits { receives: 3 } },
+  ]
+
+  expect plan(Problem { parties, links: line(2) }).rounds
+      .map(round => round.map(each => each.piece))
+    == [[Int.min_value(), 0, Int.max_value()]]
+}
+
+test "a group that sends nothing still receives, and the needs for its pieces are named in order" {
+  found = plan(Problem {
+    parties: [
+      Party { holds: [1], needs: [3] },
+      Party { needs: [1, 3] },
+      Party { holds: [3], needs: [1] },
+    ],
+    links: line(3),
+    groups: [Group { members: [2], limits: Limits { sends: 0 } }],
+  })
+
+  expect found == Plan {
+    rounds: [[Transfer { from: 0, to: 1, piece: 1 }], [Transfer { from: 1, to: 2, piece: 1 }]],
+    unreachable: [Need { party: 0, piece: 3 }, Need { party: 1, piece: 3 }],
+    lower_bound: 2,
+  }
+}
+
+test "with no parties, a group of nobody is allowed, and a group of somebody is refused" {
+  var problem = Problem { parties: [], links: [], groups: [Group { members: [] }] }
+  found = plan(problem)
+  expect found.rounds.is_empty() and found.is_optimal()
+
+  problem.groups.push(Group { members: [0] })
+  _ = plan(problem) catch refusal {
+    expect "{refusal}" == "group 1 names party 0, which doesn't exist"
+    return
+  }
+
+  panic("it wasn't refused")
+}
