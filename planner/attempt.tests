@@ -1,9 +1,15 @@
 import ../spread { Limits, Link, Party, Problem }
-import ./shapes { broadcast, complete, delivery, line, links, runs, shipment, star, telephone }
+import ./shapes {
+  broadcast, complete, delivery, grid, line, links, runs, shipment, star, telephone,
+}
+
+fn new_attempt(network: Network, style: Style = Style {}) -> Attempt {
+  Attempt.new(network, Progress.new(network), style, 1)
+}
 
 fn rounds_of(problem: Problem, style: Style = Style {}) -> List<List<Transfer>> {
   network = Network.of(problem)
-  var attempt = Attempt.new(network, Progress.new(network), style, 1)
+  var attempt = new_attempt(network, style)
   attempt.finish() else panic("it has no limit")
 }
 
@@ -89,7 +95,7 @@ test "a relay takes an urgent piece before it passes on those that can wait" {
 test "an attempt carries on from the rounds that it's given, and gives up at its limit" {
   network = Network.of(delivery(4, links([(0, 1), (0, 2), (2, 3)]), [1, 3]))
   slow_start: List<Transfer> = [Transfer { from: 0, to: 1, piece: 0 }]
-  var attempt = Attempt.new(network, Progress.new(network), Style {}, 1)
+  var attempt = new_attempt(network)
   attempt.follow([slow_start])
   if each(true, false) {
     expect attempt.finish(most_rounds: 2) is none
@@ -102,23 +108,23 @@ test "an attempt gives up soon after its last step, even in the middle of a roun
   var problem = shipment(60, complete(60), 100, [1, 2], Limits { sends: 100, receives: 100 })
   problem.parties[0].limits.sends = 10_000
   network = Network.of(problem)
-  var whole = Attempt.new(network, Progress.new(network), Style {}, 1)
+  var whole = new_attempt(network)
   expect whole.finish() is some([_])
 
   most_steps = whole.steps / each(2, 5, 10)
-  var attempt = Attempt.new(network, Progress.new(network), Style {}, 1)
+  var attempt = new_attempt(network)
   expect attempt.finish(most_steps: most_steps) is none
   expect most_steps <= attempt.steps <= most_steps + 1_000
 }
 
 test "an attempt goes on past its last step only while it's ahead of its rival" {
   network = Network.of(broadcast(8, complete(8), 40))
-  var whole = Attempt.new(network, Progress.new(network), Style {}, 1)
+  var whole = new_attempt(network)
   _ = whole.finish()
 
   is_ahead = each(true, false)
   rival = if is_ahead { whole.needs_met.map(met => met / 2) } else { whole.needs_met }
-  var attempt = Attempt.new(network, Progress.new(network), Style {}, 1)
+  var attempt = new_attempt(network)
   expect (attempt.finish(most_steps: whole.steps / 2, rival: rival) is not none) == is_ahead
 }
 
@@ -132,7 +138,7 @@ test "each part of serving a party takes more steps, the more pieces it goes thr
   }
 
   network = Network.of(Problem { parties, links: star(parties.size) })
-  var attempt = Attempt.new(network, Progress.new(network), Style {}, 1)
+  var attempt = new_attempt(network)
   attempt.list_choices(0, :either)
   listed = attempt.steps
   attempt.find_supplied(0, network.incoming.successors(0))
@@ -144,4 +150,26 @@ test "each part of serving a party takes more steps, the more pieces it goes thr
   // Each store has pieces that no other has, so all of them are asked about every piece.
   expect supplied - listed >= store_count * piece_count / 1_024
   expect attempt.steps - supplied >= piece_count
+}
+
+// The steps decide when routes are redrawn and when the search stops, so counting more or fewer can
+// change a caller's plan. Change these numbers only if you mean to do that.
+test "an attempt counts just the steps that it always has" {
+  fast = Limits { sends: 4, receives: 4 }
+  (problem, steps) = each(
+    (broadcast(40, complete(40), 70), 642_143),
+    (broadcast(60, grid(60, 6), 10, telephone), 64_853),
+    (shipment(80, complete(80), 1_100, [1, 2], fast), 3_122_591),
+    (Problem { ..broadcast(40, complete(40), 70), groups: runs(40, 5) + runs(40, 20) }, 1_636_967),
+    (Problem { ..broadcast(40, complete(40), 20, fast), groups: runs(40, 8, fast) }, 211_780),
+    (
+      Problem { ..shipment(60, grid(60, 6), 20, [30, 59]), groups: runs(60, 6, telephone) },
+      140_870,
+    ),
+  )
+
+  network = Network.of(problem)
+  var attempt = new_attempt(network)
+  _ = attempt.finish()
+  expect attempt.steps == steps
 }
