@@ -5,6 +5,7 @@ part matching, relaying
 
 import random { Rng }
 import ../spread { Transfer }
+import ./budget { Budget, words_per_step }
 import ./groups { Lane, group_of, is_inward }
 import ./network { Network }
 import ./piece_table { bit, each_piece }
@@ -28,8 +29,6 @@ pub data Style {
   // A helper is a party that's on none of a piece's routes. Usually it only gets the piece if
   // there's room to spare, but with this it competes with the others.
   recruits_helpers: Bool = false,
-  // Whether helpers stop getting that spare room, once it has taken far more work than the routes.
-  may_drop_helpers: Bool = true,
   merges_routes: Bool = false,
   // Whether receivers move to other senders to make room. The fullest round isn't always the best.
   displaces: Bool = true,
@@ -44,22 +43,11 @@ pub data Style {
   passes_on_first: Bool = true,
 }
 
-// Redrawing every route in every round would swamp a large problem. So each round earns as many
-// steps for that as it took itself, and these besides, which keep a small problem's routes fresh.
-const drawing_steps_per_round = 1_000
-
-// Left to themselves, helpers would copy every piece to everyone, though few may need it. So they
-// get these steps, which are plenty for a small problem, and a few for each that the routes take.
-const free_helping_steps = 20_000_000
-const helping_steps_per_route_step = 5
-
-// An attempt is ahead of another if it has gained a need on it for each run of this many rounds.
-const rounds_per_gain = 50
-
 pub type Attempt {
   network: read Network,
   style: Style,
   rng: Rng,
+  pub readonly budget: Budget,
   progress: Progress,
   routes: Routes,
   rounds: List<List<Transfer>>,
@@ -79,26 +67,25 @@ pub type Attempt {
   // The pieces that have moved since their routes were drawn, oldest first.
   stale: Deque<Int> = Deque(),
   is_stale: List<Bool>,
-  drawing_credit: Int = 0,
-  helping_credit: Int = free_helping_steps,
-  // Once that credit has run out, helpers get no more spare room.
-  pub readonly has_dropped_helpers: Bool = false,
-  // How many needs had been met by the end of each round.
-  pub readonly needs_met: List<Int> = [],
-  // A measure of the work done, which is the same on every machine.
-  pub readonly steps: Int = 0,
-  // The work stops once the steps reach this, and `finish` then gives up.
-  step_limit: Int = Int.max_value(),
 }
 
 // `start` is the network's progress before any round. Working that out visits each holder's links
 // for each piece, which can take far longer than an attempt, so a search only does it once.
-pub fn Attempt.new(network: Network, take start: Progress, style: Style, seed: u64) -> Attempt {
+pub fn Attempt.new(
+  network: Network,
+  take start: Progress,
+  style: Style,
+  seed: u64,
+  take budget: Budget,
+) -> Attempt {
+  // Taking stock goes through each group's members for each piece.
+  budget.spend(network.pieces.size * network.groups.uplinks.sum(uplink => uplink.members.size))
   party_count = network.party_count()
   Attempt {
     network,
     style,
     rng: random.new(seed),
+    budget,
     progress: start,
     routes: Routes.new(network, style.merges_routes),
     rounds: [],
@@ -111,8 +98,6 @@ pub fn Attempt.new(network: Network, take start: Progress, style: Style, seed: u
     priority: List.filled(party_count, none),
     urgency: List.filled(party_count, 0),
     is_stale: List.filled(network.pieces.size, false),
-    // Taking stock goes through each group's members for each piece.
-    steps: network.pieces.size * network.groups.uplinks.sum(uplink => uplink.members.size),
   }
 }
 
@@ -130,42 +115,37 @@ pub fn Attempt.follow(edit self, rounds: [List<Transfer>]) {
 }
 
 // Plans rounds until every need is met, and returns them without the transfers that led nowhere. It
-// gives up and returns none if that takes more than `most_rounds`, or as soon as it has taken
-// `most_steps`, even in the middle of a round. If it's given a rival attempt's `needs_met`, there's
-// no limit on its steps while it's ahead.
-pub fn Attempt.finish(
+// gives up and returns none if the budget runs out.
+pub fn Attempt.finish(edit self) -> List<List<Transfer>>? {
+  @finish_with((edit _, _, _) => {})
+}
+
+// The same, but `after_round` is given the budget, the rounds so far and the needs that are left.
+pub fn Attempt.finish_with(
   edit self,
-  most_rounds: Int? = none,
-  most_steps: Int = Int.max_value(),
-  rival: [Int] = [],
+  after_round: fn(edit Budget, Int, Int),
 ) -> List<List<Transfer>>? {
   for party in 0..@network.party_count() { @wake(party) }
   for piece in 0..@network.pieces.size {
-    if @steps >= most_steps { return none }
+    if @budget.is_spent() { return none }
     @update_rarity(piece)
-    _ = @draw_routes(piece)
+    @draw_routes(piece)
   }
 
   while @progress.needs_left > 0 {
-    if most_rounds is some(most) and @rounds.size >= most { return none }
-    @step_limit = if @is_ahead_of(rival) { Int.max_value() } else { most_steps }
-    steps_before = @steps
+    if not @budget.allows_round(@rounds.size) { return none }
+    steps_before = @budget.steps
     @rank_waiting()
     transfers = @choose_transfers()
-    if @steps >= @step_limit { return none }
+    if @budget.is_spent() { return none }
     if transfers.is_empty() { panic("a need that can be met always has a next step") }
     @end_round(transfers)
-    @drawing_credit += @steps - steps_before + drawing_steps_per_round
+    @budget.earn_for_drawing(since: steps_before)
     @redraw_stale_routes()
+    after_round(edit @budget, @rounds.size, @progress.needs_left)
   }
 
   @progress.prune(replace(edit @rounds, []))
-}
-
-// A lead has to keep growing to count, since one that stays the same saves next to nothing.
-fn Attempt.is_ahead_of(self, rival: [Int]) -> Bool {
-  met = @needs_met.last() else return false
-  rival.get(@rounds.size - 1) is some(to_beat) and met - to_beat > @rounds.size / rounds_per_gain
 }
 
 fn Attempt.end_round(edit self, take transfers: List<Transfer>) {
@@ -178,8 +158,6 @@ fn Attempt.end_round(edit self, take transfers: List<Transfer>) {
   }
 
   for party in woken { @wake(party) }
-  met = transfers.count(each => @progress.needed.has(each.to, each.piece))
-  @needs_met.push((@needs_met.last() else 0) + met)
   @rounds.push(transfers)
 }
 
@@ -189,16 +167,17 @@ fn Attempt.wake(edit self, party: Int) {
 }
 
 fn Attempt.redraw_stale_routes(edit self) {
-  while @drawing_credit > 0 and @steps < @step_limit and @stale.pop_front() is some(piece) {
+  while @budget.allows_redrawing() and @stale.pop_front() is some(piece) {
     @is_stale[piece] = false
-    @drawing_credit -= @draw_routes(piece)
+    steps_before = @budget.steps
+    @draw_routes(piece)
+    @budget.pay_for_drawing(since: steps_before)
   }
 }
 
-fn Attempt.draw_routes(edit self, piece: Int) -> Int {
+fn Attempt.draw_routes(edit self, piece: Int) {
   steps = @routes.draw(@network, @progress, piece, edit @rng, party => { @priority[party] = none })
-  @steps += steps
-  steps
+  @budget.spend(steps)
 }
 
 fn Attempt.update_rarity(edit self, piece: Int) {
@@ -216,20 +195,20 @@ inline fn Attempt.update_stocks(edit self, transfer: Transfer, change: Int) {
 
 // Finding the lanes between two parties goes through the groups of both.
 inline fn Attempt.count_lane_steps(edit self, from: Int, to: Int) {
-  @steps += @network.groups.of_party[from].size + @network.groups.of_party[to].size
+  @budget.spend(@network.groups.of_party[from].size + @network.groups.of_party[to].size)
 }
 
 // Delivering a piece goes through the receiver's links. That's counted as soon as it's booked, or
 // a round that had kept to the step limit could go far past it as it ended.
 inline fn Attempt.count_delivery_steps(edit self, to: Int) {
-  @steps += 1 + @network.outgoing.successors(to).size
+  @budget.spend(1 + @network.outgoing.successors(to).size)
 }
 
 // Puts the waiting parties in order of priority, and drops those with nothing to receive.
 fn Attempt.rank_waiting(edit self) {
   var ranked = List<(F64, Int)>()
   for party in replace(edit @waiting, []) {
-    if @steps >= @step_limit { break }
+    if @budget.is_spent() { break }
     if @priority[party] is none { @priority[party] = @find_priority(party) }
     if @priority[party] is some(priority) {
       ranked.push((-priority, party))
@@ -240,7 +219,7 @@ fn Attempt.rank_waiting(edit self) {
 
   ranked.sort_by(entry => entry.0)
   @waiting = ranked.map(entry => entry.1)
-  @steps += ranked.size
+  @budget.spend(ranked.size)
 }
 
 fn Attempt.find_priority(edit self, party: Int) -> F64? {
@@ -264,7 +243,7 @@ inline fn Attempt.list_choices(edit self, party: Int, scope: Scope) -> ignorable
 
   // Where few need each piece, most of the waiting parties are on no route at all.
   if scope is :on_route | :due | :overdue and @routes.counts[party] == 0 {
-    @steps += 1
+    @budget.spend(1)
     return false
   }
 
@@ -282,14 +261,14 @@ inline fn Attempt.list_choices(edit self, party: Int, scope: Scope) -> ignorable
     }
   }
 
-  @steps += @progress.held.width
+  @budget.spend(@progress.held.width)
   if scope.is_for_groups() { @narrow_choices(party, scope) }
   not @round.choices.is_empty()
 }
 
 // Keeps just the round's `choices` that are due for a party, or overdue.
 fn Attempt.narrow_choices(edit self, party: Int, scope: Scope) {
-  @steps += @round.choices.size * @network.groups.of_party[party].size
+  @budget.spend(@round.choices.size * @network.groups.of_party[party].size)
   for edit choices in @round.choices {
     choices.pieces &= if scope is :due {
       @stocks.due_for(party, choices.index, @traffic)
@@ -321,8 +300,9 @@ inline fn Attempt.best_choice(
 }
 
 fn Attempt.best_for_groups(edit self, party: Int, least_urgency: Int, scope: Scope) -> Choice? {
-  @steps += @network.groups.of_party[party].size
-    * @round.choices.sum(each => each.supplied.count_ones())
+  @budget.spend(
+    @network.groups.of_party[party].size * @round.choices.sum(each => each.supplied.count_ones())
+  )
   weight = @style.group_rarity
   @best_with(party, least_urgency, (stocks, piece) => {
     among_groups = if scope is :due { stocks.rarity_among_groups(piece) } else { 0.0 }
@@ -338,7 +318,7 @@ inline fn Attempt.best_with(
 ) -> Choice? {
   var best: Choice? = none
   for choices in @round.choices {
-    @steps += choices.supplied.count_ones()
+    @budget.spend(choices.supplied.count_ones())
     each_piece(choices.index, choices.supplied, piece => {
       urgency = @routes.urgency(party, piece)
       if urgency < least_urgency { return }

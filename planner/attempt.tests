@@ -3,8 +3,12 @@ import ./shapes {
   broadcast, complete, delivery, grid, line, links, runs, shipment, star, telephone,
 }
 
-fn new_attempt(network: Network, style: Style = Style {}) -> Attempt {
-  Attempt.new(network, Progress.new(network), style, 1)
+fn new_attempt(
+  network: Network,
+  style: Style = Style {},
+  take budget: Budget = Budget.new(),
+) -> Attempt {
+  Attempt.new(network, Progress.new(network), style, 1, budget)
 }
 
 fn rounds_of(problem: Problem, style: Style = Style {}) -> List<List<Transfer>> {
@@ -95,12 +99,13 @@ test "a relay takes an urgent piece before it passes on those that can wait" {
 test "an attempt carries on from the rounds that it's given, and gives up at its limit" {
   network = Network.of(delivery(4, links([(0, 1), (0, 2), (2, 3)]), [1, 3]))
   slow_start: List<Transfer> = [Transfer { from: 0, to: 1, piece: 0 }]
-  var attempt = new_attempt(network)
+  most_rounds = each(2, 3)
+  var attempt = new_attempt(network, budget: Budget.new(most_rounds))
   attempt.follow([slow_start])
-  if each(true, false) {
-    expect attempt.finish(most_rounds: 2) is none
+  if most_rounds == 2 {
+    expect attempt.finish() is none
   } else {
-    expect attempt.finish(most_rounds: 3) is some([first, _, _]) and first == slow_start
+    expect attempt.finish() is some([first, _, _]) and first == slow_start
   }
 }
 
@@ -111,21 +116,25 @@ test "an attempt gives up soon after its last step, even in the middle of a roun
   var whole = new_attempt(network)
   expect whole.finish() is some([_])
 
-  most_steps = whole.steps / each(2, 5, 10)
-  var attempt = new_attempt(network)
-  expect attempt.finish(most_steps: most_steps) is none
-  expect most_steps <= attempt.steps <= most_steps + 1_000
+  most_steps = whole.budget.steps / each(2, 5, 10)
+  var attempt = new_attempt(network, budget: Budget.new(most_steps: most_steps))
+  expect attempt.finish() is none
+  expect most_steps <= attempt.budget.steps <= most_steps + 1_000
 }
 
 test "an attempt goes on past its last step only while it's ahead of its rival" {
   network = Network.of(broadcast(8, complete(8), 40))
-  var whole = new_attempt(network)
-  _ = whole.finish()
+  var whole = new_attempt(network), needs_met = List<Int>()
+  _ = whole.finish_with((edit _, _, needs_left) => needs_met.push(7 * 40 - needs_left))
 
   is_ahead = each(true, false)
-  rival = if is_ahead { whole.needs_met.map(met => met / 2) } else { whole.needs_met }
-  var attempt = new_attempt(network)
-  expect (attempt.finish(most_steps: whole.steps / 2, rival: rival) is not none) == is_ahead
+  rival = if is_ahead { needs_met.map(met => met / 2) } else { needs_met }
+  var attempt = new_attempt(network, budget: Budget.new(most_steps: whole.budget.steps / 2))
+  found = attempt.finish_with((edit budget, rounds_done, needs_left) => {
+    budget.note_lead(rounds_done, lead: 7 * 40 - needs_left - rival[rounds_done - 1])
+  })
+
+  expect (found is not none) == is_ahead
 }
 
 // Timing can't tell a search that runs twice as long from a busy machine, so this counts instead.
@@ -140,16 +149,16 @@ test "each part of serving a party takes more steps, the more pieces it goes thr
   network = Network.of(Problem { parties, links: star(parties.size) })
   var attempt = new_attempt(network)
   attempt.list_choices(0, :either)
-  listed = attempt.steps
+  listed = attempt.budget.steps
   attempt.find_supplied(0, network.incoming.successors(0))
-  supplied = attempt.steps
+  supplied = attempt.budget.steps
   _ = attempt.best_choice(0, 0)
 
   expect listed >= piece_count / 64
 
   // Each store has pieces that no other has, so all of them are asked about every piece.
   expect supplied - listed >= store_count * piece_count / 1_024
-  expect attempt.steps - supplied >= piece_count
+  expect attempt.budget.steps - supplied >= piece_count
 }
 
 // The steps decide when routes are redrawn and when the search stops, so counting more or fewer can
@@ -171,5 +180,5 @@ test "an attempt counts just the steps that it always has" {
   network = Network.of(problem)
   var attempt = new_attempt(network)
   _ = attempt.finish()
-  expect attempt.steps == steps
+  expect attempt.budget.steps == steps
 }

@@ -5,9 +5,6 @@ part of attempt
 // The most transfers that are moved to make room for one more. It keeps the recursion shallow.
 const longest_chain = 50
 
-// Going through a row of pieces is quick, so it takes this many words to make one of the steps.
-const words_per_step = 16
-
 // The round that's being planned. Its lists are used again for the next one.
 type Round {
   // For each party, what it sends.
@@ -66,7 +63,7 @@ fn Round.end(edit self) -> List<Transfer> {
 }
 
 fn Attempt.choose_transfers(edit self) -> List<Transfer> {
-  steps_before = @steps
+  steps_before = @budget.steps
   if @style.passes_on_first and @relays.are_any {
     (ready, giving_way) = @split_waiting()
     @serve_routes(ready)
@@ -75,8 +72,8 @@ fn Attempt.choose_transfers(edit self) -> List<Transfer> {
     @serve_routes(@waiting)
   }
 
-  @helping_credit += (@steps - steps_before) * helping_steps_per_route_step
-  if not @style.recruits_helpers and not @has_dropped_helpers { @serve_helpers() }
+  @budget.earn_for_helping(since: steps_before)
+  if not @style.recruits_helpers and not @budget.has_dropped_helpers() { @serve_helpers() }
 
   transfers = @round.end()
   for transfer in transfers { @traffic.remove(transfer) }
@@ -102,24 +99,16 @@ fn Attempt.serve_first(edit self, take receivers: List<Int>, scope: Scope) {
 
 // Gives the room that's left over to parties that are on no route for a piece.
 fn Attempt.serve_helpers(edit self) {
-  steps_before = @steps
-  last_step = if @style.may_drop_helpers { @steps + @helping_credit } else { Int.max_value() }
-  @serve_in_turn(@waiting, :off_route, last_step)
-  @helping_credit -= @steps - steps_before
-  if @steps >= last_step { @has_dropped_helpers = true }
+  @budget.start_helping()
+  @serve_in_turn(@waiting, :off_route)
+  @budget.stop_helping()
 }
 
-// The parties take turns, a piece at a time, until none can get any more or the steps reach
-// `last_step`.
-fn Attempt.serve_in_turn(
-  edit self,
-  take receivers: List<Int>,
-  scope: Scope,
-  last_step: Int = Int.max_value(),
-) {
+// The parties take turns, a piece at a time, until none can get any more.
+fn Attempt.serve_in_turn(edit self, take receivers: List<Int>, scope: Scope) {
   while not receivers.is_empty() {
     receivers.retain(party => {
-      is_served = @steps < last_step
+      is_served = @budget.allows_turn()
         and @round.can_receive(@network, party)
         and @serve(Request { party, scope })
       if is_served { @count_delivery_steps(party) }
@@ -135,7 +124,7 @@ data Request { party: Int, scope: Scope, least_urgency: Int = 0, depth: Int = 0 
 // Books a piece for a party. If there's no way to, it returns false and the round is as it was.
 fn Attempt.serve(edit self, request: Request) -> Bool {
   party = request.party
-  if @steps >= @step_limit or not @list_choices(party, request.scope) { return false }
+  if @budget.is_spent() or not @list_choices(party, request.scope) { return false }
   few = @progress.few_senders(@network, party)
   senders = if few is some(list) { list[..] } else { @network.incoming.successors(party) }
   @find_supplied(party, senders, request.scope)
@@ -158,7 +147,7 @@ fn Attempt.serve_by_displacing(edit self, request: Request, senders: [u32]) -> B
   if not @style.displaces or request.depth >= longest_chain { return false }
   party = request.party
   for sender in senders {
-    @steps += 1
+    @budget.spend(1)
     if @round.sent[sender].is_empty() or @round.is_tried[sender] { continue }
     if not @takes_full_lanes(sender, party) { continue }
 
@@ -175,7 +164,7 @@ fn Attempt.serve_by_displacing(edit self, request: Request, senders: [u32]) -> B
     for slot in 0..@round.sent[sender].size {
       to = @round.sent[sender][slot].to
       if to == party or @round.is_fixed[to] or not @could_redirect(sender, slot, party) {
-        @steps += 1
+        @budget.spend(1)
         continue
       }
 
@@ -280,9 +269,9 @@ fn Attempt.keep_in_scope(edit self, from: Int, to: Int, scope: Scope) {
 fn Attempt.find_supplied(edit self, party: Int, senders: [u32], scope: Scope = :either) {
   for edit choices in @round.choices { choices.supplied = 0 }
   for sender in senders {
-    @steps += 1
+    @budget.spend(1)
     if not @can_send(sender, party) { continue }
-    @steps += @round.choices.size / words_per_step
+    @budget.spend(@round.choices.size / words_per_step)
     missing = if scope.is_for_groups() {
       @supply_in_scope(sender, party, scope)
     } else {
@@ -325,7 +314,7 @@ fn Attempt.free_sender(edit self, party: Int, piece: Int, scope: Scope) -> Int {
   var best: Int? = none, fewest_lanes = Int.max_value()
   for offset in 0..senders.size {
     sender = senders[(start + offset) % senders.size]
-    @steps += 1
+    @budget.spend(1)
     if not @progress.held.has(sender, piece) or not @can_send(sender, party) { continue }
     if @network.groups.is_empty() { return sender }
     if (@in_scope(sender, party, scope, piece >> 6) & bit(piece)) == 0 { continue }

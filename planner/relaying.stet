@@ -69,7 +69,7 @@ fn Attempt.pull_on_relays(edit self, party: Int) {
   few = @progress.few_senders(@network, party)
   senders = if few is some(list) { list[..] } else { @network.incoming.successors(party) }
   for sender in senders {
-    @steps += 1
+    @budget.spend(1)
     @pull(sender, sender, strength + 1)
     if groups.is_empty() { continue }
     @count_lane_steps(sender, party)
@@ -85,7 +85,7 @@ fn Attempt.pull_on_relays(edit self, party: Int) {
 inline fn Attempt.pull(edit self, relay: Int, sender: Int, strength: Int) {
   pull = @relays.pulls[relay] else return
   if pull >= strength { return }
-  @steps += @round.choices.size / words_per_step
+  @budget.spend(@round.choices.size / words_per_step)
   if @round.choices.all(each => (each.pieces & @progress.held.word(sender, each.index)) == 0) {
     return
   }

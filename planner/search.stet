@@ -4,6 +4,7 @@
 import random { Rng }
 import ../spread { Options, Transfer }
 import ./attempt { Attempt, Style, has_relays }
+import ./budget { Budget }
 import ./network { Network }
 import ./progress { Progress }
 
@@ -21,48 +22,50 @@ pub fn search(network: Network, lower_bound: Int, options: Options) -> List<List
     if not network.groups.is_empty() { style = vary_for_groups(style, edit rng) }
     if is_relayed and rng.chance(0.5) { style.passes_on_first = rng.chance(0.6) }
     kept = if rng.chance(0.4) { 0 } else { rng.below(best.size) }
-    var attempt = Attempt.new(network, start, style, rng.next())
-    attempt.follow(best[..kept])
 
     // Another style can take a thousand times the first one's work, so a retry may be cut short.
-    found = attempt.finish(most_rounds: best.size, most_steps: options.steps - retry_steps)
+    budget = Budget.new(most_rounds: best.size, most_steps: options.steps - retry_steps)
+    var attempt = Attempt.new(network, start, style, rng.next(), budget)
+    attempt.follow(best[..kept])
 
     // A tie is taken too, so that the search keeps moving.
-    if found is some(rounds) and cost(rounds) <= cost(best) {
+    if attempt.finish() is some(rounds) and cost(rounds) <= cost(best) {
       best = rounds
       best_style = style
     }
 
-    retry_steps += attempt.steps
+    retry_steps += attempt.budget.steps
   }
 
   best
 }
 
-// Helpers that are kept on get this many steps, and thrice those of the attempt that dropped them,
-// in which to show that they meet needs sooner.
-const trial_steps = 200_000_000
-
 // Returns the schedule, and the steps that it took. An attempt drops its helpers if they take too
 // much work. But they can make a schedule many times shorter, so unless it ends within 1% of the
-// bound anyway, another attempt keeps them on.
+// bound anyway, a trial keeps them on.
 fn first_schedule(
   network: Network,
   start: Progress,
   lower_bound: Int,
   seed: u64,
 ) -> (List<List<Transfer>>, Int) {
-  var first = Attempt.new(network, start, Style {}, seed)
-  rounds = first.finish() else panic("the first attempt has no limit")
-  if not first.has_dropped_helpers or rounds.size <= lower_bound + lower_bound / 100 {
-    return (rounds, first.steps)
+  var first = Attempt.new(network, start, Style {}, seed, Budget.new()), first_left = List<Int>()
+  rounds = first.finish_with((edit _, _, needs_left) => first_left.push(needs_left))
+    else panic("the first attempt has no limit")
+
+  first_steps = first.budget.steps
+  if not first.budget.has_dropped_helpers() or rounds.size <= lower_bound + lower_bound / 100 {
+    return (rounds, first_steps)
   }
 
-  var helped = Attempt.new(network, start, Style { may_drop_helpers: false }, seed)
-  most_steps = trial_steps + 3 * first.steps
-  found = helped.finish(rounds.size, most_steps, rival: first.needs_met)
+  var trial =
+    Attempt.new(network, start, Style {}, seed, Budget.for_trial(rounds.size, first_steps))
+  found = trial.finish_with((edit budget, rounds_done, needs_left) => {
+    budget.note_lead(rounds_done, lead: first_left[rounds_done - 1] - needs_left)
+  })
+
   best = if found is some(other) and cost(other) < cost(rounds) { other } else { rounds }
-  (best, first.steps + helped.steps)
+  (best, first_steps + trial.budget.steps)
 }
 
 // Of two schedules of one length, the one with less in its last round is closer to a shorter one.

@@ -4,6 +4,7 @@
 import random { Rng }
 import ../spread { Limits, Problem }
 import ../planner/attempt { Attempt, Style }
+import ../planner/budget { Budget }
 import ../planner/network { Network }
 import ../planner/progress { Progress }
 import ./fleets { circle, collection, complete, each_way, handout, racks, shipment }
@@ -61,7 +62,7 @@ fn is_within(name: Str, steps: Int, most_steps: Int) -> Bool {
 
 fn first_steps(problem: Problem) -> Int {
   network = Network.of(problem) catch _ { panic("the fleets have no unknown party") }
-  var attempt = Attempt.new(network, Progress.new(network), Style {}, 1)
+  var attempt = Attempt.new(network, Progress.new(network), Style {}, 1, Budget.new())
   _ = attempt.finish()
-  attempt.steps
+  attempt.budget.steps
 }

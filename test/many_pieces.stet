@@ -3,6 +3,7 @@
 
 import ../spread { Limits, Link, Options, Party, Problem }
 import ../planner/attempt { Attempt, Style }
+import ../planner/budget { Budget }
 import ../planner/network { Network }
 import ../planner/progress { Progress }
 
@@ -13,10 +14,10 @@ const client_count = 128
 fn main() -> u8 {
   problem = stores_and_a_chain()
   network = Network.of(problem)
-  var first = Attempt.new(network, Progress.new(network), Style {}, 1)
+  var first = Attempt.new(network, Progress.new(network), Style {}, 1, Budget.new())
   _ = first.finish()
-  if first.steps < Options {}.steps {
-    Console.print("the first schedule only counted {first.steps} steps")
+  if first.budget.steps < Options {}.steps {
+    Console.print("the first schedule only counted {first.budget.steps} steps")
     return 1
   }
 
