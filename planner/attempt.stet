@@ -11,7 +11,7 @@ import ./network { Network }
 import ./piece_table { bit, each_piece }
 import ./progress { Progress }
 import ./routes { Routes }
-import ./stocks { Stocks }
+import ./stocks { GroupPass, Stocks }
 import ./traffic { Traffic }
 
 // What an attempt favors. Each number weighs something that's measured in rounds.
@@ -224,25 +224,24 @@ fn Attempt.rank_waiting(edit self) {
 
 fn Attempt.find_priority(edit self, party: Int) -> F64? {
   @list_choices(party, :either)
-  best = try @best_choice(party, 0)
+
+  // The groups are left out, so that the score can be compared with that of a party in fewer.
+  best = try @best_without_groups(party, 0)
   @urgency[party] = @routes.urgency(party, best.piece)
   room = @network.room[party]
   backlog = F64(@progress.needs_of_party[party]) / F64(room.receives)
   best.score + @style.backlog * backlog + @style.strength * F64(1 + room.sends).log2()
 }
 
-// Which of a party's open pieces to consider. The last two are of those on route, and stocks.stet
-// defines them.
-type Scope = on_route | off_route | either | due | overdue
-
-inline fn Scope.is_for_groups(self) -> Bool { self is :due | :overdue }
+// Which of a party's open pieces to consider.
+type Scope = on_route | off_route | either
 
 // Sets the round's `choices` to the pieces that a party could receive, and says if there are any.
 inline fn Attempt.list_choices(edit self, party: Int, scope: Scope) -> ignorable Bool {
   @round.choices.clear()
 
   // Where few need each piece, most of the waiting parties are on no route at all.
-  if scope is :on_route | :due | :overdue and @routes.counts[party] == 0 {
+  if scope is :on_route and @routes.counts[party] == 0 {
     @budget.spend(1)
     return false
   }
@@ -251,7 +250,7 @@ inline fn Attempt.list_choices(edit self, party: Int, scope: Scope) -> ignorable
     open = @progress.open(party, index)
     on_route = @routes.on_route.word(party, index)
     word = match scope {
-      :on_route | :due | :overdue => open & on_route
+      :on_route => open & on_route
       :off_route => open & ~on_route
       :either => open
     }
@@ -262,20 +261,14 @@ inline fn Attempt.list_choices(edit self, party: Int, scope: Scope) -> ignorable
   }
 
   @budget.spend(@progress.held.width)
-  if scope.is_for_groups() { @narrow_choices(party, scope) }
   not @round.choices.is_empty()
 }
 
-// Keeps just the round's `choices` that are due for a party, or overdue.
-fn Attempt.narrow_choices(edit self, party: Int, scope: Scope) {
+// Keeps just the round's `choices` that a pass would bring to a party.
+fn Attempt.narrow_choices(edit self, party: Int, pass: GroupPass) {
   @budget.spend(@round.choices.size * @network.groups.of_party[party].size)
   for edit choices in @round.choices {
-    choices.pieces &= if scope is :due {
-      @stocks.due_for(party, choices.index, @traffic)
-    } else {
-      @stocks.overdue_for(party, choices.index)
-    }
-
+    choices.pieces &= @stocks.pieces_for(pass, party, choices.index, @traffic)
     choices.supplied = choices.pieces
   }
 
@@ -284,28 +277,32 @@ fn Attempt.narrow_choices(edit self, party: Int, scope: Scope) {
 
 data Choice { piece: Int, score: F64 }
 
-// The best of the round's `choices` that are supplied, and urgent enough. Without a scope the
-// groups are left out of the score, so that it can be compared with that of a party in fewer.
-inline fn Attempt.best_choice(
-  edit self,
-  party: Int,
-  least_urgency: Int,
-  scope: Scope? = none,
-) -> Choice? {
-  if scope is some(known) and not @network.groups.is_empty() {
-    return @best_for_groups(party, least_urgency, known)
+// The best of the round's `choices` that are supplied, and urgent enough.
+inline fn Attempt.best_choice(edit self, request: Request) -> Choice? {
+  if @network.groups.is_empty() {
+    return @best_without_groups(request.party, request.least_urgency)
   }
 
+  @best_with_groups(request.party, request.least_urgency, request.pass)
+}
+
+inline fn Attempt.best_without_groups(edit self, party: Int, least_urgency: Int) -> Choice? {
   @best_with(party, least_urgency, (_, _) => 0.0)
 }
 
-fn Attempt.best_for_groups(edit self, party: Int, least_urgency: Int, scope: Scope) -> Choice? {
+fn Attempt.best_with_groups(
+  edit self,
+  party: Int,
+  least_urgency: Int,
+  pass: GroupPass?,
+) -> Choice? {
   @budget.spend(
     @network.groups.of_party[party].size * @round.choices.sum(each => each.supplied.count_ones())
   )
+
   weight = @style.group_rarity
   @best_with(party, least_urgency, (stocks, piece) => {
-    among_groups = if scope is :due { stocks.rarity_among_groups(piece) } else { 0.0 }
+    among_groups = if pass is some(:due) { stocks.rarity_among_groups(piece) } else { 0.0 }
     weight * (stocks.rarity_near(party, piece) + among_groups)
   })
 }

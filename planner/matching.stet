@@ -91,9 +91,9 @@ fn Attempt.serve_routes(edit self, take receivers: List<Int>) {
   @serve_in_turn(receivers, if @style.recruits_helpers { :either } else { :on_route })
 }
 
-// Serves a scope that matters more than the rest, so its receivers aren't moved for later ones.
-fn Attempt.serve_first(edit self, take receivers: List<Int>, scope: Scope) {
-  @serve_in_turn(receivers, scope)
+// Serves a pass. It matters more than the rest, so its receivers aren't moved for later ones.
+fn Attempt.serve_first(edit self, take receivers: List<Int>, pass: GroupPass) {
+  @serve_in_turn(receivers, :on_route, pass)
   for sender in @round.senders { @round.is_tried[sender] = true }
 }
 
@@ -105,12 +105,17 @@ fn Attempt.serve_helpers(edit self) {
 }
 
 // The parties take turns, a piece at a time, until none can get any more.
-fn Attempt.serve_in_turn(edit self, take receivers: List<Int>, scope: Scope) {
+fn Attempt.serve_in_turn(
+  edit self,
+  take receivers: List<Int>,
+  scope: Scope,
+  pass: GroupPass? = none,
+) {
   while not receivers.is_empty() {
     receivers.retain(party => {
       is_served = @budget.allows_turn()
         and @round.can_receive(@network, party)
-        and @serve(Request { party, scope })
+        and @serve(Request { party, scope, pass })
       if is_served { @count_delivery_steps(party) }
       is_served
     })
@@ -119,26 +124,32 @@ fn Attempt.serve_in_turn(edit self, take receivers: List<Int>, scope: Scope) {
 
 // A party that wants one more piece. `depth` counts the transfers that have been put aside so far
 // to make room.
-data Request { party: Int, scope: Scope, least_urgency: Int = 0, depth: Int = 0 }
+data Request { party: Int, scope: Scope, pass: GroupPass?, least_urgency: Int = 0, depth: Int = 0 }
 
 // Books a piece for a party. If there's no way to, it returns false and the round is as it was.
 fn Attempt.serve(edit self, request: Request) -> Bool {
   party = request.party
-  if @budget.is_spent() or not @list_choices(party, request.scope) { return false }
+  if @budget.is_spent() or not @list_requested(request) { return false }
   few = @progress.few_senders(@network, party)
   senders = if few is some(list) { list[..] } else { @network.incoming.successors(party) }
-  @find_supplied(party, senders, request.scope)
+  @find_supplied(party, senders, request.pass)
 
   // allow(may-not-terminate): each level adds to `depth`, which stops at `longest_chain`.
-  choice = @best_choice(party, request.least_urgency, request.scope)
-    else return @serve_by_displacing(request, senders)
+  choice = @best_choice(request) else return @serve_by_displacing(request, senders)
 
-  from = @free_sender(party, choice.piece, request.scope)
+  from = @free_sender(party, choice.piece, request.pass)
   transfer = Transfer { from, to: party, piece: choice.piece }
   if @round.sent[transfer.from].is_empty() { @round.senders.push(transfer.from) }
   @round.sent[transfer.from].push(transfer)
   @book(transfer)
   true
+}
+
+// Sets the round's `choices` to the pieces that would meet a request, and says if there are any.
+inline fn Attempt.list_requested(edit self, request: Request) -> ignorable Bool {
+  if not @list_choices(request.party, request.scope) { return false }
+  if request.pass is some(pass) { @narrow_choices(request.party, pass) }
+  not @round.choices.is_empty()
 }
 
 // Takes a busy sender's turn from a receiver who can be served just as well by someone else. That's
@@ -151,14 +162,14 @@ fn Attempt.serve_by_displacing(edit self, request: Request, senders: [u32]) -> B
     if @round.sent[sender].is_empty() or @round.is_tried[sender] { continue }
     if not @takes_full_lanes(sender, party) { continue }
 
-    @list_choices(party, request.scope)
+    @list_requested(request)
     for edit choices in @round.choices {
       choices.supplied &= @progress.held.word(sender, choices.index)
     }
 
-    if request.scope.is_for_groups() { @keep_in_scope(sender, party, request.scope) }
+    if request.pass is some(pass) { @keep_in_pass(sender, party, pass) }
 
-    choice = @best_choice(party, request.least_urgency, request.scope) else continue
+    choice = @best_choice(request) else continue
     wanted = Transfer { from: sender, to: party, piece: choice.piece }
     @round.is_tried[sender] = true
     for slot in 0..@round.sent[sender].size {
@@ -172,7 +183,8 @@ fn Attempt.serve_by_displacing(edit self, request: Request, senders: [u32]) -> B
       least_urgency = @routes.urgency(displaced.to, displaced.piece)
       if @serve(Request {
         party: displaced.to,
-        scope: if request.scope.is_for_groups() { request.scope } else { :either },
+        scope: if request.pass is none { :either } else { request.scope },
+        pass: request.pass,
         least_urgency,
         depth: request.depth + 1,
       }) {
@@ -247,33 +259,29 @@ inline fn Attempt.groups_have_room(edit self, from: Int, to: Int) -> Bool {
   @traffic.has_room(from, to)
 }
 
-// A word of the pieces that a scope lets a sender send to this receiver.
-fn Attempt.in_scope(edit self, from: Int, to: Int, scope: Scope, index: Int) -> u64 {
+// A word of the pieces that a pass lets a sender send to this receiver.
+fn Attempt.in_pass(edit self, from: Int, to: Int, pass: GroupPass, index: Int) -> u64 {
   @count_lane_steps(from, to)
-  match scope {
-    :due => @stocks.due_between(from, to, index)
-    :overdue => @stocks.at_home_between(from, to, index)
-    :on_route | :off_route | :either => ~u64(0)
-  }
+  @stocks.pieces_between(pass, from, to, index)
 }
 
-// Narrows the round's supplied `choices` to those that a scope lets this sender send.
-fn Attempt.keep_in_scope(edit self, from: Int, to: Int, scope: Scope) {
+// Narrows the round's supplied `choices` to those that a pass lets this sender send.
+fn Attempt.keep_in_pass(edit self, from: Int, to: Int, pass: GroupPass) {
   for at in 0..@round.choices.size {
-    allowed = @in_scope(from, to, scope, @round.choices[at].index)
+    allowed = @in_pass(from, to, pass, @round.choices[at].index)
     @round.choices[at].supplied &= allowed
   }
 }
 
 // Narrows the round's `choices` to the pieces that one of these neighbors has room to send.
-fn Attempt.find_supplied(edit self, party: Int, senders: [u32], scope: Scope = :either) {
+fn Attempt.find_supplied(edit self, party: Int, senders: [u32], pass: GroupPass? = none) {
   for edit choices in @round.choices { choices.supplied = 0 }
   for sender in senders {
     @budget.spend(1)
     if not @can_send(sender, party) { continue }
     @budget.spend(@round.choices.size / words_per_step)
-    missing = if scope.is_for_groups() {
-      @supply_in_scope(sender, party, scope)
+    missing = if pass is some(known) {
+      @supply_in_pass(sender, party, known)
     } else {
       @supply(sender)
     }
@@ -293,13 +301,13 @@ inline fn Attempt.supply(edit self, sender: Int) -> u64 {
   missing
 }
 
-// The same, for a scope that depends on the sender. It's apart to keep the loop above fast.
-fn Attempt.supply_in_scope(edit self, from: Int, to: Int, scope: Scope) -> u64 {
+// The same, in a groups' pass. It's apart to keep the loop above fast.
+fn Attempt.supply_in_pass(edit self, from: Int, to: Int, pass: GroupPass) -> u64 {
   var missing = u64(0)
   for at in 0..@round.choices.size {
     choices = @round.choices[at]
     var found = choices.pieces & ~choices.supplied & @progress.held.word(from, choices.index)
-    if found != 0 { found &= @in_scope(from, to, scope, choices.index) }
+    if found != 0 { found &= @in_pass(from, to, pass, choices.index) }
     missing |= choices.pieces ^ (choices.supplied | found)
     @round.choices[at].supplied |= found
   }
@@ -308,7 +316,7 @@ fn Attempt.supply_in_scope(edit self, from: Int, to: Int, scope: Scope) -> u64 {
 }
 
 // Picks at random among the neighbors that have room to send a piece, and take the fewest lanes.
-fn Attempt.free_sender(edit self, party: Int, piece: Int, scope: Scope) -> Int {
+fn Attempt.free_sender(edit self, party: Int, piece: Int, pass: GroupPass?) -> Int {
   senders = @network.incoming.successors(party)
   start = @rng.below(senders.size)
   var best: Int? = none, fewest_lanes = Int.max_value()
@@ -317,7 +325,11 @@ fn Attempt.free_sender(edit self, party: Int, piece: Int, scope: Scope) -> Int {
     @budget.spend(1)
     if not @progress.held.has(sender, piece) or not @can_send(sender, party) { continue }
     if @network.groups.is_empty() { return sender }
-    if (@in_scope(sender, party, scope, piece >> 6) & bit(piece)) == 0 { continue }
+    @count_lane_steps(sender, party)
+    if pass is some(known)
+        and (@stocks.pieces_between(known, sender, party, piece >> 6) & bit(piece)) == 0 {
+      continue
+    }
 
     var lanes = 0
     @network.groups.each_lane(sender, party, _ => { lanes += 1 })

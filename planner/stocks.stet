@@ -14,6 +14,10 @@ import ./network { Network }
 import ./piece_table { PieceTable }
 import ./traffic { Traffic }
 
+// Before the rest of a round is planned, each of these passes serves the pieces that it's named
+// for.
+pub type GroupPass = overdue | due
+
 pub type Stocks {
   groups: read Groups,
   // For each piece. It's empty if there are no groups.
@@ -136,9 +140,31 @@ pub fn Stocks.rarity_among_groups(self, piece: Int) -> F64 {
   doublings(1 + journey.lanes_at_first - journey.lanes_left, journey.lanes_left)
 }
 
+// A word of the pieces that a pass would bring to a party.
+pub inline fn Stocks.pieces_for(
+  self,
+  pass: GroupPass,
+  party: Int,
+  index: Int,
+  traffic: Traffic,
+) -> u64 {
+  match pass {
+    :overdue => @overdue_for(party, index)
+    :due => @due_for(party, index, traffic)
+  }
+}
+
+// A word of the pieces that a pass lets one party send to another.
+pub inline fn Stocks.pieces_between(self, pass: GroupPass, from: Int, to: Int, index: Int) -> u64 {
+  match pass {
+    :overdue => @at_home_between(from, to, index)
+    :due => @due_between(from, to, index)
+  }
+}
+
 // A word of the pieces that are due to enter one of a party's groups, or to leave any group. It
 // leaves out those that would have to take a lane that's full.
-pub fn Stocks.due_for(self, party: Int, index: Int, traffic: Traffic) -> u64 {
+fn Stocks.due_for(self, party: Int, index: Int, traffic: Traffic) -> u64 {
   var due = @exports.word(0, index), blocked = u64(0)
   for group in @groups.of_party[party] {
     due |= @due.word(lane_into(group), index)
@@ -150,7 +176,7 @@ pub fn Stocks.due_for(self, party: Int, index: Int, traffic: Traffic) -> u64 {
 
 // A word of the pieces that are due on a lane between these parties. It leaves out those that would
 // enter a group which has them already, while it waits for others.
-pub fn Stocks.due_between(self, from: Int, to: Int, index: Int) -> u64 {
+fn Stocks.due_between(self, from: Int, to: Int, index: Int) -> u64 {
   var due = u64(0), wasteful = u64(0)
   @groups.each_lane(from, to, lane => {
     due |= @due.word(lane, index)
@@ -163,7 +189,7 @@ pub fn Stocks.due_between(self, from: Int, to: Int, index: Int) -> u64 {
 }
 
 // A word of the pieces that are overdue in one of a party's groups.
-pub inline fn Stocks.overdue_for(self, party: Int, index: Int) -> u64 {
+inline fn Stocks.overdue_for(self, party: Int, index: Int) -> u64 {
   var overdue = u64(0)
   for group in @groups.of_party[party] { overdue |= @overdue.word(group, index) }
   overdue
@@ -171,7 +197,7 @@ pub inline fn Stocks.overdue_for(self, party: Int, index: Int) -> u64 {
 
 // A word of the pieces that could go between these parties without leaving a group in which they're
 // overdue, or entering one that has them.
-pub fn Stocks.at_home_between(self, from: Int, to: Int, index: Int) -> u64 {
+fn Stocks.at_home_between(self, from: Int, to: Int, index: Int) -> u64 {
   var astray = u64(0)
   @groups.each_lane(from, to, lane => {
     group = group_of(lane)
