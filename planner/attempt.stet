@@ -6,42 +6,16 @@ part matching, relaying
 import random { Rng }
 import ../spread { Transfer }
 import ./budget { Budget, words_per_step }
+import ./choices { Choice, Choices, Scope }
 import ./groups { Lane, group_of, is_inward }
 import ./network { Network }
-import ./piece_table { bit, each_piece }
+import ./piece_table { bit }
 import ./progress { Progress }
 import ./routes { Routes }
+import ./scorer { Scorer }
 import ./stocks { GroupPass, Stocks }
+import ./style { Style }
 import ./traffic { Traffic }
-
-// What an attempt favors. Each number weighs something that's measured in rounds.
-pub data Style {
-  // Pieces that have a long way still to go.
-  distance: F64 = 1.0,
-  // Pieces whose copies have to double many more times.
-  rarity: F64 = 1.0,
-  // Parties that have a lot still to receive.
-  backlog: F64 = 1.0,
-  // Parties that can pass a lot on.
-  strength: F64 = 1.0,
-  // Chance, which also settles ties.
-  noise: F64 = 0.001,
-  // A helper is a party that's on none of a piece's routes. Usually it only gets the piece if
-  // there's room to spare, but with this it competes with the others.
-  recruits_helpers: Bool = false,
-  merges_routes: Bool = false,
-  // Whether receivers move to other senders to make room. The fullest round isn't always the best.
-  displaces: Bool = true,
-  // Pieces that are rare in the receiver's groups, or that few groups have.
-  group_rarity: F64 = 1.0,
-  // Whether the pieces that have to cross a group's edge do so before the others take their
-  // senders.
-  crosses_first: Bool = true,
-  // Whether a group gets a second copy of a piece before its first is sent out again and again.
-  keeps_a_copy: Bool = true,
-  // Whether a relay passes pieces on before it takes more. relaying.stet says what a relay is.
-  passes_on_first: Bool = true,
-}
 
 pub type Attempt {
   network: read Network,
@@ -55,8 +29,8 @@ pub type Attempt {
   traffic: Traffic,
   stocks: Stocks,
   relays: Relays,
-  // For each piece, how many more times its copies have to double.
-  rarity: List<F64>,
+  scorer: Scorer,
+  choices: Choices,
   // The parties that may have something to receive, so that a round needn't look at the others.
   waiting: List<Int> = [],
   is_waiting: List<Bool>,
@@ -93,7 +67,8 @@ pub fn Attempt.new(
     traffic: Traffic.new(network.groups),
     stocks: Stocks.new(network),
     relays: Relays.new(network),
-    rarity: List.filled(network.pieces.size, 0.0),
+    scorer: Scorer.new(style, network.pieces.size),
+    choices: Choices.new(),
     is_waiting: List.filled(party_count, false),
     priority: List.filled(party_count, none),
     urgency: List.filled(party_count, 0),
@@ -128,7 +103,7 @@ pub fn Attempt.finish_with(
   for party in 0..@network.party_count() { @wake(party) }
   for piece in 0..@network.pieces.size {
     if @budget.is_spent() { return none }
-    @update_rarity(piece)
+    @scorer.update_rarity(@progress, piece)
     @draw_routes(piece)
   }
 
@@ -180,11 +155,6 @@ fn Attempt.draw_routes(edit self, piece: Int) {
   @budget.spend(steps)
 }
 
-fn Attempt.update_rarity(edit self, piece: Int) {
-  copies = @progress.copies_of_piece[piece]
-  @rarity[piece] = (F64(copies + @progress.needs_of_piece[piece]) / F64(copies)).log2()
-}
-
 // `change` is 1 for a transfer that's booked, and -1 for one that's canceled.
 inline fn Attempt.update_stocks(edit self, transfer: Transfer, change: Int) {
   if @network.groups.is_empty() { return }
@@ -193,9 +163,8 @@ inline fn Attempt.update_stocks(edit self, transfer: Transfer, change: Int) {
   @count_lane_steps(transfer.from, transfer.to)
 }
 
-// Finding the lanes between two parties goes through the groups of both.
 inline fn Attempt.count_lane_steps(edit self, from: Int, to: Int) {
-  @budget.spend(@network.groups.of_party[from].size + @network.groups.of_party[to].size)
+  @budget.spend(@network.groups.lane_steps(from, to))
 }
 
 // Delivering a piece goes through the receiver's links. That's counted as soon as it's booked, or
@@ -228,106 +197,29 @@ fn Attempt.find_priority(edit self, party: Int) -> F64? {
   // The groups are left out, so that the score can be compared with that of a party in fewer.
   best = try @best_without_groups(party, 0)
   @urgency[party] = @routes.urgency(party, best.piece)
-  room = @network.room[party]
-  backlog = F64(@progress.needs_of_party[party]) / F64(room.receives)
-  best.score + @style.backlog * backlog + @style.strength * F64(1 + room.sends).log2()
+  @scorer.of_party(best.score, @progress.needs_of_party[party], @network.room[party])
 }
 
-// Which of a party's open pieces to consider.
-type Scope = on_route | off_route | either
-
-// Sets the round's `choices` to the pieces that a party could receive, and says if there are any.
+// Sets `choices` to the pieces that a party could receive, and says if there are any.
 inline fn Attempt.list_choices(edit self, party: Int, scope: Scope) -> ignorable Bool {
-  @round.choices.clear()
-
-  // Where few need each piece, most of the waiting parties are on no route at all.
-  if scope is :on_route and @routes.counts[party] == 0 {
-    @budget.spend(1)
-    return false
-  }
-
-  for index in 0..@progress.held.width {
-    open = @progress.open(party, index)
-    on_route = @routes.on_route.word(party, index)
-    word = match scope {
-      :on_route => open & on_route
-      :off_route => open & ~on_route
-      :either => open
-    }
-
-    if word != 0 {
-      @round.choices.push(Choices { index, pieces: word, supplied: word })
-    }
-  }
-
-  @budget.spend(@progress.held.width)
-  not @round.choices.is_empty()
+  @choices.list(@progress, @routes, party, scope, edit @budget)
+  not @choices.is_empty()
 }
 
-// Keeps just the round's `choices` that a pass would bring to a party.
-fn Attempt.narrow_choices(edit self, party: Int, pass: GroupPass) {
-  @budget.spend(@round.choices.size * @network.groups.of_party[party].size)
-  for edit choices in @round.choices {
-    choices.pieces &= @stocks.pieces_for(pass, party, choices.index, @traffic)
-    choices.supplied = choices.pieces
-  }
-
-  @round.choices.retain(choices => choices.pieces != 0)
-}
-
-data Choice { piece: Int, score: F64 }
-
-// The best of the round's `choices` that are supplied, and urgent enough.
-inline fn Attempt.best_choice(edit self, request: Request) -> Choice? {
-  if @network.groups.is_empty() {
-    return @best_without_groups(request.party, request.least_urgency)
-  }
-
-  @best_with_groups(request.party, request.least_urgency, request.pass)
-}
-
-inline fn Attempt.best_without_groups(edit self, party: Int, least_urgency: Int) -> Choice? {
-  @best_with(party, least_urgency, (_, _) => 0.0)
-}
-
-fn Attempt.best_with_groups(
+// The best of the `choices` that are supplied, and urgent enough. `bonus` adds to a piece's score.
+inline fn Attempt.best_choice(
   edit self,
   party: Int,
   least_urgency: Int,
-  pass: GroupPass?,
+  bonus: fn(Scorer, Stocks, Int) -> F64,
 ) -> Choice? {
-  @budget.spend(
-    @network.groups.of_party[party].size * @round.choices.sum(each => each.supplied.count_ones())
-  )
-
-  weight = @style.group_rarity
-  @best_with(party, least_urgency, (stocks, piece) => {
-    among_groups = if pass is some(:due) { stocks.rarity_among_groups(piece) } else { 0.0 }
-    weight * (stocks.rarity_near(party, piece) + among_groups)
+  @choices.best(edit @budget, piece => {
+    urgency = @routes.urgency(party, piece)
+    if urgency < least_urgency { return none }
+    some(@scorer.of_piece(piece, urgency, edit @rng) + bonus(@scorer, @stocks, piece))
   })
 }
 
-inline fn Attempt.best_with(
-  edit self,
-  party: Int,
-  least_urgency: Int,
-  bonus: fn(Stocks, Int) -> F64,
-) -> Choice? {
-  var best: Choice? = none
-  for choices in @round.choices {
-    @budget.spend(choices.supplied.count_ones())
-    each_piece(choices.index, choices.supplied, piece => {
-      urgency = @routes.urgency(party, piece)
-      if urgency < least_urgency { return }
-      score = @style.distance * F64(urgency)
-        + @style.rarity * @rarity[piece]
-        + @style.noise * @rng.float()
-        + bonus(@stocks, piece)
-
-      if best is some(other) and other.score >= score { return }
-      best = Choice { piece, score }
-    })
-  }
-
-  best
+inline fn Attempt.best_without_groups(edit self, party: Int, least_urgency: Int) -> Choice? {
+  @best_choice(party, least_urgency, (_, _, _) => 0.0)
 }

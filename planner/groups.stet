@@ -158,6 +158,12 @@ pub inline fn Groups.find_lane(self, from: Int, to: Int, test: fn(Lane) -> Bool)
   none
 }
 
+// The steps that it takes to find the lanes between two parties, by going through the groups of
+// both.
+pub inline fn Groups.lane_steps(self, from: Int, to: Int) -> Int {
+  @of_party[from].size + @of_party[to].size
+}
+
 pub inline fn Groups.each_lane(self, from: Int, to: Int, visit: fn(Lane)) {
   _ = @find_lane(from, to, lane => {
     visit(lane)

@@ -17,12 +17,7 @@ type Round {
   is_fixed: List<Bool>,
   // How many of each sender's transfers take each lane.
   lane_uses: Map<(Int, Lane), Int> = Map(),
-  // The pieces that are being considered for one receiver.
-  choices: List<Choices> = [],
 }
-
-// The word of a PieceTable's row at `index`, and the pieces in it that have a sender.
-data Choices { index: Int, pieces: u64, supplied: u64 }
 
 fn Round.new(party_count: Size) -> Round {
   Round {
@@ -135,7 +130,7 @@ fn Attempt.serve(edit self, request: Request) -> Bool {
   @find_supplied(party, senders, request.pass)
 
   // allow(may-not-terminate): each level adds to `depth`, which stops at `longest_chain`.
-  choice = @best_choice(request) else return @serve_by_displacing(request, senders)
+  choice = @best_requested(request) else return @serve_by_displacing(request, senders)
 
   from = @free_sender(party, choice.piece, request.pass)
   transfer = Transfer { from, to: party, piece: choice.piece }
@@ -145,11 +140,31 @@ fn Attempt.serve(edit self, request: Request) -> Bool {
   true
 }
 
-// Sets the round's `choices` to the pieces that would meet a request, and says if there are any.
+// Sets `choices` to the pieces that would meet a request, and says if there are any.
 inline fn Attempt.list_requested(edit self, request: Request) -> ignorable Bool {
-  if not @list_choices(request.party, request.scope) { return false }
-  if request.pass is some(pass) { @narrow_choices(request.party, pass) }
-  not @round.choices.is_empty()
+  party = request.party
+  if not @list_choices(party, request.scope) { return false }
+  pass = request.pass else return true
+  @budget.spend(@choices.word_count() * @network.groups.of_party[party].size)
+  @choices.narrow(index => @stocks.pieces_for(pass, party, index, @traffic))
+  not @choices.is_empty()
+}
+
+// The best of the supplied `choices` for a request.
+inline fn Attempt.best_requested(edit self, request: Request) -> Choice? {
+  if @network.groups.is_empty() {
+    return @best_without_groups(request.party, request.least_urgency)
+  }
+
+  @best_with_groups(request)
+}
+
+fn Attempt.best_with_groups(edit self, request: Request) -> Choice? {
+  party = request.party
+  @budget.spend(@network.groups.of_party[party].size * @choices.supplied_count())
+  @best_choice(party, request.least_urgency, (scorer, stocks, piece) => {
+    scorer.group_bonus(stocks, party, piece, request.pass)
+  })
 }
 
 // Takes a busy sender's turn from a receiver who can be served just as well by someone else. That's
@@ -163,13 +178,13 @@ fn Attempt.serve_by_displacing(edit self, request: Request, senders: [u32]) -> B
     if not @takes_full_lanes(sender, party) { continue }
 
     @list_requested(request)
-    for edit choices in @round.choices {
-      choices.supplied &= @progress.held.word(sender, choices.index)
+    @choices.narrow_supplied(index => @progress.held.word(sender, index))
+    if request.pass is some(pass) {
+      @budget.spend(@choices.word_count() * @network.groups.lane_steps(sender, party))
+      @choices.narrow_supplied(index => @stocks.pieces_between(pass, sender, party, index))
     }
 
-    if request.pass is some(pass) { @keep_in_pass(sender, party, pass) }
-
-    choice = @best_choice(request) else continue
+    choice = @best_requested(request) else continue
     wanted = Transfer { from: sender, to: party, piece: choice.piece }
     @round.is_tried[sender] = true
     for slot in 0..@round.sent[sender].size {
@@ -227,7 +242,7 @@ fn Attempt.swap_transfer(edit self, slot: Int, transfer: Transfer) -> Transfer {
   @count_lane_uses(displaced, -1)
   @round.received[displaced.to] -= 1
   @progress.cancel(displaced.to, displaced.piece)
-  @update_rarity(displaced.piece)
+  @scorer.update_rarity(@progress, displaced.piece)
   @update_stocks(displaced, -1)
   @book(transfer)
   displaced
@@ -238,7 +253,7 @@ fn Attempt.book(edit self, transfer: Transfer) {
   @traffic.add(transfer)
   @count_lane_uses(transfer, 1)
   @progress.book(transfer.to, transfer.piece)
-  @update_rarity(transfer.piece)
+  @scorer.update_rarity(@progress, transfer.piece)
   @update_stocks(transfer, 1)
 }
 
@@ -259,60 +274,28 @@ inline fn Attempt.groups_have_room(edit self, from: Int, to: Int) -> Bool {
   @traffic.has_room(from, to)
 }
 
-// A word of the pieces that a pass lets a sender send to this receiver.
-fn Attempt.in_pass(edit self, from: Int, to: Int, pass: GroupPass, index: Int) -> u64 {
-  @count_lane_steps(from, to)
-  @stocks.pieces_between(pass, from, to, index)
-}
-
-// Narrows the round's supplied `choices` to those that a pass lets this sender send.
-fn Attempt.keep_in_pass(edit self, from: Int, to: Int, pass: GroupPass) {
-  for at in 0..@round.choices.size {
-    allowed = @in_pass(from, to, pass, @round.choices[at].index)
-    @round.choices[at].supplied &= allowed
-  }
-}
-
-// Narrows the round's `choices` to the pieces that one of these neighbors has room to send.
+// Marks as supplied just the `choices` that one of these neighbors has room to send.
 fn Attempt.find_supplied(edit self, party: Int, senders: [u32], pass: GroupPass? = none) {
-  for edit choices in @round.choices { choices.supplied = 0 }
+  @choices.narrow_supplied(_ => 0)
   for sender in senders {
     @budget.spend(1)
     if not @can_send(sender, party) { continue }
-    @budget.spend(@round.choices.size / words_per_step)
-    missing = if pass is some(known) {
+    @budget.spend(@choices.word_count() / words_per_step)
+    are_all_supplied = if pass is some(known) {
       @supply_in_pass(sender, party, known)
     } else {
-      @supply(sender)
+      @choices.supply(@progress.held, sender)
     }
 
-    if missing == 0 { return }
+    if are_all_supplied { return }
   }
 }
 
-// Marks the round's `choices` that a sender holds as supplied. It returns 0 if they all are now.
-inline fn Attempt.supply(edit self, sender: Int) -> u64 {
-  var missing = u64(0)
-  for edit choices in @round.choices {
-    choices.supplied |= choices.pieces & @progress.held.word(sender, choices.index)
-    missing |= choices.pieces ^ choices.supplied
-  }
-
-  missing
-}
-
-// The same, in a groups' pass. It's apart to keep the loop above fast.
-fn Attempt.supply_in_pass(edit self, from: Int, to: Int, pass: GroupPass) -> u64 {
-  var missing = u64(0)
-  for at in 0..@round.choices.size {
-    choices = @round.choices[at]
-    var found = choices.pieces & ~choices.supplied & @progress.held.word(from, choices.index)
-    if found != 0 { found &= @in_pass(from, to, pass, choices.index) }
-    missing |= choices.pieces ^ (choices.supplied | found)
-    @round.choices[at].supplied |= found
-  }
-
-  missing
+fn Attempt.supply_in_pass(edit self, from: Int, to: Int, pass: GroupPass) -> Bool {
+  @choices.supply_allowed(@progress.held, from, index => {
+    @budget.spend(@network.groups.lane_steps(from, to))
+    @stocks.pieces_between(pass, from, to, index)
+  })
 }
 
 // Picks at random among the neighbors that have room to send a piece, and take the fewest lanes.

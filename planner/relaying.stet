@@ -81,15 +81,12 @@ fn Attempt.pull_on_relays(edit self, party: Int) {
   }
 }
 
-// Raises the pull on a relay, if this sender there holds one of the round's `choices`.
+// Raises the pull on a relay, if this sender there holds one of the `choices`.
 inline fn Attempt.pull(edit self, relay: Int, sender: Int, strength: Int) {
   pull = @relays.pulls[relay] else return
   if pull >= strength { return }
-  @budget.spend(@round.choices.size / words_per_step)
-  if @round.choices.all(each => (each.pieces & @progress.held.word(sender, each.index)) == 0) {
-    return
-  }
-
+  @budget.spend(@choices.word_count() / words_per_step)
+  if not @choices.any_held_by(@progress.held, sender) { return }
   if pull == 0 { @relays.pulled.push(relay) }
   @relays.pulls[relay] = strength
 }

@@ -3,10 +3,11 @@
 
 import random { Rng }
 import ../spread { Options, Transfer }
-import ./attempt { Attempt, Style, has_relays }
+import ./attempt { Attempt, has_relays }
 import ./budget { Budget }
 import ./network { Network }
 import ./progress { Progress }
+import ./style { Style }
 
 // Stops early if it reaches `lower_bound`.
 pub fn search(network: Network, lower_bound: Int, options: Options) -> List<List<Transfer>> {
@@ -49,7 +50,8 @@ fn first_schedule(
   lower_bound: Int,
   seed: u64,
 ) -> (List<List<Transfer>>, Int) {
-  var first = Attempt.new(network, start, Style {}, seed, Budget.new()), first_left = List<Int>()
+  var first = Attempt.new(network, start, Style {}, seed, Budget.new())
+  var first_left = List<Int>()
   rounds = first.finish_with((edit _, _, needs_left) => first_left.push(needs_left))
     else panic("the first attempt has no limit")
 

@@ -3,10 +3,11 @@
 
 import random { Rng }
 import ../spread { Limits, Problem }
-import ../planner/attempt { Attempt, Style }
+import ../planner/attempt { Attempt }
 import ../planner/budget { Budget }
 import ../planner/network { Network }
 import ../planner/progress { Progress }
+import ../planner/style { Style }
 import ./fleets { circle, collection, complete, each_way, handout, racks, shipment }
 
 fn main() -> u8 {

@@ -2,10 +2,11 @@
 // that no retry follows it. It counts and doesn't time, so it's the same on every machine.
 
 import ../spread { Limits, Link, Options, Party, Problem }
-import ../planner/attempt { Attempt, Style }
+import ../planner/attempt { Attempt }
 import ../planner/budget { Budget }
 import ../planner/network { Network }
 import ../planner/progress { Progress }
+import ../planner/style { Style }
 
 const piece_count = 25_600
 const store_count = 500
