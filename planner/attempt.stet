@@ -6,13 +6,14 @@ part matching, relaying
 import random { Rng }
 import ../spread { Transfer }
 import ./budget { Budget, words_per_step }
-import ./choices { Choice, Choices, Scope }
+import ./choices { Choices, Scope }
 import ./groups { Lane, group_of, is_inward }
 import ./network { Network }
 import ./piece_table { bit }
 import ./progress { Progress }
+import ./ranking { Rank, Ranking }
 import ./routes { Routes }
-import ./scorer { Scorer }
+import ./scorer { Choice, Scorer }
 import ./stocks { GroupPass, Stocks }
 import ./style { Style }
 import ./traffic { Traffic }
@@ -31,16 +32,7 @@ pub type Attempt {
   relays: Relays,
   scorer: Scorer,
   choices: Choices,
-  // The parties that may have something to receive, so that a round needn't look at the others.
-  waiting: List<Int> = [],
-  is_waiting: List<Bool>,
-  // A party's is kept until its choices change.
-  priority: List<F64?>,
-  // The urgency of the choice that gave each party its priority.
-  urgency: List<Int>,
-  // The pieces that have moved since their routes were drawn, oldest first.
-  stale: Deque<Int> = Deque(),
-  is_stale: List<Bool>,
+  ranking: Ranking,
 }
 
 // `start` is the network's progress before any round. Working that out visits each holder's links
@@ -69,10 +61,7 @@ pub fn Attempt.new(
     relays: Relays.new(network),
     scorer: Scorer.new(style, network.pieces.size),
     choices: Choices.new(),
-    is_waiting: List.filled(party_count, false),
-    priority: List.filled(party_count, none),
-    urgency: List.filled(party_count, 0),
-    is_stale: List.filled(network.pieces.size, false),
+    ranking: Ranking.new(party_count),
   }
 }
 
@@ -100,7 +89,7 @@ pub fn Attempt.finish_with(
   edit self,
   after_round: fn(edit Budget, Int, Int),
 ) -> List<List<Transfer>>? {
-  for party in 0..@network.party_count() { @wake(party) }
+  for party in 0..@network.party_count() { @ranking.wake(party) }
   for piece in 0..@network.pieces.size {
     if @budget.is_spent() { return none }
     @scorer.update_rarity(@progress, piece)
@@ -128,22 +117,16 @@ fn Attempt.end_round(edit self, take transfers: List<Transfer>) {
   for transfer in transfers {
     @progress.deliver(@network, transfer.to, transfer.piece, party => woken.push(party))
     if not @network.groups.is_empty() { @stocks.note_departure(transfer) }
-    @priority[transfer.to] = none
-    if not replace(edit @is_stale[transfer.piece], true) { @stale.push_back(transfer.piece) }
+    @ranking.forget(transfer.to)
+    @routes.mark_stale(transfer.piece)
   }
 
-  for party in woken { @wake(party) }
+  for party in woken { @ranking.wake(party) }
   @rounds.push(transfers)
 }
 
-fn Attempt.wake(edit self, party: Int) {
-  @priority[party] = none
-  if not replace(edit @is_waiting[party], true) { @waiting.push(party) }
-}
-
 fn Attempt.redraw_stale_routes(edit self) {
-  while @budget.allows_redrawing() and @stale.pop_front() is some(piece) {
-    @is_stale[piece] = false
+  while @budget.allows_redrawing() and @routes.next_stale() is some(piece) {
     steps_before = @budget.steps
     @draw_routes(piece)
     @budget.pay_for_drawing(since: steps_before)
@@ -151,7 +134,7 @@ fn Attempt.redraw_stale_routes(edit self) {
 }
 
 fn Attempt.draw_routes(edit self, piece: Int) {
-  steps = @routes.draw(@network, @progress, piece, edit @rng, party => { @priority[party] = none })
+  steps = @routes.draw(@network, @progress, piece, edit @rng, party => @ranking.forget(party))
   @budget.spend(steps)
 }
 
@@ -173,53 +156,21 @@ inline fn Attempt.count_delivery_steps(edit self, to: Int) {
   @budget.spend(1 + @network.outgoing.successors(to).size)
 }
 
-// Puts the waiting parties in order of priority, and drops those with nothing to receive.
 fn Attempt.rank_waiting(edit self) {
-  var ranked = List<(F64, Int)>()
-  for party in replace(edit @waiting, []) {
-    if @budget.is_spent() { break }
-    if @priority[party] is none { @priority[party] = @find_priority(party) }
-    if @priority[party] is some(priority) {
-      ranked.push((-priority, party))
-    } else {
-      @is_waiting[party] = false
-    }
-  }
+  @ranking.update(edit @budget, (party, edit budget) => {
+    @choices.list(@progress, @routes, party, :either, edit budget)
 
-  ranked.sort_by(entry => entry.0)
-  @waiting = ranked.map(entry => entry.1)
-  @budget.spend(ranked.size)
-}
-
-fn Attempt.find_priority(edit self, party: Int) -> F64? {
-  @list_choices(party, :either)
-
-  // The groups are left out, so that the score can be compared with that of a party in fewer.
-  best = try @best_without_groups(party, 0)
-  @urgency[party] = @routes.urgency(party, best.piece)
-  @scorer.of_party(best.score, @progress.needs_of_party[party], @network.room[party])
+    // There's no bonus from the groups, so that a party can be compared with one that's in fewer.
+    best = try @scorer.best(@choices, @routes, party, 0, edit @rng, edit budget, _ => 0.0)
+    some(Rank {
+      priority: @scorer.of_party(best.score, @progress.needs_of_party[party], @network.room[party]),
+      urgency: @routes.urgency(party, best.piece),
+    })
+  })
 }
 
 // Sets `choices` to the pieces that a party could receive, and says if there are any.
 inline fn Attempt.list_choices(edit self, party: Int, scope: Scope) -> ignorable Bool {
   @choices.list(@progress, @routes, party, scope, edit @budget)
   not @choices.is_empty()
-}
-
-// The best of the `choices` that are supplied, and urgent enough. `bonus` adds to a piece's score.
-inline fn Attempt.best_choice(
-  edit self,
-  party: Int,
-  least_urgency: Int,
-  bonus: fn(Scorer, Stocks, Int) -> F64,
-) -> Choice? {
-  @choices.best(edit @budget, piece => {
-    urgency = @routes.urgency(party, piece)
-    if urgency < least_urgency { return none }
-    some(@scorer.of_piece(piece, urgency, edit @rng) + bonus(@scorer, @stocks, piece))
-  })
-}
-
-inline fn Attempt.best_without_groups(edit self, party: Int, least_urgency: Int) -> Choice? {
-  @best_choice(party, least_urgency, (_, _, _) => 0.0)
 }

@@ -152,7 +152,7 @@ test "each part of serving a party takes more steps, the more pieces it goes thr
   listed = attempt.budget.steps
   attempt.find_supplied(0, network.incoming.successors(0))
   supplied = attempt.budget.steps
-  _ = attempt.best_without_groups(0, 0)
+  _ = attempt.best_requested(Request { party: 0, scope: :either, pass: none })
 
   expect listed >= piece_count / 64
 

@@ -1,5 +1,5 @@
-// The pieces that are being considered for one receiver. They're listed, then those that have a
-// sender are marked as supplied, and then the best of those is picked.
+// The pieces that are being considered for one receiver. They're listed, and then those that have a
+// sender are marked as supplied.
 
 import ./budget { Budget }
 import ./piece_table { PieceTable, each_piece }
@@ -8,8 +8,6 @@ import ./routes { Routes }
 
 // Which of a party's open pieces to consider.
 pub type Scope = on_route | off_route | either
-
-pub data Choice { piece: Int, score: F64 }
 
 // The word of a PieceTable's row at `index`, and the pieces in it that have a sender.
 data Word { index: Int, pieces: u64, supplied: u64 }
@@ -104,17 +102,9 @@ pub inline fn Choices.any_held_by(self, held: PieceTable, sender: Int) -> Bool {
   @words.any(word => (word.pieces & held.word(sender, word.index)) != 0)
 }
 
-// The supplied piece with the highest score, of those that have one.
-pub inline fn Choices.best(self, edit budget: Budget, score_of: fn(Int) -> F64?) -> Choice? {
-  var best: Choice? = none
+pub inline fn Choices.each_supplied(self, edit budget: Budget, visit: fn(Int)) {
   for word in @words {
     budget.spend(word.supplied.count_ones())
-    each_piece(word.index, word.supplied, piece => {
-      score = score_of(piece) else return
-      if best is some(other) and other.score >= score { return }
-      best = Choice { piece, score }
-    })
+    each_piece(word.index, word.supplied, visit)
   }
-
-  best
 }

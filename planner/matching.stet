@@ -64,7 +64,7 @@ fn Attempt.choose_transfers(edit self) -> List<Transfer> {
     @serve_routes(ready)
     @serve_routes(giving_way)
   } else {
-    @serve_routes(@waiting)
+    @serve_routes(@ranking.waiting)
   }
 
   @budget.earn_for_helping(since: steps_before)
@@ -95,7 +95,7 @@ fn Attempt.serve_first(edit self, take receivers: List<Int>, pass: GroupPass) {
 // Gives the room that's left over to parties that are on no route for a piece.
 fn Attempt.serve_helpers(edit self) {
   @budget.start_helping()
-  @serve_in_turn(@waiting, :off_route)
+  @serve_in_turn(@ranking.waiting, :off_route)
   @budget.stop_helping()
 }
 
@@ -152,18 +152,23 @@ inline fn Attempt.list_requested(edit self, request: Request) -> ignorable Bool 
 
 // The best of the supplied `choices` for a request.
 inline fn Attempt.best_requested(edit self, request: Request) -> Choice? {
-  if @network.groups.is_empty() {
-    return @best_without_groups(request.party, request.least_urgency)
-  }
-
-  @best_with_groups(request)
+  if not @network.groups.is_empty() { return @best_with_groups(request) }
+  @scorer.best(
+    @choices,
+    @routes,
+    request.party,
+    request.least_urgency,
+    edit @rng,
+    edit @budget,
+    _ => 0.0,
+  )
 }
 
 fn Attempt.best_with_groups(edit self, request: Request) -> Choice? {
   party = request.party
   @budget.spend(@network.groups.of_party[party].size * @choices.supplied_count())
-  @best_choice(party, request.least_urgency, (scorer, stocks, piece) => {
-    scorer.group_bonus(stocks, party, piece, request.pass)
+  @scorer.best(@choices, @routes, party, request.least_urgency, edit @rng, edit @budget, piece => {
+    @scorer.group_bonus(@stocks, party, piece, request.pass)
   })
 }
 

@@ -38,9 +38,9 @@ fn is_relay(sends: Int, receives: Int, total: Int) -> Bool {
 
 // Returns the waiting parties who can be served at once, and those who should give way to them.
 fn Attempt.split_waiting(edit self) -> (List<Int>, List<Int>) {
-  for at in 0..@waiting.size { @pull_on_relays(@waiting[at]) }
+  for at in 0..@ranking.waiting.size { @pull_on_relays(@ranking.waiting[at]) }
   var ready = List<Int>(), giving_way = List<Int>()
-  for party in @waiting {
+  for party in @ranking.waiting {
     if @gives_way(party) { giving_way.push(party) } else { ready.push(party) }
   }
 
@@ -54,7 +54,7 @@ inline fn Attempt.gives_way(self, party: Int) -> Bool {
 }
 
 inline fn Attempt.is_outpulled(self, party: Int, relay: Int) -> Bool {
-  @relays.pulls[relay] is some(pull) and pull > @urgency[party]
+  @relays.pulls[relay] is some(pull) and pull > @ranking.urgency[party]
 }
 
 inline fn Attempt.group_relay(self, group: Int) -> Int { @network.party_count() + group }
@@ -65,7 +65,7 @@ inline fn Attempt.group_relay(self, group: Int) -> Int { @network.party_count() 
 fn Attempt.pull_on_relays(edit self, party: Int) {
   if not @list_choices(party, :on_route) { return }
   groups = @network.groups
-  strength = @urgency[party] + @routes.counts[party]
+  strength = @ranking.urgency[party] + @routes.counts[party]
   few = @progress.few_senders(@network, party)
   senders = if few is some(list) { list[..] } else { @network.incoming.successors(party) }
   for sender in senders {

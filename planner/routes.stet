@@ -15,6 +15,9 @@ pub type Routes {
   pub readonly counts: List<Int>,
   // Whether routes should merge, which takes fewer transfers, or fan out, which takes fewer rounds.
   should_merge: Bool,
+  // The pieces that have moved since their routes were drawn, oldest first.
+  stale: Deque<Int> = Deque(),
+  is_stale: List<Bool>,
 }
 
 // A party's place on one piece's routes. Holders, and parties that weren't reached, have no depth.
@@ -27,6 +30,7 @@ pub fn Routes.new(network: Network, should_merge: Bool) -> Routes {
     on_route: PieceTable.new(network.party_count(), network.pieces.size),
     counts: List.filled(network.party_count(), 0),
     should_merge,
+    is_stale: List.filled(network.pieces.size, false),
   }
 }
 
@@ -34,6 +38,18 @@ pub fn Routes.new(network: Network, should_merge: Bool) -> Routes {
 // the party gets the piece. It's 0 for a party that's on no route.
 pub inline fn Routes.urgency(self, party: Int, piece: Int) -> Int {
   @urgencies[party * @piece_count + piece]
+}
+
+// Notes that a piece has moved, so its routes should be drawn again.
+pub fn Routes.mark_stale(edit self, piece: Int) {
+  if not replace(edit @is_stale[piece], true) { @stale.push_back(piece) }
+}
+
+// Takes the piece that has been stale for longest, for the caller to draw.
+pub fn Routes.next_stale(edit self) -> Int? {
+  piece = try @stale.pop_front()
+  @is_stale[piece] = false
+  piece
 }
 
 // Draws a piece's routes afresh, and returns the steps that it took. Call it between rounds.

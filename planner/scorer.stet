@@ -1,10 +1,15 @@
 // Weighs pieces and parties by a style. The highest score comes first.
 
 import random { Rng }
-import ./progress { Progress }
+import ./budget { Budget }
+import ./choices { Choices }
 import ./network { Room }
+import ./progress { Progress }
+import ./routes { Routes }
 import ./stocks { GroupPass, Stocks }
 import ./style { Style }
+
+pub data Choice { piece: Int, score: F64 }
 
 // `rarity` has, for each piece, how many more times its copies have to double.
 pub type Scorer { style: Style, rarity: List<F64> }
@@ -19,8 +24,32 @@ pub fn Scorer.update_rarity(edit self, progress: Progress, piece: Int) {
   @rarity[piece] = (F64(copies + progress.needs_of_piece[piece]) / F64(copies)).log2()
 }
 
-pub inline fn Scorer.of_piece(self, piece: Int, urgency: Int, edit rng: Rng) -> F64 {
-  @style.distance * F64(urgency) + @style.rarity * @rarity[piece] + @style.noise * rng.float()
+// The best of a party's choices that are supplied, and urgent enough. `bonus` adds to a piece's
+// score.
+pub inline fn Scorer.best(
+  self,
+  choices: Choices,
+  routes: Routes,
+  party: Int,
+  least_urgency: Int,
+  edit rng: Rng,
+  edit budget: Budget,
+  bonus: fn(Int) -> F64,
+) -> Choice? {
+  var best: Choice? = none
+  choices.each_supplied(edit budget, piece => {
+    urgency = routes.urgency(party, piece)
+    if urgency < least_urgency { return }
+    score = @style.distance * F64(urgency)
+      + @style.rarity * @rarity[piece]
+      + @style.noise * rng.float()
+      + bonus(piece)
+
+    if best is some(other) and other.score >= score { return }
+    best = Choice { piece, score }
+  })
+
+  best
 }
 
 // What the groups add to a piece's score for this receiver.
