@@ -146,7 +146,7 @@ fn schedule(network: Network, options: Options) -> (List<List<Transfer>>, Int) {
 
   // A tree is solved as if the groups had room for anything. If they haven't, that's still a bound.
   on_tree = trees.solve(network)
-  if on_tree is some(shortest) and traffic.fits(network.groups, shortest) {
+  if on_tree is some(shortest) and traffic.fits(network, shortest) {
     return (shortest, shortest.size)
   }
 

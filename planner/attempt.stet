@@ -14,6 +14,7 @@ import ./progress { Progress }
 import ./ranking { Rank, Ranking }
 import ./routes { Routes }
 import ./scorer { Choice, Scorer }
+import ./stations { Load, Side }
 import ./stocks { GroupPass, Stocks }
 import ./style { Style }
 import ./traffic { Traffic }
@@ -56,7 +57,7 @@ pub fn Attempt.new(
     routes: Routes.new(network, style.merges_routes),
     rounds: [],
     round: Round.new(party_count),
-    traffic: Traffic.new(network.groups),
+    traffic: Traffic.new(network),
     stocks: Stocks.new(network),
     relays: Relays.new(network),
     scorer: Scorer.new(style, network.pieces.size),

@@ -5,9 +5,10 @@
 // turn. So a transfer that can't go straight is only tried again when what stopped it changes.
 
 import ../spread { Transfer }
-import ./loads { Loads, Station, each_station }
+import ./loads { Loads }
 import ./network { Network }
 import ./piece_table { PieceTable }
+import ./stations { Station, each_station }
 
 // A transfer's round, and its index there.
 type Slot = (Int, Int)

@@ -126,20 +126,9 @@ pub type Lane = Int
 pub inline fn lane_into(group: Int) -> Lane { 2 * group }
 pub inline fn lane_out_of(group: Int) -> Lane { 2 * group + 1 }
 pub inline fn group_of(lane: Lane) -> Int { lane >> 1 }
-pub inline fn opposite(lane: Lane) -> Lane { lane ^ 1 }
 pub inline fn is_inward(lane: Lane) -> Bool { (lane & 1) == 0 }
 
 pub fn Groups.lane_count(self) -> Size { 2 * @uplinks.size }
-
-pub inline fn Groups.limit(self, lane: Lane) -> Int {
-  limits = @uplinks[group_of(lane)].limits
-  if is_inward(lane) { limits.receives } else { limits.sends }
-}
-
-// The limit that a lane shares with its opposite.
-pub inline fn Groups.total_limit(self, lane: Lane) -> Size? {
-  @uplinks[group_of(lane)].limits.total
-}
 
 // The first lane that passes a test, of those that a transfer between these parties would take.
 pub inline fn Groups.find_lane(self, from: Int, to: Int, test: fn(Lane) -> Bool) -> Lane? {

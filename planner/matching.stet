@@ -28,14 +28,9 @@ fn Round.new(party_count: Size) -> Round {
   }
 }
 
-inline fn Round.can_send(self, network: Network, party: Int) -> Bool {
-  room = network.room[party]
-  @sent[party].size < room.sends and @sent[party].size + @received[party] < room.total
-}
-
-inline fn Round.can_receive(self, network: Network, party: Int) -> Bool {
-  room = network.room[party]
-  @received[party] < room.receives and @sent[party].size + @received[party] < room.total
+inline fn Round.has_room(self, network: Network, party: Int, side: Side) -> Bool {
+  load = Load { sent: @sent[party].size, received: @received[party] }
+  stations.has_room(network, :party(party), load, side)
 }
 
 // Returns the round's transfers, and starts the next one.
@@ -109,7 +104,7 @@ fn Attempt.serve_in_turn(
   while not receivers.is_empty() {
     receivers.retain(party => {
       is_served = @budget.allows_turn()
-        and @round.can_receive(@network, party)
+        and @round.has_room(@network, party, :receiving)
         and @serve(Request { party, scope, pass })
       if is_served { @count_delivery_steps(party) }
       is_served
@@ -270,7 +265,7 @@ inline fn Attempt.count_lane_uses(edit self, transfer: Transfer, change: Int) {
 
 // Whether a sender and the groups have room for one more transfer to this receiver.
 inline fn Attempt.can_send(edit self, from: Int, to: Int) -> Bool {
-  @round.can_send(@network, from) and @groups_have_room(from, to)
+  @round.has_room(@network, from, :sending) and @groups_have_room(from, to)
 }
 
 inline fn Attempt.groups_have_room(edit self, from: Int, to: Int) -> Bool {

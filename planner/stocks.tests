@@ -4,7 +4,7 @@ import ./shapes { any_grouped_problem, broadcast, complete, runs }
 
 test "a piece is due on a lane until it has crossed, and again if that's canceled" {
   network = Network.of(Problem { ..broadcast(6, complete(6)), groups: runs(6, 2) })
-  var stocks = Stocks.new(network), traffic = Traffic.new(network.groups)
+  var stocks = Stocks.new(network), traffic = Traffic.new(network)
   expect stocks.due_between(0, 1, 0) == 0 and stocks.due_between(0, 2, 0) == 1
 
   stocks.count(2, 0, copies: 1, needs: -1)

@@ -1,0 +1,53 @@
+// Treats parties and groups alike, and says whether one has room for another transfer in a round.
+
+import ../spread { Transfer }
+import ./groups { Lane, group_of, is_inward }
+import ./network { Network, Room }
+
+// Something that has limits.
+pub type Station = party(Int) | group(Int)
+
+// Which end of a transfer a station is at.
+pub type Side = sending | receiving
+
+// The transfers that count against a station in one round.
+pub data Load { sent: Int = 0, received: Int = 0 }
+
+// Whether a station that has this load could take one more transfer on this side.
+pub inline fn has_room(network: Network, station: Station, load: Load, side: Side) -> Bool {
+  room = room_of(network, station)
+  fits_side = match side {
+    :sending => load.sent < room.sends
+    :receiving => load.received < room.receives
+  }
+
+  fits_side and load.sent + load.received < room.total
+}
+
+pub inline fn room_of(network: Network, station: Station) -> Room {
+  match station {
+    :party(party) => network.room[party]
+    :group(group) => {
+      limits = network.groups.uplinks[group].limits
+      Room {
+        sends: limits.sends,
+        receives: limits.receives,
+        total: limits.total else Int.max_value(),
+      }
+    }
+  }
+}
+
+// The side that a lane's group is on.
+pub inline fn side_of(lane: Lane) -> Side {
+  if is_inward(lane) { :receiving } else { :sending }
+}
+
+// Visits each station that a transfer counts against.
+pub fn each_station(network: Network, transfer: Transfer, visit: fn(Station, Side)) {
+  visit(:party(transfer.from), :sending)
+  visit(:party(transfer.to), :receiving)
+  network.groups.each_lane(transfer.from, transfer.to, lane => {
+    visit(:group(group_of(lane)), side_of(lane))
+  })
+}
