@@ -1,17 +1,18 @@
 // Builds one schedule, a round at a time. This file decides who comes first, and matching.stet
 // finds them senders.
 
-part matching, relaying
+part matching
 
 import random { Rng }
 import ../spread { Transfer }
 import ./budget { Budget, words_per_step }
 import ./choices { Choices, Scope }
-import ./groups { Lane, group_of, is_inward }
+import ./groups { Lane }
 import ./network { Network }
 import ./piece_table { bit }
 import ./progress { Progress }
 import ./ranking { Rank, Ranking }
+import ./relaying { Relays }
 import ./routes { Routes }
 import ./scorer { Choice, Scorer }
 import ./stations { Load, Side }
@@ -168,10 +169,4 @@ fn Attempt.rank_waiting(edit self) {
       urgency: @routes.urgency(party, best.piece),
     })
   })
-}
-
-// Sets `choices` to the pieces that a party could receive, and says if there are any.
-inline fn Attempt.list_choices(edit self, party: Int, scope: Scope) -> ignorable Bool {
-  @choices.list(@progress, @routes, party, scope, edit @budget)
-  not @choices.is_empty()
 }

@@ -148,11 +148,12 @@ test "each part of serving a party takes more steps, the more pieces it goes thr
 
   network = Network.of(Problem { parties, links: star(parties.size) })
   var attempt = new_attempt(network)
-  attempt.list_choices(0, :either)
+  request = Request { party: 0, scope: :either, pass: none }
+  attempt.list_requested(request)
   listed = attempt.budget.steps
   attempt.find_supplied(0, network.incoming.successors(0))
   supplied = attempt.budget.steps
-  _ = attempt.best_requested(Request { party: 0, scope: :either, pass: none })
+  _ = attempt.best_requested(request)
 
   expect listed >= piece_count / 64
 

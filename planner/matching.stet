@@ -70,6 +70,28 @@ fn Attempt.choose_transfers(edit self) -> List<Transfer> {
   transfers
 }
 
+// Returns the waiting parties who can be served at once, and those who should give way to them.
+fn Attempt.split_waiting(edit self) -> (List<Int>, List<Int>) {
+  for party in @ranking.waiting {
+    @choices.list(@progress, @routes, party, :on_route, edit @budget)
+    if @choices.is_empty() { continue }
+    strength = @ranking.urgency[party] + @routes.counts[party]
+    @relays.pull_for(party, strength, @choices, @progress, edit @budget)
+  }
+
+  var ready = List<Int>(), giving_way = List<Int>()
+  for party in @ranking.waiting {
+    if @relays.gives_way(party, @ranking.urgency[party]) {
+      giving_way.push(party)
+    } else {
+      ready.push(party)
+    }
+  }
+
+  @relays.release()
+  (ready, giving_way)
+}
+
 // Gives these parties the pieces that they're on a route for.
 fn Attempt.serve_routes(edit self, take receivers: List<Int>) {
   if receivers.is_empty() { return }
@@ -138,10 +160,12 @@ fn Attempt.serve(edit self, request: Request) -> Bool {
 // Sets `choices` to the pieces that would meet a request, and says if there are any.
 inline fn Attempt.list_requested(edit self, request: Request) -> ignorable Bool {
   party = request.party
-  if not @list_choices(party, request.scope) { return false }
-  pass = request.pass else return true
-  @budget.spend(@choices.word_count() * @network.groups.of_party[party].size)
-  @choices.narrow(index => @stocks.pieces_for(pass, party, index, @traffic))
+  @choices.list(@progress, @routes, party, request.scope, edit @budget)
+  if request.pass is some(pass) and not @choices.is_empty() {
+    @budget.spend(@choices.word_count() * @network.groups.of_party[party].size)
+    @choices.narrow(index => @stocks.pieces_for(pass, party, index, @traffic))
+  }
+
   not @choices.is_empty()
 }
 

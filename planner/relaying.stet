@@ -4,89 +4,98 @@
 // Those nearest a source have the furthest still to go, so priority alone would serve them first. A
 // relay would then take in every piece before it passed one on, and so would each one after it.
 
-part of attempt
+import ./budget { Budget, words_per_step }
+import ./choices { Choices }
+import ./groups { group_of, is_inward }
+import ./network { Network, Room }
+import ./progress { Progress }
+import ./stations { ByStation, Station, room_of }
 
 // A party that waits for a piece from a relay pulls on it, and the relay's own parties give way
 // unless what they'd receive is more urgent than the pull.
-type Relays {
-  are_any: Bool,
-  // The strongest pull on each party, and then on each group. It's none for one that's no relay.
-  pulls: List<Int?>,
-  // The indexes of the pulls that are above 0.
-  pulled: List<Int> = [],
+pub type Relays {
+  network: read Network,
+  pub readonly are_any: Bool,
+  // The strongest pull on each station. It's none for one that's no relay.
+  pulls: ByStation<Int?>,
+  // The relays whose pulls are above 0.
+  pulled: List<Station> = [],
 }
 
-fn Relays.new(network: Network) -> Relays {
-  flags = relay_flags(network)
-  Relays { are_any: flags.has(true), pulls: flags.map(flag => if flag { some(0) } else { none }) }
-}
-
-pub fn has_relays(network: Network) -> Bool { relay_flags(network).has(true) }
-
-// Whether each party is a relay, and then each group.
-fn relay_flags(network: Network) -> List<Bool> {
-  parties = network.room.map(room => is_relay(room.sends, room.receives, room.total))
-  parties + network.groups.uplinks.map(uplink => {
-    limits = uplink.limits
-    limits.total is some(total) and is_relay(limits.sends, limits.receives, total)
+pub fn Relays.new(network: Network) -> Relays {
+  pulls = ByStation<Int?>.new(network, station => {
+    if is_relay(room_of(network, station)) { some(0) } else { none }
   })
+
+  Relays { network, are_any: pulls.any(pull => pull is not none), pulls }
 }
 
-fn is_relay(sends: Int, receives: Int, total: Int) -> Bool {
-  total - receives < min(sends, receives)
-}
+fn is_relay(room: Room) -> Bool { room.total - room.receives < min(room.sends, room.receives) }
 
-// Returns the waiting parties who can be served at once, and those who should give way to them.
-fn Attempt.split_waiting(edit self) -> (List<Int>, List<Int>) {
-  for at in 0..@ranking.waiting.size { @pull_on_relays(@ranking.waiting[at]) }
-  var ready = List<Int>(), giving_way = List<Int>()
-  for party in @ranking.waiting {
-    if @gives_way(party) { giving_way.push(party) } else { ready.push(party) }
-  }
-
-  while @relays.pulled.pop() is some(relay) { @relays.pulls[relay] = 0 }
-  (ready, giving_way)
-}
-
-inline fn Attempt.gives_way(self, party: Int) -> Bool {
-  @is_outpulled(party, party)
-    or @network.groups.of_party[party].any(group => @is_outpulled(party, @group_relay(group)))
-}
-
-inline fn Attempt.is_outpulled(self, party: Int, relay: Int) -> Bool {
-  @relays.pulls[relay] is some(pull) and pull > @ranking.urgency[party]
-}
-
-inline fn Attempt.group_relay(self, group: Int) -> Int { @network.party_count() + group }
-
-// Has a party pull on each relay that could send it a piece that it's on a route for. The pull is
-// as strong as the piece's urgency, plus a round for each piece that's to come this way, plus the
-// most rounds that crossing the relay takes. So it outdoes a piece that's following the same route.
-fn Attempt.pull_on_relays(edit self, party: Int) {
-  if not @list_choices(party, :on_route) { return }
-  groups = @network.groups
-  strength = @ranking.urgency[party] + @routes.counts[party]
-  few = @progress.few_senders(@network, party)
-  senders = if few is some(list) { list[..] } else { @network.incoming.successors(party) }
+// Has a party pull on each relay that could send it one of these choices. `strength` is their
+// urgency, plus a round for each piece that's to come this way. The pull adds the most rounds that
+// crossing the relay takes, so it outdoes a piece that's following the same route.
+pub fn Relays.pull_for(
+  edit self,
+  party: Int,
+  strength: Int,
+  choices: Choices,
+  progress: Progress,
+  edit budget: Budget,
+) {
+  network = @network
+  groups = network.groups
+  few = progress.few_senders(network, party)
+  senders = if few is some(list) { list[..] } else { network.incoming.successors(party) }
   for sender in senders {
-    @budget.spend(1)
-    @pull(sender, sender, strength + 1)
+    budget.spend(1)
+    @pull(
+      :party(sender),
+      strength + 1,
+      () => holds_a_choice(sender, choices, progress, edit budget),
+    )
     if groups.is_empty() { continue }
-    @count_lane_steps(sender, party)
+    budget.spend(groups.lane_steps(sender, party))
     groups.each_lane(sender, party, lane => {
       if is_inward(lane) { return }
       group = group_of(lane)
-      @pull(@group_relay(group), sender, strength + groups.uplinks[group].members.size)
+      @pull(:group(group), strength + groups.uplinks[group].members.size, () => {
+        holds_a_choice(sender, choices, progress, edit budget)
+      })
     })
   }
 }
 
-// Raises the pull on a relay, if this sender there holds one of the `choices`.
-inline fn Attempt.pull(edit self, relay: Int, sender: Int, strength: Int) {
-  pull = @relays.pulls[relay] else return
-  if pull >= strength { return }
-  @budget.spend(@choices.word_count() / words_per_step)
-  if not @choices.any_held_by(@progress.held, sender) { return }
-  if pull == 0 { @relays.pulled.push(relay) }
-  @relays.pulls[relay] = strength
+// Raises the pull on a station, if it's a relay and has something to send.
+inline fn Relays.pull(edit self, station: Station, strength: Int, has_a_piece: fn() -> Bool) {
+  pull = @pulls.get(station) else return
+  if pull >= strength or not has_a_piece() { return }
+  if pull == 0 { @pulled.push(station) }
+  @pulls.set(station, strength)
+}
+
+inline fn holds_a_choice(
+  sender: Int,
+  choices: Choices,
+  progress: Progress,
+  edit budget: Budget,
+) -> Bool {
+  budget.spend(choices.word_count() / words_per_step)
+  choices.any_held_by(progress.held, sender)
+}
+
+// Whether a party should wait until those who pull on it, or on one of its groups, have been
+// served.
+pub inline fn Relays.gives_way(self, party: Int, urgency: Int) -> Bool {
+  @pulls_harder(:party(party), urgency)
+    or @network.groups.of_party[party].any(group => @pulls_harder(:group(group), urgency))
+}
+
+inline fn Relays.pulls_harder(self, station: Station, urgency: Int) -> Bool {
+  @pulls.get(station) is some(pull) and pull > urgency
+}
+
+// Lets go of every relay, ready for the next round.
+pub fn Relays.release(edit self) {
+  while @pulled.pop() is some(relay) { @pulls.set(relay, 0) }
 }

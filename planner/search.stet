@@ -3,16 +3,17 @@
 
 import random { Rng }
 import ../spread { Options, Transfer }
-import ./attempt { Attempt, has_relays }
+import ./attempt { Attempt }
 import ./budget { Budget }
 import ./network { Network }
 import ./progress { Progress }
+import ./relaying { Relays }
 import ./style { Style }
 
 // Stops early if it reaches `lower_bound`.
 pub fn search(network: Network, lower_bound: Int, options: Options) -> List<List<Transfer>> {
   start = Progress.new(network)
-  is_relayed = has_relays(network)
+  is_relayed = Relays.new(network).are_any
   var rng = random.new(options.seed), best_style = Style {}
   (first, first_steps) = first_schedule(network, start, lower_bound, rng.next())
   var best = first, retry_steps = 0

@@ -51,3 +51,29 @@ pub fn each_station(network: Network, transfer: Transfer, visit: fn(Station, Sid
     visit(:group(group_of(lane)), side_of(lane))
   })
 }
+
+// A value for each of a network's stations.
+pub type ByStation<T: Plain> { parties: List<T>, groups: List<T> }
+
+pub fn ByStation.new(network: Network, value_of: fn(Station) -> T) -> ByStation<T> {
+  ByStation {
+    parties: List.filled_by(network.party_count(), party => value_of(:party(party))),
+    groups: List.filled_by(network.groups.uplinks.size, group => value_of(:group(group))),
+  }
+}
+
+pub inline fn ByStation.get(self, station: Station) -> T {
+  match station {
+    :party(party) => @parties[party]
+    :group(group) => @groups[group]
+  }
+}
+
+pub inline fn ByStation.set(edit self, station: Station, value: T) {
+  match station {
+    :party(party) => @parties[party] = value
+    :group(group) => @groups[group] = value
+  }
+}
+
+pub fn ByStation.any(self, test: fn(T) -> Bool) -> Bool { @parties.any(test) or @groups.any(test) }
