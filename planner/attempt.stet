@@ -7,18 +7,16 @@ import random { Rng }
 import ../spread { Transfer }
 import ./budget { Budget, words_per_step }
 import ./choices { Choices, Scope }
-import ./groups { Lane }
 import ./network { Network }
 import ./piece_table { bit }
 import ./progress { Progress }
 import ./ranking { Rank, Ranking }
 import ./relaying { Relays }
+import ./round { Round }
 import ./routes { Routes }
 import ./scorer { Choice, Scorer }
-import ./stations { Load, Side }
 import ./stocks { GroupPass, Stocks }
 import ./style { Style }
-import ./traffic { Traffic }
 
 pub type Attempt {
   network: read Network,
@@ -29,7 +27,6 @@ pub type Attempt {
   routes: Routes,
   rounds: List<List<Transfer>>,
   round: Round,
-  traffic: Traffic,
   stocks: Stocks,
   relays: Relays,
   scorer: Scorer,
@@ -48,7 +45,7 @@ pub fn Attempt.new(
 ) -> Attempt {
   // Taking stock goes through each group's members for each piece.
   budget.spend(network.pieces.size * network.groups.uplinks.sum(uplink => uplink.members.size))
-  party_count = network.party_count()
+
   Attempt {
     network,
     style,
@@ -57,13 +54,12 @@ pub fn Attempt.new(
     progress: start,
     routes: Routes.new(network, style.merges_routes),
     rounds: [],
-    round: Round.new(party_count),
-    traffic: Traffic.new(network),
+    round: Round.new(network),
     stocks: Stocks.new(network),
     relays: Relays.new(network),
     scorer: Scorer.new(style, network.pieces.size),
     choices: Choices.new(),
-    ranking: Ranking.new(party_count),
+    ranking: Ranking.new(network.party_count()),
   }
 }
 

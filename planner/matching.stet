@@ -5,53 +5,6 @@ part of attempt
 // The most transfers that are moved to make room for one more. It keeps the recursion shallow.
 const longest_chain = 50
 
-// The round that's being planned. Its lists are used again for the next one.
-type Round {
-  // For each party, what it sends.
-  sent: List<List<Transfer>>,
-  received: List<Int>,
-  senders: List<Int> = [],
-  // The senders whose receivers are being moved, or couldn't be. They aren't tried again.
-  is_tried: List<Bool>,
-  // The receivers who couldn't be moved to another sender. They aren't tried again either.
-  is_fixed: List<Bool>,
-  // How many of each sender's transfers take each lane.
-  lane_uses: Map<(Int, Lane), Int> = Map(),
-}
-
-fn Round.new(party_count: Size) -> Round {
-  Round {
-    sent: List.filled(party_count, []),
-    received: List.filled(party_count, 0),
-    is_tried: List.filled(party_count, false),
-    is_fixed: List.filled(party_count, false),
-  }
-}
-
-inline fn Round.has_room(self, network: Network, party: Int, side: Side) -> Bool {
-  load = Load { sent: @sent[party].size, received: @received[party] }
-  stations.has_room(network, :party(party), load, side)
-}
-
-// Returns the round's transfers, and starts the next one.
-fn Round.end(edit self) -> List<Transfer> {
-  var transfers = List<Transfer>()
-  for sender in @senders {
-    transfers.extend(@sent[sender])
-    @sent[sender].clear()
-    @is_tried[sender] = false
-  }
-
-  for transfer in transfers {
-    @received[transfer.to] = 0
-    @is_fixed[transfer.to] = false
-  }
-
-  @lane_uses.clear()
-  @senders.clear()
-  transfers
-}
-
 fn Attempt.choose_transfers(edit self) -> List<Transfer> {
   steps_before = @budget.steps
   if @style.passes_on_first and @relays.are_any {
@@ -64,10 +17,7 @@ fn Attempt.choose_transfers(edit self) -> List<Transfer> {
 
   @budget.earn_for_helping(since: steps_before)
   if not @style.recruits_helpers and not @budget.has_dropped_helpers() { @serve_helpers() }
-
-  transfers = @round.end()
-  for transfer in transfers { @traffic.remove(transfer) }
-  transfers
+  @round.end()
 }
 
 // Returns the waiting parties who can be served at once, and those who should give way to them.
@@ -106,7 +56,7 @@ fn Attempt.serve_routes(edit self, take receivers: List<Int>) {
 // Serves a pass. It matters more than the rest, so its receivers aren't moved for later ones.
 fn Attempt.serve_first(edit self, take receivers: List<Int>, pass: GroupPass) {
   @serve_in_turn(receivers, :on_route, pass)
-  for sender in @round.senders { @round.is_tried[sender] = true }
+  @round.lock_senders()
 }
 
 // Gives the room that's left over to parties that are on no route for a piece.
@@ -126,7 +76,7 @@ fn Attempt.serve_in_turn(
   while not receivers.is_empty() {
     receivers.retain(party => {
       is_served = @budget.allows_turn()
-        and @round.has_room(@network, party, :receiving)
+        and @round.has_room(party, :receiving)
         and @serve(Request { party, scope, pass })
       if is_served { @count_delivery_steps(party) }
       is_served
@@ -151,8 +101,7 @@ fn Attempt.serve(edit self, request: Request) -> Bool {
 
   from = @free_sender(party, choice.piece, request.pass)
   transfer = Transfer { from, to: party, piece: choice.piece }
-  if @round.sent[transfer.from].is_empty() { @round.senders.push(transfer.from) }
-  @round.sent[transfer.from].push(transfer)
+  @round.add(transfer)
   @book(transfer)
   true
 }
@@ -163,7 +112,7 @@ inline fn Attempt.list_requested(edit self, request: Request) -> ignorable Bool 
   @choices.list(@progress, @routes, party, request.scope, edit @budget)
   if request.pass is some(pass) and not @choices.is_empty() {
     @budget.spend(@choices.word_count() * @network.groups.of_party[party].size)
-    @choices.narrow(index => @stocks.pieces_for(pass, party, index, @traffic))
+    @choices.narrow(index => @stocks.pieces_for(pass, party, index, @round.traffic))
   }
 
   not @choices.is_empty()
@@ -198,7 +147,7 @@ fn Attempt.serve_by_displacing(edit self, request: Request, senders: [u32]) -> B
   party = request.party
   for sender in senders {
     @budget.spend(1)
-    if @round.sent[sender].is_empty() or @round.is_tried[sender] { continue }
+    if @round.sent[sender].is_empty() or @round.is_locked[sender] { continue }
     if not @takes_full_lanes(sender, party) { continue }
 
     @list_requested(request)
@@ -210,7 +159,7 @@ fn Attempt.serve_by_displacing(edit self, request: Request, senders: [u32]) -> B
 
     choice = @best_requested(request) else continue
     wanted = Transfer { from: sender, to: party, piece: choice.piece }
-    @round.is_tried[sender] = true
+    @round.lock(sender)
     for slot in 0..@round.sent[sender].size {
       to = @round.sent[sender][slot].to
       if to == party or @round.is_fixed[to] or not @could_redirect(sender, slot, party) {
@@ -227,44 +176,33 @@ fn Attempt.serve_by_displacing(edit self, request: Request, senders: [u32]) -> B
         least_urgency,
         depth: request.depth + 1,
       }) {
-        @round.is_tried[sender] = false
+        @round.unlock(sender)
         return true
       }
 
       _ = @swap_transfer(slot, displaced)
-      @round.is_fixed[to] = true
+      @round.fix(to)
     }
   }
 
   false
 }
 
-// Whether a sender has a transfer on each full lane between it and this receiver. If not, none of
-// its transfers could be redirected there.
 inline fn Attempt.takes_full_lanes(edit self, from: Int, to: Int) -> Bool {
   if @network.groups.is_empty() { return true }
   @count_lane_steps(from, to)
-  @network.groups.find_lane(from, to, lane => {
-    @traffic.is_full(lane) and (@round.lane_uses.get((from, lane)) else 0) == 0
-  }) is none
+  @round.takes_full_lanes(from, to)
 }
 
-// Whether the groups would have room for one of a sender's transfers if it went to this receiver.
 fn Attempt.could_redirect(edit self, sender: Int, slot: Int, to: Int) -> Bool {
   if @network.groups.is_empty() { return true }
-  transfer = @round.sent[sender][slot]
-  @traffic.remove(transfer)
-  has_room = @groups_have_room(sender, to)
-  @traffic.add(transfer)
-  has_room
+  @count_lane_steps(sender, to)
+  @round.could_redirect(@round.sent[sender][slot], to)
 }
 
 // Puts a transfer in one of its sender's slots, and returns the one that was there.
 fn Attempt.swap_transfer(edit self, slot: Int, transfer: Transfer) -> Transfer {
-  displaced = replace(edit @round.sent[transfer.from][slot], transfer)
-  @traffic.remove(displaced)
-  @count_lane_uses(displaced, -1)
-  @round.received[displaced.to] -= 1
+  displaced = @round.swap_in(slot, transfer)
   @progress.cancel(displaced.to, displaced.piece)
   @scorer.update_rarity(@progress, displaced.piece)
   @update_stocks(displaced, -1)
@@ -273,29 +211,20 @@ fn Attempt.swap_transfer(edit self, slot: Int, transfer: Transfer) -> Transfer {
 }
 
 fn Attempt.book(edit self, transfer: Transfer) {
-  @round.received[transfer.to] += 1
-  @traffic.add(transfer)
-  @count_lane_uses(transfer, 1)
   @progress.book(transfer.to, transfer.piece)
   @scorer.update_rarity(@progress, transfer.piece)
   @update_stocks(transfer, 1)
 }
 
-inline fn Attempt.count_lane_uses(edit self, transfer: Transfer, change: Int) {
-  @network.groups.each_lane(transfer.from, transfer.to, lane => {
-    @round.lane_uses.get_or_insert((transfer.from, lane), 0) += change
-  })
-}
-
 // Whether a sender and the groups have room for one more transfer to this receiver.
 inline fn Attempt.can_send(edit self, from: Int, to: Int) -> Bool {
-  @round.has_room(@network, from, :sending) and @groups_have_room(from, to)
+  @round.has_room(from, :sending) and @groups_have_room(from, to)
 }
 
 inline fn Attempt.groups_have_room(edit self, from: Int, to: Int) -> Bool {
   if @network.groups.is_empty() { return true }
   @count_lane_steps(from, to)
-  @traffic.has_room(from, to)
+  @round.traffic.has_room(from, to)
 }
 
 // Marks as supplied just the `choices` that one of these neighbors has room to send.

@@ -14,7 +14,7 @@ test "a piece is due on a lane until it has crossed, and again if that's cancele
   stocks.count(2, 0, copies: -1, needs: 1)
   expect stocks.due_for(3, 0, traffic) == 1 and stocks.due_between(0, 3, 0) == 1
 
-  traffic.add(Transfer { from: 4, to: 2, piece: 0 })
+  traffic.count(Transfer { from: 4, to: 2, piece: 0 }, 1)
   expect stocks.due_for(3, 0, traffic) == 0
 }
 

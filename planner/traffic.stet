@@ -23,12 +23,9 @@ pub inline fn Traffic.has_room(self, from: Int, to: Int) -> Bool {
   @network.groups.find_lane(from, to, lane => @is_full(lane)) is none
 }
 
-pub fn Traffic.add(edit self, transfer: Transfer) {
-  @network.groups.each_lane(transfer.from, transfer.to, lane => { @loads[lane] += 1 })
-}
-
-pub fn Traffic.remove(edit self, transfer: Transfer) {
-  @network.groups.each_lane(transfer.from, transfer.to, lane => { @loads[lane] -= 1 })
+// `change` is 1 for a transfer that's added, and -1 for one that's taken out.
+pub inline fn Traffic.count(edit self, transfer: Transfer, change: Int) {
+  @network.groups.each_lane(transfer.from, transfer.to, lane => { @loads[lane] += change })
 }
 
 // Whether a schedule that was made without regard to the groups keeps their limits anyway.
@@ -37,10 +34,10 @@ pub fn fits(network: Network, rounds: [List<Transfer>]) -> Bool {
   for round in rounds {
     for transfer in round {
       if not traffic.has_room(transfer.from, transfer.to) { return false }
-      traffic.add(transfer)
+      traffic.count(transfer, 1)
     }
 
-    for transfer in round { traffic.remove(transfer) }
+    for transfer in round { traffic.count(transfer, -1) }
   }
 
   true
