@@ -1,7 +1,7 @@
 // Builds one schedule, a round at a time. This file decides who comes first, and matching.stet
 // finds them senders.
 
-part matching
+part matching, displacing
 
 import random { Rng }
 import ../spread { Transfer }

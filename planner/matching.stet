@@ -2,9 +2,6 @@
 
 part of attempt
 
-// The most transfers that are moved to make room for one more. It keeps the recursion shallow.
-const longest_chain = 50
-
 fn Attempt.choose_transfers(edit self) -> List<Transfer> {
   steps_before = @budget.steps
   if @style.passes_on_first and @relays.are_any {
@@ -140,80 +137,16 @@ fn Attempt.best_with_groups(edit self, request: Request) -> Choice? {
   })
 }
 
-// Takes a busy sender's turn from a receiver who can be served just as well by someone else. That's
-// an augmenting path, as in a maximum matching.
-fn Attempt.serve_by_displacing(edit self, request: Request, senders: [u32]) -> Bool {
-  if not @style.displaces or request.depth >= longest_chain { return false }
-  party = request.party
-  for sender in senders {
-    @budget.spend(1)
-    if @round.sent[sender].is_empty() or @round.is_locked[sender] { continue }
-    if not @takes_full_lanes(sender, party) { continue }
-
-    @list_requested(request)
-    @choices.narrow_supplied(index => @progress.held.word(sender, index))
-    if request.pass is some(pass) {
-      @budget.spend(@choices.word_count() * @network.groups.lane_steps(sender, party))
-      @choices.narrow_supplied(index => @stocks.pieces_between(pass, sender, party, index))
-    }
-
-    choice = @best_requested(request) else continue
-    wanted = Transfer { from: sender, to: party, piece: choice.piece }
-    @round.lock(sender)
-    for slot in 0..@round.sent[sender].size {
-      to = @round.sent[sender][slot].to
-      if to == party or @round.is_fixed[to] or not @could_redirect(sender, slot, party) {
-        @budget.spend(1)
-        continue
-      }
-
-      displaced = @swap_transfer(slot, wanted)
-      least_urgency = @routes.urgency(displaced.to, displaced.piece)
-      if @serve(Request {
-        party: displaced.to,
-        scope: if request.pass is none { :either } else { request.scope },
-        pass: request.pass,
-        least_urgency,
-        depth: request.depth + 1,
-      }) {
-        @round.unlock(sender)
-        return true
-      }
-
-      _ = @swap_transfer(slot, displaced)
-      @round.fix(to)
-    }
-  }
-
-  false
-}
-
-inline fn Attempt.takes_full_lanes(edit self, from: Int, to: Int) -> Bool {
-  if @network.groups.is_empty() { return true }
-  @count_lane_steps(from, to)
-  @round.takes_full_lanes(from, to)
-}
-
-fn Attempt.could_redirect(edit self, sender: Int, slot: Int, to: Int) -> Bool {
-  if @network.groups.is_empty() { return true }
-  @count_lane_steps(sender, to)
-  @round.could_redirect(@round.sent[sender][slot], to)
-}
-
-// Puts a transfer in one of its sender's slots, and returns the one that was there.
-fn Attempt.swap_transfer(edit self, slot: Int, transfer: Transfer) -> Transfer {
-  displaced = @round.swap_in(slot, transfer)
-  @progress.cancel(displaced.to, displaced.piece)
-  @scorer.update_rarity(@progress, displaced.piece)
-  @update_stocks(displaced, -1)
-  @book(transfer)
-  displaced
-}
-
 fn Attempt.book(edit self, transfer: Transfer) {
   @progress.book(transfer.to, transfer.piece)
   @scorer.update_rarity(@progress, transfer.piece)
   @update_stocks(transfer, 1)
+}
+
+fn Attempt.cancel(edit self, transfer: Transfer) {
+  @progress.cancel(transfer.to, transfer.piece)
+  @scorer.update_rarity(@progress, transfer.piece)
+  @update_stocks(transfer, -1)
 }
 
 // Whether a sender and the groups have room for one more transfer to this receiver.
