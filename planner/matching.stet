@@ -89,12 +89,11 @@ data Request { party: Int, scope: Scope, pass: GroupPass?, least_urgency: Int = 
 fn Attempt.serve(edit self, request: Request) -> Bool {
   party = request.party
   if @budget.is_spent() or not @list_requested(request) { return false }
-  few = @progress.few_senders(@network, party)
-  senders = if few is some(list) { list[..] } else { @network.incoming.successors(party) }
-  @find_supplied(party, senders, request.pass)
+  senders = @progress.holders.senders_to(@network, party)
+  @find_supplied(party, senders.list(), request.pass)
 
   // allow(may-not-terminate): each level adds to `depth`, which stops at `longest_chain`.
-  choice = @best_requested(request) else return @serve_by_displacing(request, senders)
+  choice = @best_requested(request) else return @serve_by_displacing(request, senders.list())
 
   from = @free_sender(party, choice.piece, request.pass)
   transfer = Transfer { from, to: party, piece: choice.piece }

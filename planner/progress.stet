@@ -2,6 +2,7 @@
 // list, as it is in all the planners.
 
 import ../spread { Transfer }
+import ./holders { Holders }
 import ./network { Network }
 import ./piece_table { PieceTable }
 
@@ -16,10 +17,7 @@ pub type Progress {
   // One row, with the pieces that somebody still needs.
   unfinished: PieceTable,
   can_relay: List<Bool>,
-  // The parties that hold pieces which are in play, and how many each has. A piece goes out of play
-  // when it's delivered with no need for it left.
-  stocked: Map<Int, Int> = Map(),
-  is_in_play: List<Bool>,
+  pub readonly holders: Holders,
   // These four counts treat a booked piece as if it had arrived.
   pub readonly copies_of_piece: List<Int>,
   pub readonly needs_of_piece: List<Int>,
@@ -36,7 +34,7 @@ pub fn Progress.new(network: Network) -> Progress {
     booked: empty,
     unfinished: PieceTable.new(1, network.pieces.size),
     can_relay: List.filled_by(network.party_count(), party => can_relay(network, party)),
-    is_in_play: List.filled(network.pieces.size, true),
+    holders: Holders.new(network.pieces.size),
     copies_of_piece: network.pieces.map(piece => Int(piece.holders.size)),
     needs_of_piece: network.pieces.map(piece => Int(piece.needers.size)),
     needs_of_party: List.filled(network.party_count(), 0),
@@ -96,42 +94,16 @@ fn Progress.count(edit self, party: Int, piece: Int, change: Int) {
   if @needs_of_piece[piece] == 0 { @unfinished.remove(0, piece) } else { @unfinished.add(0, piece) }
 }
 
-// Hands over a booked piece, and tells `on_offer` of each neighbor that had no way to get it
-// before.
+// Hands over a booked piece, and brings `holders` up to date. It tells `on_offer` of each neighbor
+// that had no way to get the piece before.
 pub fn Progress.deliver(edit self, network: Network, party: Int, piece: Int, on_offer: fn(Int)) {
-  if @needs_of_piece[piece] > 0 {
-    @stocked.increment(party)
-  } else if replace(edit @is_in_play[piece], false) {
-    for holder, edit count in @stocked { count -= Int(@held.has(holder, piece)) }
-    @stocked.retain((_, count) => count > 0)
-  }
-
+  if @needs_of_piece[piece] > 0 { @holders.add(party) } else { @holders.retire(piece, @held) }
   @held.add(party, piece)
   for neighbor in network.outgoing.successors(party) {
     if @offered.has(neighbor, piece) { continue }
     @offered.add(neighbor, piece)
     on_offer(neighbor)
   }
-}
-
-// Looking up one link takes about as long as going through this many.
-const links_per_lookup = 16
-
-// The neighbors that could send a party something in play, in order. It's none unless finding them
-// is quicker than going through all of the party's links.
-pub inline fn Progress.few_senders(self, network: Network, party: Int) -> List<u32>? {
-  if @stocked.size * links_per_lookup >= network.incoming.successors(party).size { return none }
-  @stocked_senders(network, party)
-}
-
-fn Progress.stocked_senders(self, network: Network, party: Int) -> List<u32> {
-  var senders = List<u32>()
-  for sender, _ in @stocked {
-    if network.has_way(sender, party) { senders.push(u32(sender)) }
-  }
-
-  senders.sort()
-  senders
 }
 
 // Leaves out the transfers that lead to nobody who needs the piece, and any round that's then

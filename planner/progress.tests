@@ -42,7 +42,7 @@ test "the few senders are the neighbors that hold a piece which is still needed"
       progress.book(needer.party, index)
       progress.deliver(network, needer.party, index, _ => {})
       party = rng.below(80)
-      expect progress.few_senders(network, party)
+      expect progress.holders.senders_to(network, party).list()
         == network.incoming.successors(party).filter(sender => {
           any other in 0..network.pieces.size {
             progress.held.has(sender, other) and progress.needs_of_piece[other] > 0

@@ -45,9 +45,8 @@ pub fn Relays.pull_for(
 ) {
   network = @network
   groups = network.groups
-  few = progress.few_senders(network, party)
-  senders = if few is some(list) { list[..] } else { network.incoming.successors(party) }
-  for sender in senders {
+  senders = progress.holders.senders_to(network, party)
+  for sender in senders.list() {
     budget.spend(1)
     @pull(
       :party(sender),
