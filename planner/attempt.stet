@@ -114,7 +114,7 @@ fn Attempt.end_round(edit self, take transfers: List<Transfer>) {
   var woken = List<Int>()
   for transfer in transfers {
     @progress.deliver(@network, transfer.to, transfer.piece, party => woken.push(party))
-    if not @network.groups.is_empty() { @stocks.note_departure(transfer) }
+    @stocks.note_departure(transfer)
     @ranking.forget(transfer.to)
     @routes.mark_stale(transfer.piece)
   }
@@ -138,7 +138,6 @@ fn Attempt.draw_routes(edit self, piece: Int) {
 
 // `change` is 1 for a transfer that's booked, and -1 for one that's canceled.
 inline fn Attempt.update_stocks(edit self, transfer: Transfer, change: Int) {
-  if @network.groups.is_empty() { return }
   needs = if @progress.needed.has(transfer.to, transfer.piece) { -change } else { 0 }
   @stocks.count(transfer.to, transfer.piece, change, needs)
   @count_lane_steps(transfer.from, transfer.to)

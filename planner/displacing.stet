@@ -22,7 +22,6 @@ fn Attempt.serve_by_displacing(edit self, request: Request, senders: [u32]) -> B
 // Whether a sender has transfers that might make way for one to this receiver.
 inline fn Attempt.may_displace_at(edit self, from: Int, to: Int) -> Bool {
   if @round.sent[from].is_empty() or @round.is_locked[from] { return false }
-  if @network.groups.is_empty() { return true }
   @count_lane_steps(from, to)
   @round.takes_full_lanes(from, to)
 }
@@ -56,7 +55,6 @@ inline fn Attempt.take_a_slot(edit self, wanted: Transfer, request: Request) -> 
 
 inline fn Attempt.may_redirect(edit self, transfer: Transfer, to: Int) -> Bool {
   if transfer.to == to or @round.is_fixed[transfer.to] { return false }
-  if @network.groups.is_empty() { return true }
   @count_lane_steps(transfer.from, to)
   @round.could_redirect(transfer, to)
 }

@@ -132,6 +132,9 @@ pub fn Groups.lane_count(self) -> Size { 2 * @uplinks.size }
 
 // The first lane that passes a test, of those that a transfer between these parties would take.
 pub inline fn Groups.find_lane(self, from: Int, to: Int, test: fn(Lane) -> Bool) -> Lane? {
+  // The search asks about every link that it tries, so a problem with no groups is spared the rest.
+  if @is_empty() { return none }
+
   senders = @of_party[from]
   receivers = @of_party[to]
   var sender_at = 0, receiver_at = 0
@@ -150,7 +153,7 @@ pub inline fn Groups.find_lane(self, from: Int, to: Int, test: fn(Lane) -> Bool)
 // The steps that it takes to find the lanes between two parties, by going through the groups of
 // both.
 pub inline fn Groups.lane_steps(self, from: Int, to: Int) -> Int {
-  @of_party[from].size + @of_party[to].size
+  if @is_empty() { 0 } else { @of_party[from].size + @of_party[to].size }
 }
 
 pub inline fn Groups.each_lane(self, from: Int, to: Int, visit: fn(Lane)) {

@@ -116,23 +116,19 @@ inline fn Attempt.list_requested(edit self, request: Request) -> ignorable Bool 
 
 // The best of the supplied `choices` for a request.
 inline fn Attempt.best_requested(edit self, request: Request) -> Choice? {
-  if not @network.groups.is_empty() { return @best_with_groups(request) }
-  @scorer.best(
-    @choices,
-    @routes,
-    request.party,
-    request.least_urgency,
-    edit @rng,
-    edit @budget,
-    _ => 0.0,
-  )
+  Request { party, pass, least_urgency, .. } = request
+  if pass is not none or not @network.groups.of_party[party].is_empty() {
+    return @best_with_groups(request)
+  }
+
+  @scorer.best(@choices, @routes, party, least_urgency, edit @rng, edit @budget, _ => 0.0)
 }
 
 fn Attempt.best_with_groups(edit self, request: Request) -> Choice? {
-  party = request.party
+  Request { party, pass, least_urgency, .. } = request
   @budget.spend(@network.groups.of_party[party].size * @choices.supplied_count())
-  @scorer.best(@choices, @routes, party, request.least_urgency, edit @rng, edit @budget, piece => {
-    @scorer.group_bonus(@stocks, party, piece, request.pass)
+  @scorer.best(@choices, @routes, party, least_urgency, edit @rng, edit @budget, piece => {
+    @scorer.group_bonus(@stocks, party, piece, pass)
   })
 }
 
@@ -150,11 +146,7 @@ fn Attempt.cancel(edit self, transfer: Transfer) {
 
 // Whether a sender and the groups have room for one more transfer to this receiver.
 inline fn Attempt.can_send(edit self, from: Int, to: Int) -> Bool {
-  @round.has_room(from, :sending) and @groups_have_room(from, to)
-}
-
-inline fn Attempt.groups_have_room(edit self, from: Int, to: Int) -> Bool {
-  if @network.groups.is_empty() { return true }
+  if not @round.has_room(from, :sending) { return false }
   @count_lane_steps(from, to)
   @round.traffic.has_room(from, to)
 }
@@ -192,7 +184,6 @@ fn Attempt.free_sender(edit self, party: Int, piece: Int, pass: GroupPass?) -> I
     sender = senders[(start + offset) % senders.size]
     @budget.spend(1)
     if not @progress.held.has(sender, piece) or not @can_send(sender, party) { continue }
-    if @network.groups.is_empty() { return sender }
     @count_lane_steps(sender, party)
     if pass is some(known)
         and (@stocks.pieces_between(known, sender, party, piece >> 6) & bit(piece)) == 0 {

@@ -53,7 +53,6 @@ pub fn Relays.pull_for(
       strength + 1,
       () => holds_a_choice(sender, choices, progress, edit budget),
     )
-    if groups.is_empty() { continue }
     budget.spend(groups.lane_steps(sender, party))
     groups.each_lane(sender, party, lane => {
       if is_inward(lane) { return }

@@ -82,6 +82,7 @@ pub fn Stocks.new(network: Network) -> Stocks {
 
 // Adds to a party's copies of a piece, and to its needs for it.
 pub fn Stocks.count(edit self, party: Int, piece: Int, copies: Int, needs: Int) {
+  if @journeys.is_empty() { return }
   for group in @groups.of_party[party] {
     edit stock = @journeys[piece].stocks[group]
     stock.copies += copies
@@ -104,7 +105,7 @@ pub fn Stocks.count(edit self, party: Int, piece: Int, copies: Int, needs: Int) 
 }
 
 // Call this once a transfer can no longer be canceled.
-pub fn Stocks.note_departure(edit self, transfer: Transfer) {
+pub inline fn Stocks.note_departure(edit self, transfer: Transfer) {
   @groups.each_lane(transfer.from, transfer.to, lane => {
     if is_inward(lane) { return }
     edit stock = @journeys[transfer.piece].stocks[group_of(lane)]
