@@ -3,27 +3,34 @@
 
 part of attempt
 
+import hint
+
 // The most transfers that are moved to make room for one more. It keeps the recursion shallow.
 const longest_chain = 50
 
 // Tries each of these senders in turn. If it returns false, the round's transfers are as they were.
-fn Attempt.serve_by_displacing(edit self, request: Request, senders: [u32]) -> Bool {
+inline fn Attempt.serve_by_displacing(edit self, request: Request, senders: [u32]) -> Bool {
   if not @style.displaces or request.depth >= longest_chain { return false }
-  for sender in senders {
-    @budget.spend(1)
-    if not @may_displace_at(sender, request.party) { continue }
-    piece = @best_from(sender, request) else continue
-    if @take_a_slot(Transfer { from: sender, to: request.party, piece }, request) { return true }
+  var rest = senders
+  while @round.find_displaceable(rest) is some(at) {
+    @budget.spend(at + 1)
+    if @displace_at(rest[at], request) { return true }
+    rest = rest[at + 1..]
   }
 
+  @budget.spend(rest.size)
   false
 }
 
-// Whether a sender has transfers that might make way for one to this receiver.
-inline fn Attempt.may_displace_at(edit self, from: Int, to: Int) -> Bool {
-  if @round.sent[from].is_empty() or @round.is_locked[from] { return false }
-  @count_lane_steps(from, to)
-  @round.takes_full_lanes(from, to)
+// Has this sender serve a request, in place of one of its transfers.
+fn Attempt.displace_at(edit self, sender: Int, request: Request) -> Bool {
+  // Most requests never get this far, and inlining it would slow them all.
+  hint.no_inline()
+
+  @count_lane_steps(sender, request.party)
+  if not @round.takes_full_lanes(sender, request.party) { return false }
+  piece = @best_from(sender, request) else return false
+  @take_a_slot(Transfer { from: sender, to: request.party, piece }, request)
 }
 
 // The best piece for a request, of those that this sender holds.
@@ -63,6 +70,7 @@ inline fn Attempt.may_redirect(edit self, transfer: Transfer, to: Int) -> Bool {
 fn Attempt.displace(edit self, slot: Int, wanted: Transfer, request: Request) -> Bool {
   displaced = @swap_transfer(slot, wanted)
 
+  // allow(may-not-terminate): each level adds to `depth`, which stops at `longest_chain`.
   // Any piece will do if it's as urgent, but a groups' pass keeps to its own pieces.
   if @serve(Request {
     party: displaced.to,

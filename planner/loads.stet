@@ -3,10 +3,10 @@
 import ../spread { Transfer }
 import ./groups { group_of }
 import ./network { Network }
-import ./stations { Load, Station, each_station, has_room, side_of }
+import ./stations { Side, Spare, Station, each_station, side_of }
 
 // `by_round` only has the rounds that are tracked, since most are never edited.
-pub type Loads { network: read Network, by_round: Map<Int, Map<Station, Load>> }
+pub type Loads { network: read Network, by_round: Map<Int, Map<Station, Spare>> }
 
 pub fn Loads.new(network: Network) -> Loads { Loads { network, by_round: Map() } }
 
@@ -19,23 +19,23 @@ pub fn Loads.track(edit self, round: Int, transfers: [Transfer]) {
 
 // `change` is 1 for a transfer that's added, and -1 for one that's taken out.
 pub fn Loads.count(edit self, round: Int, transfer: Transfer, change: Int) {
-  edit loads = @by_round.get(round) else panic("the round isn't tracked")
+  edit spare = @by_round.get(round) else panic("the round isn't tracked")
   each_station(@network, transfer, (station, side) => {
-    edit load = loads.get_or_insert(station, Load {})
-    if side is :receiving { load.received += change } else { load.sent += change }
+    spare.get_or_insert(station, Spare.of(@network, station)).count(side, change)
   })
 }
 
 // The sender, or else a group, if it has no room in a round for this transfer.
 pub fn Loads.find_full(self, round: Int, transfer: Transfer) -> Station? {
-  loads = @by_round.get(round) else panic("the round isn't tracked")
-  sender = Station.party(transfer.from)
-  if not has_room(@network, sender, loads.get(sender) else Load {}, :sending) { return sender }
-
+  if not @has_room(round, :party(transfer.from), :sending) { return :party(transfer.from) }
   full = try @network.groups.find_lane(transfer.from, transfer.to, lane => {
-    group = Station.group(group_of(lane))
-    not has_room(@network, group, loads.get(group) else Load {}, side_of(lane))
+    not @has_room(round, :group(group_of(lane)), side_of(lane))
   })
 
   :group(group_of(full))
+}
+
+fn Loads.has_room(self, round: Int, station: Station, side: Side) -> Bool {
+  spare = @by_round.get(round) else panic("the round isn't tracked")
+  (spare.get(station) else Spare.of(@network, station)).has_room(side)
 }

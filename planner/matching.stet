@@ -92,7 +92,6 @@ fn Attempt.serve(edit self, request: Request) -> Bool {
   senders = @progress.holders.senders_to(@network, party)
   @find_supplied(party, senders.list(), request.pass)
 
-  // allow(may-not-terminate): each level adds to `depth`, which stops at `longest_chain`.
   choice = @best_requested(request) else return @serve_by_displacing(request, senders.list())
 
   from = @free_sender(party, choice.piece, request.pass)
@@ -104,14 +103,15 @@ fn Attempt.serve(edit self, request: Request) -> Bool {
 
 // Sets `choices` to the pieces that would meet a request, and says if there are any.
 inline fn Attempt.list_requested(edit self, request: Request) -> ignorable Bool {
-  party = request.party
-  @choices.list(@progress, @routes, party, request.scope, edit @budget)
-  if request.pass is some(pass) and not @choices.is_empty() {
-    @budget.spend(@choices.word_count() * @network.groups.of_party[party].size)
-    @choices.narrow(index => @stocks.pieces_for(pass, party, index, @round.traffic))
-  }
-
+  @choices.list(@progress, @routes, request.party, request.scope, edit @budget)
+  if @choices.is_empty() { return false }
+  if request.pass is some(pass) { @narrow_to_pass(request.party, pass) }
   not @choices.is_empty()
+}
+
+fn Attempt.narrow_to_pass(edit self, party: Int, pass: GroupPass) {
+  @budget.spend(@choices.word_count() * @network.groups.of_party[party].size)
+  @choices.narrow(index => @stocks.pieces_for(pass, party, index, @round.traffic))
 }
 
 // The best of the supplied `choices` for a request.
@@ -152,20 +152,18 @@ inline fn Attempt.can_send(edit self, from: Int, to: Int) -> Bool {
 }
 
 // Marks as supplied just the `choices` that one of these neighbors has room to send.
-fn Attempt.find_supplied(edit self, party: Int, senders: [u32], pass: GroupPass? = none) {
+inline fn Attempt.find_supplied(edit self, party: Int, senders: [u32], pass: GroupPass? = none) {
   @choices.narrow_supplied(_ => 0)
-  for sender in senders {
-    @budget.spend(1)
-    if not @can_send(sender, party) { continue }
-    @budget.spend(@choices.word_count() / words_per_step)
-    are_all_supplied = if pass is some(known) {
-      @supply_in_pass(sender, party, known)
-    } else {
-      @choices.supply(@progress.held, sender)
-    }
+  last_asked =
+    senders.find_where(sender => @can_send(sender, party) and @supply(sender, party, pass))
+  @budget.spend(if last_asked is some(at) { at + 1 } else { senders.size })
+}
 
-    if are_all_supplied { return }
-  }
+// Marks the `choices` that a sender could send as supplied, and says if they all are now.
+inline fn Attempt.supply(edit self, from: Int, to: Int, pass: GroupPass?) -> Bool {
+  @budget.spend(@choices.word_count() / words_per_step)
+  if pass is some(known) { return @supply_in_pass(from, to, known) }
+  @choices.supply(@progress.held, from)
 }
 
 fn Attempt.supply_in_pass(edit self, from: Int, to: Int, pass: GroupPass) -> Bool {

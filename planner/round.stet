@@ -4,7 +4,7 @@
 import ../spread { Transfer }
 import ./groups { Lane }
 import ./network { Network }
-import ./stations { Load, Side }
+import ./stations { Side, Spare }
 import ./traffic { Traffic }
 
 // Its lists are used again for the next round.
@@ -12,14 +12,14 @@ pub type Round {
   network: read Network,
   // For each party, what it sends. A transfer's index there is its slot.
   pub readonly sent: List<List<Transfer>>,
-  received: List<Int>,
+  spare: List<Spare>,
   senders: List<Int> = [],
   pub readonly traffic: Traffic,
   // How many of each sender's transfers take each lane.
   lane_uses: Map<(Int, Lane), Int> = Map(),
   // The senders whose transfers may not be displaced. Either they sent in a groups' pass, or
   // displacing one of their transfers is under way or has failed.
-  pub readonly is_locked: List<Bool>,
+  is_locked: List<Bool>,
   // The receivers who couldn't be moved to another sender, and so aren't tried again.
   pub readonly is_fixed: List<Bool>,
 }
@@ -29,17 +29,14 @@ pub fn Round.new(network: Network) -> Round {
   Round {
     network,
     sent: List.filled(party_count, []),
-    received: List.filled(party_count, 0),
+    spare: List.filled_by(party_count, party => Spare.of(network, :party(party))),
     traffic: Traffic.new(network),
     is_locked: List.filled(party_count, false),
     is_fixed: List.filled(party_count, false),
   }
 }
 
-pub inline fn Round.has_room(self, party: Int, side: Side) -> Bool {
-  load = Load { sent: @sent[party].size, received: @received[party] }
-  stations.has_room(@network, :party(party), load, side)
-}
+pub inline fn Round.has_room(self, party: Int, side: Side) -> Bool { @spare[party].has_room(side) }
 
 pub fn Round.add(edit self, transfer: Transfer) {
   if @sent[transfer.from].is_empty() { @senders.push(transfer.from) }
@@ -48,7 +45,7 @@ pub fn Round.add(edit self, transfer: Transfer) {
 }
 
 // Puts a transfer in one of its sender's slots, and returns the one that was there.
-pub fn Round.swap_in(edit self, slot: Int, transfer: Transfer) -> Transfer {
+pub inline fn Round.swap_in(edit self, slot: Int, transfer: Transfer) -> Transfer {
   displaced = replace(edit @sent[transfer.from][slot], transfer)
   @count(displaced, -1)
   @count(transfer, 1)
@@ -56,12 +53,22 @@ pub fn Round.swap_in(edit self, slot: Int, transfer: Transfer) -> Transfer {
 }
 
 // `change` is 1 for a transfer that's added, and -1 for one that's taken out.
-inline fn Round.count(edit self, transfer: Transfer, change: Int) {
-  @received[transfer.to] += change
+inline fn Round.count_room(edit self, transfer: Transfer, change: Int) {
+  @spare[transfer.from].count(:sending, change)
+  @spare[transfer.to].count(:receiving, change)
   @traffic.count(transfer, change)
+}
+
+inline fn Round.count(edit self, transfer: Transfer, change: Int) {
+  @count_room(transfer, change)
   @network.groups.each_lane(transfer.from, transfer.to, lane => {
     @lane_uses.get_or_insert((transfer.from, lane), 0) += change
   })
+}
+
+// The position of the first of these parties that sends something, and isn't locked.
+pub inline fn Round.find_displaceable(self, parties: [u32]) -> Int? {
+  parties.find_where(party => not @sent[party].is_empty() and not @is_locked[party])
 }
 
 // Whether a sender has a transfer on each full lane between it and this receiver. If not, none of
@@ -100,9 +107,8 @@ pub fn Round.end(edit self) -> List<Transfer> {
   }
 
   for transfer in transfers {
-    @received[transfer.to] = 0
     @is_fixed[transfer.to] = false
-    @traffic.count(transfer, -1)
+    @count_room(transfer, -1)
   }
 
   @lane_uses.clear()

@@ -10,18 +10,29 @@ pub type Station = party(Int) | group(Int)
 // Which end of a transfer a station is at.
 pub type Side = sending | receiving
 
-// The transfers that count against a station in one round.
-pub data Load { sent: Int = 0, received: Int = 0 }
+// The room that a station has left in one round.
+pub type Spare { room: Room }
 
-// Whether a station that has this load could take one more transfer on this side.
-pub inline fn has_room(network: Network, station: Station, load: Load, side: Side) -> Bool {
-  room = room_of(network, station)
-  fits_side = match side {
-    :sending => load.sent < room.sends
-    :receiving => load.received < room.receives
+// Before any transfer counts against it.
+pub inline fn Spare.of(network: Network, station: Station) -> Spare {
+  Spare { room: room_of(network, station) }
+}
+
+// Whether there's room for one more transfer on this side.
+pub inline fn Spare.has_room(self, side: Side) -> Bool {
+  match side {
+    :sending => @room.sends > 0 and @room.total > 0
+    :receiving => @room.receives > 0 and @room.total > 0
   }
+}
 
-  fits_side and load.sent + load.received < room.total
+// `change` is 1 for a transfer that's added, and -1 for one that's taken out.
+pub inline fn Spare.count(edit self, side: Side, change: Int) {
+  @room.total -= change
+  match side {
+    :sending => @room.sends -= change
+    :receiving => @room.receives -= change
+  }
 }
 
 pub inline fn room_of(network: Network, station: Station) -> Room {

@@ -81,8 +81,11 @@ pub fn Stocks.new(network: Network) -> Stocks {
 }
 
 // Adds to a party's copies of a piece, and to its needs for it.
-pub fn Stocks.count(edit self, party: Int, piece: Int, copies: Int, needs: Int) {
-  if @journeys.is_empty() { return }
+pub inline fn Stocks.count(edit self, party: Int, piece: Int, copies: Int, needs: Int) {
+  if not @journeys.is_empty() { @count_in_groups(party, piece, copies, needs) }
+}
+
+fn Stocks.count_in_groups(edit self, party: Int, piece: Int, copies: Int, needs: Int) {
   for group in @groups.of_party[party] {
     edit stock = @journeys[piece].stocks[group]
     stock.copies += copies

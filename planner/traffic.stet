@@ -1,31 +1,35 @@
 // What the groups' uplinks carry in one round.
 
 import ../spread { Transfer }
-import ./groups { Lane, group_of, lane_into, lane_out_of }
+import ./groups { Groups, Lane, group_of }
 import ./network { Network }
-import ./stations { Load, side_of }
+import ./stations { Spare, side_of }
 
-// `loads` has the transfers on each lane.
-pub type Traffic { network: read Network, loads: List<Int> }
+// `spare` has an entry for each group.
+pub type Traffic { groups: read Groups, spare: List<Spare> }
 
 pub fn Traffic.new(network: Network) -> Traffic {
-  Traffic { network, loads: List.filled(network.groups.lane_count(), 0) }
+  groups = network.groups
+  Traffic {
+    groups,
+    spare: List.filled_by(groups.uplinks.size, group => Spare.of(network, :group(group))),
+  }
 }
 
 pub inline fn Traffic.is_full(self, lane: Lane) -> Bool {
-  group = group_of(lane)
-  load = Load { sent: @loads[lane_out_of(group)], received: @loads[lane_into(group)] }
-  not stations.has_room(@network, :group(group), load, side_of(lane))
+  not @spare[group_of(lane)].has_room(side_of(lane))
 }
 
 // Whether the groups have room for one more transfer between these parties.
 pub inline fn Traffic.has_room(self, from: Int, to: Int) -> Bool {
-  @network.groups.find_lane(from, to, lane => @is_full(lane)) is none
+  @groups.find_lane(from, to, lane => @is_full(lane)) is none
 }
 
 // `change` is 1 for a transfer that's added, and -1 for one that's taken out.
 pub inline fn Traffic.count(edit self, transfer: Transfer, change: Int) {
-  @network.groups.each_lane(transfer.from, transfer.to, lane => { @loads[lane] += change })
+  @groups.each_lane(transfer.from, transfer.to, lane => {
+    @spare[group_of(lane)].count(side_of(lane), change)
+  })
 }
 
 // Whether a schedule that was made without regard to the groups keeps their limits anyway.
