@@ -1,8 +1,10 @@
-// Builds one schedule, a round at a time. This file decides who comes first, and matching.stet
-// finds them senders.
+// Builds one schedule, a round at a time. Each round ranks the parties that are waiting, finds them
+// senders (matching.stet and displacing.stet), delivers the pieces and redraws some of the routes.
+// budget.stet says when each of those stops.
 
 part matching, displacing
 
+import hint
 import random { Rng }
 import ../spread { Transfer }
 import ./budget { Budget, words_per_step }

@@ -546,10 +546,10 @@ fn has_narrow_group(problem: Problem) -> Bool {
 
 // Adds links until one joins two parties that already had a path between them.
 fn find_cycle(problem: Problem) -> List<Int>? {
-  var groups = UnionFind.new(), ways = Set<(Int, Int)>()
+  var clusters = UnionFind.new(), ways = Set<(Int, Int)>()
   for link in problem.links {
     if link.from == link.to or ways.has((link.from, link.to)) { continue }
-    if not groups.union(link.from, link.to) {
+    if not clusters.union(link.from, link.to) {
       forest = try Graph.from_edges(problem.parties.size, ways.keys())
       return forest.shortest_path(link.from, party => party == link.to)
     }

@@ -2,7 +2,7 @@ import ../spread { Group, Link, Party }
 import ./shapes { broadcast, complete, delivery, line, links, one_way }
 
 // Party 0 has two pieces. 2 needs one of them by way of 1, and so does 3, who has no link.
-fn relay(middle: Limits = Limits {}) -> Problem {
+fn three_in_a_line(middle: Limits = Limits {}) -> Problem {
   Problem {
     parties: [
       Party { holds: [5, 6], limits: Limits { sends: 2 } },
@@ -19,7 +19,7 @@ fn pass(from: Int, to: Int, piece: Int = 5) -> Transfer { Transfer { from, to, p
 const stranded = Need { party: 3, piece: 5 }
 
 fn fault(rounds: [List<Transfer>], middle: Limits = Limits {}) -> Fault? {
-  find_fault(relay(middle), rounds, [stranded])
+  find_fault(three_in_a_line(middle), rounds, [stranded])
 }
 
 expect fault([[pass(0, 1)], [pass(1, 2)]]) is none
@@ -55,21 +55,26 @@ test "each of a group's three limits is kept, by the transfers that cross its ed
     ([0, 1, 2], Limits { total: 0 }, :wasted),
   )
 
-  problem = Problem { ..relay(), groups: [Group { members: [3] }, Group { members, limits }] }
+  problem = Problem {
+    ..three_in_a_line(),
+    groups: [Group { members: [3] }, Group { members, limits }],
+  }
+
   rounds: List<List<Transfer>> = [[pass(0, 1)], [pass(1, 2), pass(0, 1, 6)]]
   expect find_fault(problem, rounds, [stranded]) == expected
 }
 
 test "a need has to be met or named, and only a need may be named" {
   rounds: List<List<Transfer>> = [[pass(0, 1)], [pass(1, 2)]]
-  expect find_fault(relay(), rounds, []) == :need_unaccounted
-  expect find_fault(relay(), rounds, [stranded, Need { party: 3, piece: 6 }]) == :need_unaccounted
+  expect find_fault(three_in_a_line(), rounds, []) == :need_unaccounted
+  expect find_fault(three_in_a_line(), rounds, [stranded, Need { party: 3, piece: 6 }])
+    == :need_unaccounted
 }
 
 test "a need that could be met can't be named" {
   named = [Need { party: 2, piece: 5 }, stranded]
-  expect find_fault(relay(), [], named) == :not_cut_off
-  expect find_fault(relay(Limits { sends: 0 }), [], named) is none
+  expect find_fault(three_in_a_line(), [], named) == :not_cut_off
+  expect find_fault(three_in_a_line(Limits { sends: 0 }), [], named) is none
 }
 
 test "a group only cuts off a need if it's closed in the direction that the piece has to go" {
@@ -80,7 +85,7 @@ test "a group only cuts off a need if it's closed in the direction that the piec
     (Limits { total: 1 }, :not_cut_off),
   )
 
-  problem = Problem { ..relay(), groups: [Group { members: [1, 2], limits }] }
+  problem = Problem { ..three_in_a_line(), groups: [Group { members: [1, 2], limits }] }
   expect find_fault(problem, [], [Need { party: 2, piece: 5 }, stranded]) == expected
 }
 

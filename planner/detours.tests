@@ -9,7 +9,7 @@ fn cut(problem: Problem, take rounds: List<List<Transfer>>) -> List<List<Transfe
 }
 
 // Piece 0 goes down a line, one party in each round.
-fn relayed(party_count: Size) -> List<List<Transfer>> {
+fn down_the_line(party_count: Size) -> List<List<Transfer>> {
   List.filled_by(party_count - 1, from => List.filled(1, pass(from, from + 1)))
 }
 
@@ -25,16 +25,16 @@ test "a go-between still gets a piece that it passes on to somebody else" {
 }
 
 test "a party that needs the piece is no go-between" {
-  expect cut(delivery(3, complete(3), [1, 2]), relayed(3)) == relayed(3)
+  expect cut(delivery(3, complete(3), [1, 2]), down_the_line(3)) == down_the_line(3)
 }
 
 test "a one-way link only counts in its own direction" {
-  expect cut(delivery(3, line(3) + one_way([(2, 0)]), [2]), relayed(3)) == relayed(3)
-  expect cut(delivery(3, line(3) + one_way([(0, 2)]), [2]), relayed(3)) == [[pass(0, 2)]]
+  expect cut(delivery(3, line(3) + one_way([(2, 0)]), [2]), down_the_line(3)) == down_the_line(3)
+  expect cut(delivery(3, line(3) + one_way([(0, 2)]), [2]), down_the_line(3)) == [[pass(0, 2)]]
 }
 
 test "a link around two go-betweens doesn't make a detour of either" {
-  expect cut(delivery(4, chain([0, 1, 2, 3, 0]), [3]), relayed(4)) == relayed(4)
+  expect cut(delivery(4, chain([0, 1, 2, 3, 0]), [3]), down_the_line(4)) == down_the_line(4)
 }
 
 // It would run out of time if each cut had the whole schedule gone over again.
@@ -43,7 +43,7 @@ test "a long run of go-betweens is cut out, from whichever end the links allow" 
   end = each(0, last)
   spokes = List.filled_by(last + 1, party => (Int(party), end))
   problem = delivery(last + 1, line(last + 1) + links(spokes), [last])
-  expect cut(problem, relayed(last + 1)) == [[pass(0, last)]]
+  expect cut(problem, down_the_line(last + 1)) == [[pass(0, last)]]
 }
 
 // Party 0 is busy with the next piece whenever one could skip a party, so each cut waits for

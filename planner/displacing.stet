@@ -3,8 +3,6 @@
 
 part of attempt
 
-import hint
-
 // The most transfers that are moved to make room for one more. It keeps the recursion shallow.
 const longest_chain = 50
 

@@ -3,7 +3,7 @@
 //
 // The gates rule out most of the other links. For one holder, what they leave only has a cycle if
 // the helpful links do. For several, a link may be onward for one holder's copy, and lead on to a
-// need just for another's. So if they leave a cycle, the holders are taken in smaller groups.
+// need just for another's. So if they leave a cycle, the holders are taken in smaller batches.
 
 part helpful_proofs
 
@@ -34,12 +34,12 @@ pub fn forest_ways(network: Network, sources: [Int]) -> List<Way>? {
 
   // Where there are many cycles, any one source is likely to show one, so a lone one goes first.
   var ways = List<Way>()
-  groups = [others[..1], others[1..], some_sources]
-  for at, group in groups {
-    invariant every done in groups[..at] { are_enough(network, done, ways) }
+  batches = [others[..1], others[1..], some_sources]
+  for at, batch in batches {
+    invariant every done in batches[..at] { are_enough(network, done, ways) }
 
     // allow(may-not-terminate): each level halves the sources that share a cluster.
-    if not group.is_empty() { ways.append(try forest_ways(network, group)) }
+    if not batch.is_empty() { ways.append(try forest_ways(network, batch)) }
   }
 
   ways.sort()
@@ -108,7 +108,7 @@ fn is_forest(links: Graph, clusters: Components) -> Bool {
   pairs == links.node_count - clusters.count
 }
 
-// Deals each cluster's sources into two groups in turn. Those in different clusters can stay
+// Deals each cluster's sources into two batches in turn. Those in different clusters can stay
 // together, since their copies never meet.
 fn deal(sources: [Int], clusters: Components) -> (List<Int>, List<Int>) {
   claim every source in sources { result.0.has(source) or result.1.has(source) }

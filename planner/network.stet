@@ -106,7 +106,7 @@ pub spec fn Piece.is_wanted(self, problem: Problem, unreachable: [Need]) -> Bool
 }
 
 pub fn Network.of(problem: Problem) -> Network fails UnknownParty {
-  claim fails == (rules.has_unknown_party(problem) or rules.has_unknown_member(problem))
+  claim fails == (rules.has_unknown_link_end(problem) or rules.has_unknown_member(problem))
   claim if succeeds { result.is_fair_to(problem) }
 
   linked = usable_ways(problem)
@@ -166,7 +166,7 @@ fn split_by_reach(links: Graph, wanted: Wanted) -> (List<Needer>, List<Need>) {
 
 // Each direction of each link, once and in order, unless a limit of 0 at either end rules it out.
 fn usable_ways(problem: Problem) -> List<(Int, Int)> fails UnknownParty {
-  claim fails == rules.has_unknown_party(problem)
+  claim fails == rules.has_unknown_link_end(problem)
   claim if succeeds {
     every from: Int, to: Int {
       if from != to and rules.can_pass(problem, from, to) { result.has((from, to)) }

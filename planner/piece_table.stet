@@ -1,31 +1,30 @@
-// A set of pieces for each party, kept as rows of bits so that rows combine 64 pieces at a time.
+// Sets of pieces, kept as rows of bits so that rows combine 64 pieces at a time. Each table says
+// what its rows are for, such as parties, groups or lanes.
 
 pub type PieceTable { pub readonly width: Size, words: List<u64> }
 
-pub fn PieceTable.new(party_count: Size, piece_count: Size) -> PieceTable {
+pub fn PieceTable.new(row_count: Size, piece_count: Size) -> PieceTable {
   width = piece_count.ceil_div(64)
-  PieceTable { width, words: List.filled(party_count * width, u64(0)) }
+  PieceTable { width, words: List.filled(row_count * width, u64(0)) }
 }
 
 // Pieces `64 * index` and up, with the lowest in the lowest bit.
-pub inline fn PieceTable.word(self, party: Int, index: Int) -> u64 {
-  @words[party * @width + index]
+pub inline fn PieceTable.word(self, row: Int, index: Int) -> u64 { @words[row * @width + index] }
+
+pub inline fn PieceTable.has(self, row: Int, piece: Int) -> Bool {
+  (@word(row, piece >> 6) & bit(piece)) != 0
 }
 
-pub inline fn PieceTable.has(self, party: Int, piece: Int) -> Bool {
-  (@word(party, piece >> 6) & bit(piece)) != 0
+pub inline fn PieceTable.add(edit self, row: Int, piece: Int) {
+  @words[row * @width + (piece >> 6)] |= bit(piece)
 }
 
-pub inline fn PieceTable.add(edit self, party: Int, piece: Int) {
-  @words[party * @width + (piece >> 6)] |= bit(piece)
+pub inline fn PieceTable.remove(edit self, row: Int, piece: Int) {
+  @words[row * @width + (piece >> 6)] &= ~bit(piece)
 }
 
-pub inline fn PieceTable.remove(edit self, party: Int, piece: Int) {
-  @words[party * @width + (piece >> 6)] &= ~bit(piece)
-}
-
-pub inline fn PieceTable.set(edit self, party: Int, piece: Int, is_in: Bool) {
-  if is_in { @add(party, piece) } else { @remove(party, piece) }
+pub inline fn PieceTable.set(edit self, row: Int, piece: Int, is_in: Bool) {
+  if is_in { @add(row, piece) } else { @remove(row, piece) }
 }
 
 // Visits the pieces of a row's word at `index`.

@@ -6,6 +6,7 @@ import ./holders { Holders }
 import ./network { Network }
 import ./piece_table { PieceTable }
 
+// Unless it says otherwise, each table has a row for each party.
 pub type Progress {
   pub readonly held: PieceTable,
   // What a party needs, whether or not it has arrived.
@@ -16,7 +17,7 @@ pub type Progress {
   pub readonly booked: PieceTable,
   // One row, with the pieces that somebody still needs.
   unfinished: PieceTable,
-  can_relay: List<Bool>,
+  is_dead_end: List<Bool>,
   pub readonly holders: Holders,
   // These four counts treat a booked piece as if it had arrived.
   pub readonly copies_of_piece: List<Int>,
@@ -33,7 +34,7 @@ pub fn Progress.new(network: Network) -> Progress {
     offered: empty,
     booked: empty,
     unfinished: PieceTable.new(1, network.pieces.size),
-    can_relay: List.filled_by(network.party_count(), party => can_relay(network, party)),
+    is_dead_end: List.filled_by(network.party_count(), party => is_dead_end(network, party)),
     holders: Holders.new(network.pieces.size),
     copies_of_piece: network.pieces.map(piece => Int(piece.holders.size)),
     needs_of_piece: network.pieces.map(piece => Int(piece.needers.size)),
@@ -58,14 +59,14 @@ pub fn Progress.new(network: Network) -> Progress {
 }
 
 // A party is a dead end if it could only send a piece back to where it came from.
-fn can_relay(network: Network, party: Size) -> Bool {
+fn is_dead_end(network: Network, party: Size) -> Bool {
   targets = network.outgoing.successors(party)
-  targets.size > 1 or (targets.size == 1 and targets != network.incoming.successors(party))
+  targets.is_empty() or (targets.size == 1 and targets == network.incoming.successors(party))
 }
 
 // A word of the pieces that a party could receive now, and might have a use for.
 pub inline fn Progress.open(self, party: Int, index: Int) -> u64 {
-  useful = if @can_relay[party] { @unfinished.word(0, index) } else { @needed.word(party, index) }
+  useful = if @is_dead_end[party] { @needed.word(party, index) } else { @unfinished.word(0, index) }
   useful & @offered.word(party, index) & ~@booked.word(party, index)
 }
 

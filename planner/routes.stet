@@ -9,7 +9,7 @@ import ./progress { Progress }
 pub type Routes {
   piece_count: Size,
   urgencies: List<u32>,
-  // The pieces whose urgency for a party isn't 0.
+  // A row for each party, with the pieces whose urgency for it isn't 0.
   pub readonly on_route: PieceTable,
   // For each party, how many of those there are.
   pub readonly counts: List<Int>,

@@ -4,7 +4,7 @@ import ../spread { Group, Limits, Link, Need, Problem, Transfer }
 
 spec fn is_party(problem: Problem, party: Int) -> Bool { 0 <= party < problem.parties.size }
 
-pub spec fn has_unknown_party(problem: Problem) -> Bool {
+pub spec fn has_unknown_link_end(problem: Problem) -> Bool {
   any link in problem.links {
     not is_party(problem, link.from) or not is_party(problem, link.to)
   }

@@ -206,11 +206,11 @@ test "groups with just enough room for the links that could help leave a tree ex
 }
 
 fn has_cycle(party_count: Size, pairs: Set<(Int, Int)>) -> Bool {
-  var groups = List.filled_by(party_count, party => Int(party))
+  var clusters = List.filled_by(party_count, party => Int(party))
   for (one, other) in pairs {
-    (kept, merged) = (groups[one], groups[other])
+    (kept, merged) = (clusters[one], clusters[other])
     if kept == merged { return true }
-    groups = groups.map(group => if group == merged { kept } else { group })
+    clusters = clusters.map(cluster => if cluster == merged { kept } else { cluster })
   }
 
   false
