@@ -6,6 +6,7 @@ pub module
 
 import ./planner/bounds
 import ./planner/checks
+import ./planner/classify
 import ./planner/crossings
 import ./planner/detours
 import ./planner/network { Network }
@@ -132,7 +133,7 @@ pub fn plan(problem: Problem, options: Options = Options {}) -> Plan fails Unkno
     panic("the planner made a schedule that breaks a rule: {fault}")
   }
 
-  if rounds.size != lower_bound and not checks.may_be_searched(problem) {
+  if rounds.size != lower_bound and not classify.may_be_searched(problem) {
     panic("the planner didn't solve one piece on a tree exactly")
   }
 

@@ -1,7 +1,7 @@
 // Checks a finished schedule against the caller's own problem. It shares no code with the planners,
 // so a mistake of theirs can't hide here.
 
-import graph { Graph, UnionFind }
+import graph { Graph }
 import ../spread { Limits, Need, Problem, Transfer }
 import ./rules
 
@@ -66,7 +66,7 @@ spec fn are_ways(problem: Problem, ways: Set<(Int, Int)>) -> Bool {
   every from: Int, to: Int { ways.has((from, to)) == rules.is_linked(problem, from, to) }
 }
 
-fn all_ways(problem: Problem) -> Set<(Int, Int)> {
+pub fn all_ways(problem: Problem) -> Set<(Int, Int)> {
   claim every from: Int, to: Int { result.has((from, to)) == rules.is_linked(problem, from, to) }
 
   var ways = Set<(Int, Int)>()
@@ -130,7 +130,7 @@ fn check_groups(problem: Problem, rounds: [List<Transfer>]) -> Bool {
   rounds.all(round => fits_groups(problem, memberships, round))
 }
 
-fn fits_groups(problem: Problem, memberships: Memberships, round: [Transfer]) -> Bool {
+pub fn fits_groups(problem: Problem, memberships: Memberships, round: [Transfer]) -> Bool {
   proved require are_memberships(problem, memberships, problem.groups.size, [])
   claim result == rules.is_within_group_limits(problem, round)
 
@@ -175,7 +175,7 @@ fn count_left(edit counts: Map<Int, Int>, from: Set<Int>, to: Set<Int>) {
   }
 }
 
-fn all_memberships(problem: Problem) -> Memberships {
+pub fn all_memberships(problem: Problem) -> Memberships {
   claim are_memberships(problem, result, problem.groups.size, [])
 
   var memberships = List.filled(problem.parties.size, Set<Int>())
@@ -357,7 +357,7 @@ fn usable_ways(problem: Problem) -> List<(Int, Int)> {
 }
 
 // Whether the groups have room for one transfer between these parties.
-fn is_open(problem: Problem, memberships: Memberships, from: Int, to: Int) -> Bool {
+pub fn is_open(problem: Problem, memberships: Memberships, from: Int, to: Int) -> Bool {
   claim if are_memberships(problem, memberships, problem.groups.size, []) {
     result == rules.is_open(problem, from, to)
   }
@@ -513,64 +513,4 @@ fn check_tidy(rounds: [List<Transfer>], unreachable: [Need]) -> Bool {
 
 fn is_rising<T, K: Ordered>(items: [T], key: fn(T) -> K) -> Bool {
   every at in 1..items.size { key(items[at - 1]) < key(items[at]) }
-}
-
-// Whether the problem has needs for two pieces, a cycle or a narrow group. If not, its plan has to
-// be optimal.
-pub fn may_be_searched(problem: Problem) -> Bool {
-  claim if result {
-    not (rules.is_one_piece_on_a_forest(problem) and rules.has_wide_groups(problem))
-  }
-
-  first =
-    problem.parties.first_where(party => not party.needs.is_empty())?.needs[0] else return false
-  if problem.parties.any(party => party.needs.any(piece => piece != first)) { return true }
-  (find_cycle(problem) is some(parties) and check_cycle(problem, parties))
-    or has_narrow_group(problem)
-}
-
-fn has_narrow_group(problem: Problem) -> Bool {
-  claim if result { not rules.has_wide_groups(problem) }
-
-  forward = problem.links.map(link => Transfer { from: link.from, to: link.to, piece: 0 })
-  back = problem.links
-    .filter(link => not link.is_one_way)
-    .map(link => Transfer { from: link.to, to: link.from, piece: 0 })
-
-  memberships = all_memberships(problem)
-  all = forward + back
-  open = all.filter(each => is_open(problem, memberships, each.from, each.to))
-  prove open == all.filter(each => rules.is_open(problem, each.from, each.to))
-  not fits_groups(problem, memberships, open)
-}
-
-// Adds links until one joins two parties that already had a path between them.
-fn find_cycle(problem: Problem) -> List<Int>? {
-  var clusters = UnionFind.new(), ways = Set<(Int, Int)>()
-  for link in problem.links {
-    if link.from == link.to or ways.has((link.from, link.to)) { continue }
-    if not clusters.union(link.from, link.to) {
-      forest = try Graph.from_edges(problem.parties.size, ways.keys())
-      return forest.shortest_path(link.from, party => party == link.to)
-    }
-
-    ways.extend([(link.from, link.to), (link.to, link.from)])
-  }
-
-  none
-}
-
-fn check_cycle(problem: Problem, parties: [Int]) -> Bool {
-  claim if result { rules.is_cycle(problem, parties) }
-
-  ways = all_ways(problem)
-  var seen = Set<Int>()
-  for at, party in parties {
-    next = parties[(at + 1) % parties.size]
-    if not seen.add(party) or not (ways.has((party, next)) or ways.has((next, party))) {
-      return false
-    }
-  }
-
-  parties.size >= 3
 }
