@@ -1,8 +1,9 @@
 import random { Rng }
+import ./planner/drawn { any_errands, any_grouped_problem, any_problem }
 import ./planner/model { fewest_rounds, pieces_to_cross, soonest_arrivals, with_one_cut }
-import ./planner/shapes {
-  any_errands, any_grouped_problem, any_problem, broadcast, chain, complete, delivery, grid, line,
-  linked_runs, links, one_piece, one_way, runs, shipment, star, telephone,
+import ./test/fleets {
+  binary_tree, broadcast, chain, complete, delivery, each_way, grid, in_racks, line, links, numbers,
+  one_piece, one_way, ring, row_of_racks, shipment, star, telephone,
 }
 
 test "a plan uses the caller's numbers, and names what can't be reached" {
@@ -62,8 +63,7 @@ test "a cycle that can't help doesn't cost the rest of a forest a round, whateve
 test "a cycle that can't help doesn't cost a large tree its exact bound" {
   size = 131_071
   (a, b, c, d, e) = (size, size + 1, size + 2, size + 3, size + 4)
-  tree = List.filled_by(size - 1, i => Link { from: i + 1, to: i / 2 })
-  all = tree + chain([a, b, c, d]) + one_way([(b, e), (e, c)])
+  all = binary_tree(size) + chain([a, b, c, d]) + one_way([(b, e), (e, c)])
   needers = List.filled_by(size - 1, i => i + 1) + [b]
   found = plan(one_piece(size + 5, all, holders: [0, a, d], needers))
   expect found.rounds.size == 32 and found.lower_bound == 32
@@ -205,7 +205,7 @@ test "a piece goes around a group's closed edge, and a need that it cuts off is 
 
 test "groups that only take the piece in don't cost a large tree its exact plan" {
   size = 131_071
-  var problem = broadcast(size, List.filled_by(size - 1, i => Link { from: i + 1, to: i / 2 }))
+  var problem = broadcast(size, binary_tree(size))
   problem.groups = List.filled(2, Group { members: [], limits: Limits { sends: 0 } })
   for party in 1..size {
     var top = party
@@ -260,12 +260,11 @@ test "a transfer counts against every group that it enters, whether they overlap
 }
 
 test "40 pieces reach 10 racks through their narrow uplinks, in one site or two" {
-  (groups, most_rounds) = each(
-    (runs(200, 20), 60),
-    (runs(200, 20, Limits { sends: 2, receives: 2 }) + runs(200, 100), 64),
-  )
+  fleet = broadcast(200, complete(200), 40)
+  (problem, most_rounds) =
+    each((in_racks(fleet, 20), 60), (in_racks(in_racks(fleet, 20, each_way(2)), 100), 64))
 
-  found = plan(Problem { ..broadcast(200, complete(200), 40), groups })
+  found = plan(problem)
   expect found.rounds.size <= most_rounds and found.lower_bound >= 47
 }
 
@@ -337,17 +336,18 @@ test "repeated members, and groups of nobody or everybody, don't change a plan" 
 }
 
 test "each log goes straight to the collector, even from another rack" {
-  (size, groups) = each<(Size, List<Group>)>((4, []), (200, []), (200, runs(200, 20)))
+  (size, has_racks) = each((4, false), (200, false), (200, true))
   logs = List.filled_by(size - 1, at => at + 1)
   parties = [Party { needs: logs }] + logs.map(log => Party { holds: [log] })
-  found = plan(Problem { parties, links: complete(size), groups })
+  problem = Problem { parties, links: complete(size) }
+  found = plan(if has_racks { in_racks(problem, 20) } else { problem })
   expect found.rounds.size == size - 1 and found.lower_bound == size - 1
   expect found.rounds.flat_map(round => round).sorted_by(transfer => transfer.piece)
     == logs.map(log => Transfer { from: log, to: 0, piece: log })
 }
 
 test "a fast sender serves a slow receiver by itself" {
-  pieces = List.filled_by(20, piece => Int(piece))
+  pieces = numbers(20)
   var parties = List.filled(10, Party {})
   parties[0] = Party { holds: pieces, limits: Limits { sends: 4 } }
   parties[1] = Party { needs: pieces }
@@ -410,23 +410,21 @@ test "a line of telephones passes each piece on at once" {
 }
 
 test "1,000 pieces go down a tree of telephones to one leaf" {
-  tree = List.filled_by(1_022, i => Link { from: i + 1, to: i / 2 })
-  expect plan(shipment(1_023, tree, 1_000, [1_022], telephone)).rounds.size <= 2_200
+  expect plan(shipment(1_023, binary_tree(1_023), 1_000, [1_022], telephone)).rounds.size <= 2_200
 }
 
 test "100 pieces go both ways round a ring of telephones" {
-  ring = line(1_000) + links([(999, 0)])
-  expect plan(shipment(1_000, ring, 100, [200, 400, 700], telephone)).rounds.size <= 700
+  expect plan(shipment(1_000, ring(1_000), 100, [200, 400, 700], telephone)).rounds.size <= 700
 }
 
 test "300 pieces cross a grid whose rows' uplinks go one way at a time" {
-  problem = Problem { ..shipment(500, grid(500, 5), 300, [499]), groups: runs(500, 5, telephone) }
+  problem = in_racks(shipment(500, grid(500, 5), 300, [499]), 5, telephone)
   expect plan(problem).rounds.size <= 800
 }
 
 test "1,000 pieces cross a row of racks whose uplinks go one way at a time" {
-  problem = shipment(100, linked_runs(100, 5), 1_000, [99])
-  expect plan(Problem { ..problem, groups: runs(100, 5, telephone) }).rounds.size <= 2_200
+  problem = shipment(100, row_of_racks(100, 5), 1_000, [99])
+  expect plan(in_racks(problem, 5, telephone)).rounds.size <= 2_200
 }
 
 test "a line of telephones takes a round for each link, and two for each later piece" (
@@ -437,7 +435,7 @@ test "a line of telephones takes a round for each link, and two for each later p
 ) {
   var rng = random.new(shape)
   (size, piece_count) = (rng.between(2, 40), rng.between(1, 80))
-  var order = List.filled_by(size, party => Int(party))
+  var order = numbers(size)
   rng.shuffle(edit order)
 
   var parties = List.filled_by(size, _ => Party {
@@ -460,15 +458,14 @@ test "pieces follow each other closely through any parties and racks" (seed: u32
   (width, piece_count) = (rng.between(1, 5), rng.between(20, 70))
   size = width * rng.between(5, 30)
   tree = List.filled_by(size - 1, i => Link { from: i + 1, to: max(0, i - rng.below(width)) })
-  ring = line(size) + links([(0, size - 1)])
   shape = rng.below(4)
-  all = [grid(size, width), linked_runs(size, width), ring, tree][shape]
+  all = [grid(size, width), row_of_racks(size, width), ring(size), tree][shape]
   needers = List.filled_by(rng.between(1, 3), _ => rng.between(size / 2, size - 1))
 
   var problem = shipment(size, all, piece_count, needers)
   for edit party in problem.parties { party.limits = any_open_limits(edit rng) }
   if shape < 3 and rng.chance(0.5) {
-    problem.groups = runs(size, width)
+    problem = in_racks(problem, width)
     for edit group in problem.groups { group.limits = any_open_limits(edit rng) }
   }
 

@@ -1,6 +1,7 @@
 import ../spread { Limits, Link, Party, Problem }
-import ./shapes {
-  broadcast, complete, delivery, grid, line, links, runs, shipment, star, telephone,
+import ../test/fleets {
+  broadcast, complete, delivery, each_way, grid, in_racks, line, links, numbers, shipment, star,
+  telephone,
 }
 
 fn new_attempt(
@@ -43,7 +44,7 @@ test "a rare piece comes before a common one" {
 
 test "spare room carries pieces the long way round" {
   wide = Limits { sends: 2, receives: 2 }
-  pieces = List.filled_by(20, piece => Int(piece))
+  pieces = numbers(20)
   var parties = List.filled(5, Party {})
   parties[0] = Party { holds: pieces, limits: wide }
   parties[4] = Party { needs: pieces, limits: wide }
@@ -72,17 +73,17 @@ test "receivers move to other senders, so that everyone is served at once" {
 }
 
 test "a source serves its own rack too, if nothing can come back in" {
-  var problem = Problem { ..broadcast(8, complete(8), 30), groups: runs(8, 4) }
+  var problem = in_racks(broadcast(8, complete(8), 30), 4)
   problem.groups[0].limits.receives = 0
   expect rounds_of(problem).size <= 38  // The bound is 32, and would leave nobody in the rack idle.
   expect rounds_of(problem, Style { keeps_a_copy: false }).size >= 2 * 30
 }
 
 test "a relay passes a piece on before it takes the next, whether it's a party or a group" {
-  problem = each(shipment(5, line(5), 3, [4], telephone), Problem {
-    ..shipment(5, line(5), 3, [4]),
-    groups: runs(5, 1, telephone),
-  })
+  problem = each(
+    shipment(5, line(5), 3, [4], telephone),
+    in_racks(shipment(5, line(5), 3, [4]), 1, telephone),
+  )
 
   expect rounds_of(problem).size == 4 + 2 * 2
   expect rounds_of(problem, Style { passes_on_first: false }).size == 4 * 3
@@ -110,7 +111,7 @@ test "an attempt carries on from the rounds that it's given, and gives up at its
 }
 
 test "an attempt gives up soon after its last step, even in the middle of a round" {
-  var problem = shipment(60, complete(60), 100, [1, 2], Limits { sends: 100, receives: 100 })
+  var problem = shipment(60, complete(60), 100, [1, 2], each_way(100))
   problem.parties[0].limits.sends = 10_000
   network = Network.of(problem)
   var whole = new_attempt(network)
@@ -165,17 +166,14 @@ test "each part of serving a party takes more steps, the more pieces it goes thr
 // The steps decide when routes are redrawn and when the search stops, so counting more or fewer can
 // change a caller's plan. Change these numbers only if you mean to do that.
 test "an attempt counts just the steps that it always has" {
-  fast = Limits { sends: 4, receives: 4 }
+  fast = each_way(4)
   (problem, steps) = each(
     (broadcast(40, complete(40), 70), 642_143),
     (broadcast(60, grid(60, 6), 10, telephone), 64_853),
     (shipment(80, complete(80), 1_100, [1, 2], fast), 3_122_591),
-    (Problem { ..broadcast(40, complete(40), 70), groups: runs(40, 5) + runs(40, 20) }, 1_636_967),
-    (Problem { ..broadcast(40, complete(40), 20, fast), groups: runs(40, 8, fast) }, 211_780),
-    (
-      Problem { ..shipment(60, grid(60, 6), 20, [30, 59]), groups: runs(60, 6, telephone) },
-      140_870,
-    ),
+    (in_racks(in_racks(broadcast(40, complete(40), 70), 5), 20), 1_636_967),
+    (in_racks(broadcast(40, complete(40), 20, fast), 8, fast), 211_780),
+    (in_racks(shipment(60, grid(60, 6), 20, [30, 59]), 6, telephone), 140_870),
   )
 
   network = Network.of(problem)

@@ -1,7 +1,8 @@
 import random
 import ../spread { Limits, Party, Problem }
+import ../test/fleets { broadcast, complete, delivery, line, star }
+import ./drawn { any_problem }
 import ./model { fewest_rounds }
-import ./shapes { any_problem, broadcast, complete, delivery, line, star }
 
 fn bound(problem: Problem) -> Int { lower_bound(Network.of(problem)) }
 

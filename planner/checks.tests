@@ -1,5 +1,5 @@
 import ../spread { Group, Link, Party }
-import ./shapes { broadcast, complete, delivery, line, links, one_way }
+import ../test/fleets { complete, delivery, line, one_way }
 
 // Party 0 has two pieces. 2 needs one of them by way of 1, and so does 3, who has no link.
 fn three_in_a_line(middle: Limits = Limits {}) -> Problem {

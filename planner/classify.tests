@@ -1,5 +1,5 @@
 import ../spread { Group, Limits, Link }
-import ./shapes { broadcast, line, links }
+import ../test/fleets { broadcast, line, links }
 
 test "one piece on a forest may not be searched, even with repeated links" {
   repeats = links([(0, 1), (1, 0), (2, 2)]) + [Link { from: 2, to: 1, is_one_way: true }]

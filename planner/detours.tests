@@ -1,5 +1,5 @@
 import ../spread { Group, Limits, Party, Problem }
-import ./shapes { chain, complete, delivery, line, links, one_way }
+import ../test/fleets { chain, complete, delivery, line, links, numbers, one_way }
 
 fn pass(from: Int, to: Int, piece: Int = 0) -> Transfer { Transfer { from, to, piece } }
 
@@ -50,7 +50,7 @@ test "a long run of go-betweens is cut out, from whichever end the links allow" 
 // another.
 test "cuts that each make room for the next are all made, without going over the rest again" {
   count = 20_000
-  pieces = List.filled_by(count, piece => Int(piece))
+  pieces = numbers(count)
   parties: List<Party> = [Party { holds: pieces }, Party {}, Party {}, Party { needs: pieces }]
   var rounds = List.filled(count + 2, List<Transfer>())
   for piece in pieces {

@@ -1,6 +1,7 @@
 import random
 import ../spread { Link }
-import ./shapes { any_problem, broadcast, line, links }
+import ../test/fleets { broadcast, line, links }
+import ./drawn { any_problem }
 
 test "a link is onward just if its sender can be reached without its receiver" (seed: u32) {
   var rng = random.new(seed)

@@ -1,6 +1,6 @@
 import random
 import ../spread { Link }
-import ./shapes { broadcast, complete, delivery, line, links }
+import ../test/fleets { broadcast, complete, delivery, line, links }
 
 test "a piece is offered onward once it's delivered, and not while it's booked" {
   network = Network.of(broadcast(3, line(3)))

@@ -1,5 +1,5 @@
 import ../spread { Problem }
-import ./shapes { broadcast, delivery, line, links }
+import ../test/fleets { broadcast, delivery, line, links }
 
 fn urgencies(problem: Problem, should_merge: Bool = false) -> List<Int> {
   network = Network.of(problem)

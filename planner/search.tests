@@ -1,7 +1,8 @@
 import ../spread { Limits, Problem }
+import ../test/fleets { broadcast, complete }
 import ./bounds { lower_bound }
+import ./drawn { any_grouped_problem, any_problem }
 import ./model { fewest_rounds }
-import ./shapes { any_grouped_problem, any_problem, broadcast, complete }
 
 fn rounds_of(problem: Problem, options: Options = Options {}) -> List<List<Transfer>> {
   network = Network.of(problem)

@@ -1,5 +1,5 @@
 import ../spread { Group, Limits }
-import ./shapes { broadcast, complete }
+import ../test/fleets { broadcast, complete }
 
 test "a party and a group with the same limits have room for the same transfers" {
   (total, sent, received, can_send, can_receive) = each<(Size?, Int, Int, Bool, Bool)>(

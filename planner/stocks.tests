@@ -1,9 +1,10 @@
 import random
-import ../spread { Group, Problem }
-import ./shapes { any_grouped_problem, broadcast, complete, runs }
+import ../spread { Group }
+import ../test/fleets { broadcast, complete, in_racks }
+import ./drawn { any_grouped_problem }
 
 test "a piece is due on a lane until it has crossed, and again if that's canceled" {
-  network = Network.of(Problem { ..broadcast(6, complete(6)), groups: runs(6, 2) })
+  network = Network.of(in_racks(broadcast(6, complete(6)), 2))
   var stocks = Stocks.new(network), traffic = Traffic.new(network)
   expect stocks.due_between(0, 1, 0) == 0 and stocks.due_between(0, 2, 0) == 1
 
@@ -19,8 +20,9 @@ test "a piece is due on a lane until it has crossed, and again if that's cancele
 }
 
 test "a rack gets a piece from its own site, while the site waits for others" {
-  groups = runs(6, 2) + [Group { members: [2, 3, 4, 5] }]
-  network = Network.of(Problem { ..broadcast(6, complete(6), 2), groups })
+  var problem = in_racks(broadcast(6, complete(6), 2), 2)
+  problem.groups.push(Group { members: [2, 3, 4, 5] })
+  network = Network.of(problem)
   var stocks = Stocks.new(network)
   stocks.count(2, 0, copies: 1, needs: -1)
   expect stocks.due_between(0, 4, 0) == 0b10 and stocks.due_between(2, 4, 0) == 0b11
@@ -41,7 +43,7 @@ test "at first, the pieces that are due are those that the lower bound counts" (
 }
 
 test "a lone copy is overdue from the start, or once it has been sent out" {
-  network = Network.of(Problem { ..broadcast(6, complete(6)), groups: runs(6, 2) })
+  network = Network.of(in_racks(broadcast(6, complete(6)), 2))
   var stocks = Stocks.new(network)
   expect stocks.overdue_for(1, 0) == 1
 

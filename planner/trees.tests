@@ -1,11 +1,11 @@
 import random { Rng }
 import ../spread { Limits, Link, Options, Problem }
-import ./checks
-import ./model { fewest_rounds, helpful_pairs, helpful_ways }
-import ./shapes {
-  any_groups, any_parties, broadcast, chain, complete, delivery, line, links, one_piece, one_way,
-  star,
+import ../test/fleets {
+  broadcast, chain, complete, delivery, line, links, numbers, one_piece, one_way, star,
 }
+import ./checks
+import ./drawn { any_groups, any_parties }
+import ./model { fewest_rounds, helpful_pairs, helpful_ways }
 
 fn length(problem: Problem) -> Int? { (try solve(Network.of(problem))).size }
 
@@ -206,7 +206,7 @@ test "groups with just enough room for the links that could help leave a tree ex
 }
 
 fn has_cycle(party_count: Size, pairs: Set<(Int, Int)>) -> Bool {
-  var clusters = List.filled_by(party_count, party => Int(party))
+  var clusters = numbers(party_count)
   for (one, other) in pairs {
     (kept, merged) = (clusters[one], clusters[other])
     if kept == merged { return true }

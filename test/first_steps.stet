@@ -8,7 +8,7 @@ import ../planner/budget { Budget }
 import ../planner/network { Network }
 import ../planner/progress { Progress }
 import ../planner/style { Style }
-import ./fleets { circle, collection, complete, each_way, handout, racks, shipment }
+import ./fleets { broadcast, circle, collection, complete, each_way, handout, in_racks, telephone }
 
 fn main() -> u8 {
   var rng = random.new(1), results = List<Bool>()
@@ -25,9 +25,9 @@ fn idle_parties_cost_little(edit rng: Rng) -> Bool {
   is_collection = rng.chance(0.6)
   var problem = if is_collection { collection(size, links) } else { handout(size, links) }
 
-  limits = [Limits {}, Limits { total: 1 }, each_way(2)][rng.below(3)]
+  limits = [Limits {}, telephone, each_way(2)][rng.below(3)]
   for edit party in problem.parties { party.limits = limits }
-  if rng.chance(0.4) { problem.groups = racks(size, rng.between(20, 100), limits) }
+  if rng.chance(0.4) { problem = in_racks(problem, rng.between(20, 100), limits) }
 
   job = if is_collection { "collecting from" } else { "handing out to" }
   name =
@@ -42,10 +42,10 @@ fn high_limits_cost_little(edit rng: Rng) -> Bool {
   (has_sites, has_totals) = (rng.chance(0.3), rng.chance(0.2))
   (party_limit, rack_limit) = (rng.between(20, 100), rng.between(20, 100))
   steps = [(1, 1), (party_limit, rack_limit)].map(((of_party, of_rack)) => {
-    var problem = shipment(size, piece_count, size - 1, each_way(of_party))
+    var problem = broadcast(size, complete(size), piece_count, each_way(of_party))
     uplink = Limits { ..each_way(of_rack), total: if has_totals { of_rack } else { none } }
-    problem.groups = racks(size, rack_size, uplink)
-    if has_sites { problem.groups += racks(size, 3 * rack_size, uplink) }
+    problem = in_racks(problem, rack_size, uplink)
+    if has_sites { problem = in_racks(problem, 3 * rack_size, uplink) }
     first_steps(problem)
   })
 

@@ -3,14 +3,17 @@
 // Machines differ and may be busy, so a fleet that's late gets two more tries, in which a second is
 // stretched to what a search of the default steps takes.
 
-import ../spread { Link, Options, Party, Problem }
-import ./fleets { circle, collection, complete, each_way, handout, numbers, racks, shipment }
+import ../spread { Options, Party, Problem }
+import ./fleets {
+  binary_tree, broadcast, circle, collection, complete, each_way, handout, in_racks, numbers,
+  shipment,
+}
 
 fn main() -> u8 {
   var results = List<Bool>()
-  results.push(retries_are_brief(shipment(1_000, 2_000, 2, each_way(1_000)), seed: 0))
+  results.push(retries_are_brief(two_needers(2_000, 1_000), seed: 0))
   for seed in 0..=5 {
-    results.push(retries_are_brief(shipment(1_000, 1_000, 2, each_way(500)), seed))
+    results.push(retries_are_brief(two_needers(1_000, 500), seed))
   }
 
   sparse = circle(2_000, [1, 13, 170, 611])
@@ -18,17 +21,22 @@ fn main() -> u8 {
   results.push(is_quick("collecting, 8 links each", collection(2_000, sparse), 1_999))
   results.push(is_quick("handing out, all linked", handout(1_000, complete(1_000)), 999))
   results.push(is_quick("two fast parties among slow ones", wide_ends(), 280))
-  results.push(is_in_time("fast racks", in_racks(100), 6, Options {}, _ => {
-    2.0 * timed(in_racks(1)).1
+  results.push(is_in_time("fast racks", racks_with_limit(100), 6, Options {}, _ => {
+    2.0 * timed(racks_with_limit(1)).1
   }))
 
   if results.has(false) { 1 } else { 0 }
 }
 
+// 1,000 parties are all linked, and have this limit.
+fn two_needers(piece_count: Size, limit: Size) -> Problem {
+  shipment(1_000, complete(1_000), piece_count, [1, 2], each_way(limit))
+}
+
 // 200 pieces go to 25 racks of 40. The parties and the racks all have this limit.
-fn in_racks(limit: Size) -> Problem {
+fn racks_with_limit(limit: Size) -> Problem {
   limits = each_way(limit)
-  Problem { ..shipment(1_000, 200, 999, limits), groups: racks(1_000, 40, limits) }
+  in_racks(broadcast(1_000, complete(1_000), 200, limits), 40, limits)
 }
 
 // It takes helpers to keep all 8 links of each end busy, and they're so much work that the first
@@ -86,9 +94,4 @@ fn timed(problem: Problem, options: Options = Options {}) -> (Int, F64) {
 }
 
 // 20 pieces go down a binary tree of 200. It can't reach its bound, so it takes all of the steps.
-fn stretched_second() -> F64 {
-  var parties = List.filled(200, Party { needs: numbers(20) })
-  parties[0].holds = numbers(20)
-  links = numbers(199).map(at => Link { from: at + 1, to: at / 2 })
-  max(1.0, timed(Problem { parties, links }).1)
-}
+fn stretched_second() -> F64 { max(1.0, timed(broadcast(200, binary_tree(200), 20)).1) }

@@ -7,6 +7,7 @@ import ../planner/budget { Budget }
 import ../planner/network { Network }
 import ../planner/progress { Progress }
 import ../planner/style { Style }
+import ./fleets { numbers, telephone }
 
 const piece_count = 25_600
 const store_count = 500
@@ -49,11 +50,10 @@ fn stores_and_a_chain() -> Problem {
     for to in store_count..parties.size { links.push(Link { from, to }) }
   }
 
-  (pieces, limits) = (List.filled_by(200, piece => Int(piece)), Limits { total: 1 })
-  parties.push(Party { holds: pieces, limits })
+  parties.push(Party { holds: numbers(200), limits: telephone })
   for _ in 0..2 {
     links.push(Link { from: parties.size - 1, to: parties.size })
-    parties.push(Party { needs: pieces, limits })
+    parties.push(Party { needs: numbers(200), limits: telephone })
   }
 
   Problem { parties, links }

@@ -1,9 +1,10 @@
 // Checks that 100 pieces reach 25 racks of 40 parties in few rounds, and in seconds.
 
-import ../spread { Group, Limits, Link, Party, Problem }
+import ../spread
+import ./fleets { broadcast, complete, each_way, in_racks }
 
 fn main() -> u8 {
-  problem = racks()
+  problem = in_racks(broadcast(1_000, complete(1_000), 100), 40, each_way(2))
   start = Clock.monotonic()
   found = spread.plan(problem)
   took = Clock.monotonic() - start
@@ -14,20 +15,3 @@ fn main() -> u8 {
 
   0
 }
-
-fn racks() -> Problem {
-  var parties = List.filled(1_000, Party { needs: numbers(100) }), links = List<Link>()
-  parties[0] = Party { holds: numbers(100) }
-  for from in 0..parties.size {
-    for to in 0..from { links.push(Link { from, to }) }
-  }
-
-  groups = numbers(25).map(rack => Group {
-    members: numbers(40).map(place => 40 * rack + place),
-    limits: Limits { sends: 2, receives: 2 },
-  })
-
-  Problem { parties, links, groups }
-}
-
-fn numbers(count: Size) -> List<Int> { List.filled_by(count, number => Int(number)) }

@@ -8,6 +8,7 @@ import random { Rng }
 import ../spread { Group, Limits, Link, Options, Party, Problem }
 import ../planner/network { Network }
 import ../planner/search { search }
+import ./fleets { any_mesh, broadcast, complete, each_way, numbers, shipment, telephone }
 
 const steps = 3_000_000
 const most_times_slower = 4.0
@@ -76,18 +77,13 @@ fn seconds(network: Network, options: Options) -> F64 {
 
 // 5 pieces go down a tree of 100. The default steps take about a second for it.
 fn yardstick() -> Problem {
-  var rng = random.new(1), parties = List.filled(100, Party { needs: numbers(5) })
-  parties[0].holds = numbers(5)
-  Problem { parties, links: mesh(edit rng, parties.size, 1) }
+  var rng = random.new(1)
+  broadcast(100, any_mesh(edit rng, 100, 1), 5)
 }
 
 // 1,000 parties are all linked and hold 100 pieces. Through two of them, 100 more each need one.
 fn newcomers() -> Problem {
-  var parties = List.filled(1_000, Party { holds: numbers(100) }), links = List<Link>()
-  for from in 0..parties.size {
-    for to in 0..from { links.push(Link { from, to }) }
-  }
-
+  var parties = List.filled(1_000, Party { holds: numbers(100) }), links = complete(1_000)
   for piece in 0..100 {
     for from in 0..2 { links.push(Link { from, to: parties.size }) }
     parties.push(Party { needs: [piece] })
@@ -96,7 +92,7 @@ fn newcomers() -> Problem {
   Problem { parties, links }
 }
 
-const usual_limits = [Limits {}, Limits { total: 1 }, Limits { sends: 50, receives: 50 }]
+const usual_limits = [Limits {}, telephone, each_way(50)]
 
 // Each piece has a needer, a holder, and this share of the others as holders too.
 fn any_fleet(
@@ -117,7 +113,7 @@ fn any_fleet(
     }
   }
 
-  Problem { parties, links: mesh(edit rng, party_count, links_each) }
+  Problem { parties, links: any_mesh(edit rng, party_count, links_each) }
 }
 
 // Party 0 holds every piece, and a few of its neighbors need them.
@@ -128,15 +124,10 @@ fn few_needers(
   links_each: Size,
   limit: Size,
 ) -> Problem {
-  var parties = List.filled(party_count, Party { limits: Limits { sends: limit, receives: limit } })
-  var links = mesh(edit rng, party_count, links_each)
-  parties[0].holds = numbers(piece_count)
-  for needer in 1..=rng.between(2, 4) {
-    parties[needer].needs = numbers(piece_count)
-    links.push(Link { from: 0, to: needer })
-  }
-
-  Problem { parties, links }
+  all = any_mesh(edit rng, party_count, links_each)
+  needers = List.filled_by(rng.between(2, 4), at => at + 1)
+  direct = needers.map(needer => Link { from: 0, to: needer })
+  shipment(party_count, all + direct, piece_count, needers, each_way(limit))
 }
 
 // They overlap by chance, so a party may be in very many.
@@ -147,16 +138,3 @@ fn any_groups(edit rng: Rng, party_count: Size, count: Size, size: Size) -> List
     limits,
   })
 }
-
-// Each party links to one that came before it, which makes a tree, and then to any others.
-fn mesh(edit rng: Rng, size: Size, links_each: Size) -> List<Link> {
-  var links = List<Link>()
-  for from in 1..size {
-    links.push(Link { from, to: rng.below(from) })
-    for _ in 1..links_each { links.push(Link { from, to: rng.below(size) }) }
-  }
-
-  links
-}
-
-fn numbers(count: Size) -> List<Int> { List.filled_by(count, number => Int(number)) }
