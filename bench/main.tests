@@ -3,7 +3,7 @@
 // Each ceiling is the worst that 12 seeds gave, so a change that only settles ties differently
 // should pass. Lower a ceiling when the search improves.
 
-import spread { Options }
+import spread { Group, Limits, Options }
 
 // `first` is the most rounds for the first schedule, and `retried` the most after a tenth of the
 // default search. `bound` is the least that the lower bound may be.
@@ -16,89 +16,89 @@ fn expect_rounds(problem: Problem, bound: Int, first: Int, retried: Int) {
 }
 
 test "24 pieces reach 200 parties who are all linked" {
-  expect_rounds(broadcast(complete(200), 24), bound: 31, first: 32, retried: 32)
+  expect_rounds(broadcast(200, complete(200), 24), bound: 31, first: 32, retried: 32)
 }
 
 test "40 pieces cross a mesh of 300" {
-  expect_rounds(broadcast(mesh(300, 4), 40), bound: 48, first: 55, retried: 53)
+  expect_rounds(broadcast(300, mesh(300, 4), 40), bound: 48, first: 55, retried: 53)
 }
 
 test "40 pieces cross a sparse mesh of 300" {
-  expect_rounds(broadcast(mesh(300, 2), 40), bound: 48, first: 62, retried: 60)
+  expect_rounds(broadcast(300, mesh(300, 2), 40), bound: 48, first: 62, retried: 60)
 }
 
 test "48 pieces cross a mesh of 300 fast parties" {
-  problem = broadcast(mesh(300, 4), 48, Limits { sends: 3, receives: 3 })
+  problem = broadcast(300, mesh(300, 4), 48, each_way(3))
   expect_rounds(problem, bound: 20, first: 23, retried: 22)
 }
 
 test "24 pieces cross a mesh of 200 telephones" {
-  expect_rounds(broadcast(mesh(200, 3), 24, telephone), bound: 54, first: 61, retried: 58)
+  expect_rounds(broadcast(200, mesh(200, 3), 24, telephone), bound: 54, first: 61, retried: 58)
 }
 
 test "30 pieces cross a hypercube of 256" {
-  expect_rounds(broadcast(hypercube(8), 30), bound: 37, first: 43, retried: 42)
+  expect_rounds(broadcast(256, hypercube(256), 30), bound: 37, first: 43, retried: 42)
 }
 
 test "30 pieces cross a grid of 400" {
-  expect_rounds(broadcast(grid(20), 30), bound: 67, first: 70, retried: 68)
+  expect_rounds(broadcast(400, grid(400, 20), 30), bound: 67, first: 70, retried: 68)
 }
 
 test "20 pieces go down a tree of 200" {
-  expect_rounds(broadcast(mesh(200, 1), 20), bound: 86, first: 166, retried: 165)
+  expect_rounds(broadcast(200, mesh(200, 1), 20), bound: 86, first: 166, retried: 165)
 }
 
 test "200 errands cross a grid of 225" {
-  expect_rounds(errands(grid(15), 200), bound: 26, first: 27, retried: 26)
+  expect_rounds(errands(225, grid(225, 15), 200), bound: 26, first: 27, retried: 26)
 }
 
 test "300 errands cross a mesh of 300" {
-  expect_rounds(errands(mesh(300, 3), 300), bound: 5, first: 12, retried: 10)
+  expect_rounds(errands(300, mesh(300, 3), 300), bound: 5, first: 12, retried: 10)
 }
 
 test "64 parties on a grid all hear from each other" {
-  expect_rounds(all_to_all(grid(8)), bound: 63, first: 70, retried: 65)
+  expect_rounds(all_to_all(64, grid(64, 8)), bound: 63, first: 70, retried: 65)
 }
 
 test "40 pieces reach 10 racks of 20" {
-  problem = in_runs(broadcast(complete(200), 40), 20)
+  problem = in_racks(broadcast(200, complete(200), 40), 20)
   expect_rounds(problem, bound: 47, first: 54, retried: 54)
 }
 
 test "40 pieces reach 12 racks in 4 sites" {
-  problem = in_runs(in_runs(broadcast(complete(240), 40), 20), 60)
+  problem = in_racks(in_racks(broadcast(240, complete(240), 40), 20), 60)
   expect_rounds(problem, bound: 47, first: 59, retried: 59)
 }
 
 test "30 pieces reach 40 racks of 4" {
-  problem = in_runs(broadcast(complete(160), 30), 4)
+  problem = in_racks(broadcast(160, complete(160), 30), 4)
   expect_rounds(problem, bound: 37, first: 45, retried: 45)
 }
 
 test "40 pieces reach racks of fast parties" {
-  problem = in_runs(broadcast(complete(100), 40, Limits { sends: 4, receives: 4 }), 10)
+  problem = in_racks(broadcast(100, complete(100), 40, each_way(4)), 10)
   expect_rounds(problem, bound: 40, first: 47, retried: 47)
 }
 
 test "30 pieces reach racks whose uplinks go one way at a time" {
-  problem = in_runs(broadcast(complete(100), 30), 10, telephone)
+  problem = in_racks(broadcast(100, complete(100), 30), 10, telephone)
   expect_rounds(problem, bound: 36, first: 63, retried: 62)
 }
 
 test "30 pieces reach racks that send nothing, from one that receives nothing" {
-  var problem = in_runs(broadcast(complete(100), 30), 20, Limits { sends: 0 })
+  var problem = in_racks(broadcast(100, complete(100), 30), 20, Limits { sends: 0 })
   problem.groups[0].limits = Limits { sends: 4, receives: 0 }
   expect_rounds(problem, bound: 36, first: 44, retried: 42)
 }
 
 test "40 pieces leave a rack for parties that are in none" {
-  var problem = in_runs(broadcast(complete(200), 40), 20)
+  var problem = in_racks(broadcast(200, complete(200), 40), 20)
   problem.groups.truncate(1)
   expect_rounds(problem, bound: 47, first: 49, retried: 49)
 }
 
 test "30 pieces reach racks that overlap" {
-  var problem = in_runs(broadcast(complete(120), 30), 20, two_each_way)
+  var problem = in_racks(broadcast(120, complete(120), 30), 20, each_way(2))
   problem.groups += problem.groups.map(rack => Group {
     ..rack,
     members: rack.members.map(party => (party + 10) % 120),
@@ -108,17 +108,17 @@ test "30 pieces reach racks that overlap" {
 }
 
 test "40 pieces cross a mesh of racks" {
-  problem = in_runs(broadcast(racked_mesh(300, 20), 40), 20)
+  problem = in_racks(broadcast(300, racked_mesh(300, 20), 40), 20)
   expect_rounds(problem, bound: 48, first: 63, retried: 61)
 }
 
 test "uplinks that never fill cost 200 parties next to nothing" {
-  problem = in_runs(broadcast(complete(200), 24), 20, Limits { sends: 20, receives: 20 })
+  problem = in_racks(broadcast(200, complete(200), 24), 20, each_way(20))
   expect_rounds(problem, bound: 31, first: 34, retried: 34)
 }
 
 test "200 errands cross 10 racks" {
-  problem = in_runs(errands(complete(100), 200), 10)
+  problem = in_racks(errands(100, complete(100), 200), 10)
   expect_rounds(problem, bound: 24, first: 24, retried: 24)
 }
 
@@ -126,10 +126,10 @@ test "200 errands cross 10 racks" {
 test "README.md's small fleets take at most 2% more rounds than it says" {
   set_time_limit(120s)
   (problem, rounds) = each(
-    (broadcast(complete(64), 64), 69),
-    (broadcast(mesh(200, 1), 20), 164),
-    (in_runs(broadcast(complete(200), 40), 20), 52),
-    (in_runs(in_runs(broadcast(complete(200), 40), 20, two_each_way), 100), 51),
+    (broadcast(64, complete(64), 64), 69),
+    (broadcast(200, mesh(200, 1), 20), 164),
+    (in_racks(broadcast(200, complete(200), 40), 20), 52),
+    (in_racks(in_racks(broadcast(200, complete(200), 40), 20, each_way(2)), 100), 51),
   )
 
   expect spread.plan(problem).rounds.size <= rounds + rounds / 50

@@ -57,6 +57,12 @@ pub fn grid(size: Size, width: Size) -> List<Link> {
   })
 }
 
+// The size has to be a power of two.
+pub fn hypercube(size: Size) -> List<Link> {
+  bits = numbers(u64(size).trailing_zeros())
+  links_by(size, party => bits.map(bit => party ^ (1 << bit)))
+}
+
 // Each party is linked to all of its own rack, and of the next.
 pub fn row_of_racks(size: Size, rack_size: Size) -> List<Link> {
   complete(size).filter(link => link.from / rack_size - link.to / rack_size <= 1)
@@ -68,6 +74,22 @@ pub fn any_mesh(edit rng: Rng, size: Size, links_each: Size, first: Int = 1) -> 
   links_by(size, party => {
     count = if party < first { 0 } else { links_each }
     List.filled_by(count, nth => rng.below(if nth == 0 { max(party, 1) } else { size }))
+  })
+}
+
+// The same mesh every time.
+pub fn mesh(size: Size, links_each: Size) -> List<Link> {
+  var rng = random.new(1)
+  any_mesh(edit rng, size, links_each, first: 0)
+}
+
+// Each party links to the next in its rack, to two others there, and to one anywhere.
+pub fn racked_mesh(size: Size, rack_size: Size) -> List<Link> {
+  var rng = random.new(1)
+  links_by(size, party => {
+    first = party - party % rack_size
+    in_rack = [(party + 1) % rack_size, rng.below(rack_size), rng.below(rack_size)]
+    in_rack.map(place => first + place) + [rng.below(size)]
   })
 }
 
@@ -122,6 +144,23 @@ pub fn collection(size: Size, take links: List<Link>) -> Problem {
 pub fn handout(size: Size, take links: List<Link>) -> Problem {
   var parties = numbers(size).map(party => Party { needs: [party] })
   parties[0].holds = numbers(size)
+  Problem { parties, links }
+}
+
+// Each party holds a piece of its own, and needs them all.
+pub fn all_to_all(size: Size, take links: List<Link>) -> Problem {
+  parties = numbers(size).map(party => Party { holds: [party], needs: numbers(size) })
+  Problem { parties, links }
+}
+
+// Each piece has one holder and one needer.
+pub fn errands(size: Size, take links: List<Link>, piece_count: Size) -> Problem {
+  var rng = random.new(1), parties = List.filled(size, Party {})
+  for piece in 0..piece_count {
+    parties[rng.below(size)].holds.push(piece)
+    parties[rng.below(size)].needs.push(piece)
+  }
+
   Problem { parties, links }
 }
 
