@@ -3,7 +3,7 @@ import ./planner/drawn { any_errands, any_grouped_problem, any_problem }
 import ./planner/model { fewest_rounds, pieces_to_cross, soonest_arrivals, with_one_cut }
 import ./test/fleets {
   binary_tree, broadcast, chain, complete, delivery, each_way, grid, in_racks, line, links, numbers,
-  one_piece, one_way, ring, row_of_racks, shipment, star, telephone,
+  one_piece, one_way, pass, ring, row_of_racks, shipment, star, telephone,
 }
 
 test "a plan uses the caller's numbers, and names what can't be reached" {
@@ -13,7 +13,7 @@ test "a plan uses the caller's numbers, and names what can't be reached" {
   })
 
   expect found == Plan {
-    rounds: [[Transfer { from: 0, to: 1, piece: -7 }], [Transfer { from: 1, to: 2, piece: -7 }]],
+    rounds: [[pass(0, 1, -7)], [pass(1, 2, -7)]],
     unreachable: [Need { party: 2, piece: 3 }, Need { party: 3, piece: -7 }],
     lower_bound: 2,
   }
@@ -72,7 +72,7 @@ test "a cycle that can't help doesn't cost a large tree its exact bound" {
 test "a one-way link that closes a cycle is used if it helps" {
   all = links([(0, 1), (0, 2), (0, 3), (4, 5)]) + one_way([(1, 3)])
   found = plan(one_piece(6, all, holders: [0, 5], needers: [1, 2, 3, 4]))
-  expect found.rounds.size == 2 and found.rounds[1].has(Transfer { from: 1, to: 3, piece: 0 })
+  expect found.rounds.size == 2 and found.rounds[1].has(pass(1, 3))
 }
 
 test "a second piece that needn't or can't move doesn't stop a tree from being solved exactly" {
@@ -343,7 +343,7 @@ test "each log goes straight to the collector, even from another rack" {
   found = plan(if has_racks { in_racks(problem, 20) } else { problem })
   expect found.rounds.size == size - 1 and found.lower_bound == size - 1
   expect found.rounds.flat_map(round => round).sorted_by(transfer => transfer.piece)
-    == logs.map(log => Transfer { from: log, to: 0, piece: log })
+    == logs.map(log => pass(log, 0, log))
 }
 
 test "a fast sender serves a slow receiver by itself" {
@@ -357,15 +357,11 @@ test "a fast sender serves a slow receiver by itself" {
 }
 
 test "a piece goes through a go-between if the only other link points the wrong way" {
-  expect plan(delivery(3, line(3) + one_way([(2, 0)]), [2])).rounds
-    == [[Transfer { from: 0, to: 1, piece: 0 }], [Transfer { from: 1, to: 2, piece: 0 }]]
+  expect plan(delivery(3, line(3) + one_way([(2, 0)]), [2])).rounds == [[pass(0, 1)], [pass(1, 2)]]
 }
 
 test "a party that needs a piece still passes it on" {
-  expect plan(broadcast(4, complete(4))).rounds == [
-    [Transfer { from: 0, to: 3, piece: 0 }],
-    [Transfer { from: 0, to: 1, piece: 0 }, Transfer { from: 3, to: 2, piece: 0 }],
-  ]
+  expect plan(broadcast(4, complete(4))).rounds == [[pass(0, 3)], [pass(0, 1), pass(3, 2)]]
 }
 
 test "a go-between stays where going straight would break a limit, or else cost a round" {
@@ -568,8 +564,7 @@ test "each party on a one-way ring passes on the piece that it has just received
 test "two parties swap pieces in one round, unless one of them is a telephone" {
   parties: List<Party> = [Party { holds: [1], needs: [2] }, Party { holds: [2], needs: [1] }]
   var problem = Problem { parties, links: line(2) }
-  expect plan(problem).rounds
-    == [[Transfer { from: 0, to: 1, piece: 1 }, Transfer { from: 1, to: 0, piece: 2 }]]
+  expect plan(problem).rounds == [[pass(0, 1, 1), pass(1, 0, 2)]]
 
   problem.parties[0].limits = telephone
   found = plan(problem)
@@ -623,7 +618,7 @@ test "a group that sends nothing still receives, and the needs for its pieces ar
   })
 
   expect found == Plan {
-    rounds: [[Transfer { from: 0, to: 1, piece: 1 }], [Transfer { from: 1, to: 2, piece: 1 }]],
+    rounds: [[pass(0, 1, 1)], [pass(1, 2, 1)]],
     unreachable: [Need { party: 0, piece: 3 }, Need { party: 1, piece: 3 }],
     lower_bound: 2,
   }

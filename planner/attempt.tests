@@ -1,15 +1,8 @@
 import ../spread { Limits, Link, Party, Problem }
+import ../test/attempts { first_steps, new_attempt }
 import ../test/fleets {
-  broadcast, complete, delivery, each_way, grid, in_racks, line, links, numbers, shipment, star,
-  telephone,
-}
-
-fn new_attempt(
-  network: Network,
-  style: Style = Style {},
-  take budget: Budget = Budget.new(),
-) -> Attempt {
-  Attempt.new(network, Progress.new(network), style, 1, budget)
+  broadcast, complete, delivery, each_way, grid, in_racks, line, links, numbers, pass, shipment,
+  star, telephone,
 }
 
 fn rounds_of(problem: Problem, style: Style = Style {}) -> List<List<Transfer>> {
@@ -28,7 +21,7 @@ test "pieces follow each other down a line, with more of them than fit in a word
 
 test "a distant need comes before a near one" {
   problem = delivery(5, links([(0, 1), (0, 2), (2, 3), (3, 4)]), [1, 4])
-  expect rounds_of(problem)[0] == [Transfer { from: 0, to: 2, piece: 0 }]
+  expect rounds_of(problem)[0] == [pass(0, 2)]
 }
 
 test "a rare piece comes before a common one" {
@@ -99,7 +92,7 @@ test "a relay takes an urgent piece before it passes on those that can wait" {
 
 test "an attempt carries on from the rounds that it's given, and gives up at its limit" {
   network = Network.of(delivery(4, links([(0, 1), (0, 2), (2, 3)]), [1, 3]))
-  slow_start: List<Transfer> = [Transfer { from: 0, to: 1, piece: 0 }]
+  slow_start: List<Transfer> = [pass(0, 1)]
   most_rounds = each(2, 3)
   var attempt = new_attempt(network, budget: Budget.new(most_rounds))
   attempt.follow([slow_start])
@@ -176,8 +169,5 @@ test "an attempt counts just the steps that it always has" {
     (in_racks(shipment(60, grid(60, 6), 20, [30, 59]), 6, telephone), 140_870),
   )
 
-  network = Network.of(problem)
-  var attempt = new_attempt(network)
-  _ = attempt.finish()
-  expect attempt.budget.steps == steps
+  expect first_steps(problem) == steps
 }

@@ -1,5 +1,5 @@
 import ../spread { Group, Link, Party }
-import ../test/fleets { complete, delivery, line, one_way }
+import ../test/fleets { complete, delivery, line, one_way, pass }
 
 // Party 0 has two pieces. 2 needs one of them by way of 1, and so does 3, who has no link.
 fn three_in_a_line(middle: Limits = Limits {}) -> Problem {
@@ -14,36 +14,36 @@ fn three_in_a_line(middle: Limits = Limits {}) -> Problem {
   }
 }
 
-fn pass(from: Int, to: Int, piece: Int = 5) -> Transfer { Transfer { from, to, piece } }
-
 const stranded = Need { party: 3, piece: 5 }
 
 fn fault(rounds: [List<Transfer>], middle: Limits = Limits {}) -> Fault? {
   find_fault(three_in_a_line(middle), rounds, [stranded])
 }
 
-expect fault([[pass(0, 1)], [pass(1, 2)]]) is none
+expect fault([[pass(0, 1, 5)], [pass(1, 2, 5)]]) is none
 
 test "a transfer has to follow a link, in its direction" {
-  expect fault([[pass(0, 2)]]) == :no_link
-  expect fault([[pass(0, 1)], [pass(1, 2)], [pass(2, 1)]]) == :no_link
+  expect fault([[pass(0, 2, 5)]]) == :no_link
+  expect fault([[pass(0, 1, 5)], [pass(1, 2, 5)], [pass(2, 1, 5)]]) == :no_link
 }
 
 test "a piece can't be sent in the round that it arrives, or by a party that lacks it" {
-  expect fault([[pass(0, 1), pass(1, 2)]]) == :out_of_turn
-  expect fault([[pass(1, 2)]]) == :out_of_turn
+  expect fault([[pass(0, 1, 5), pass(1, 2, 5)]]) == :out_of_turn
+  expect fault([[pass(1, 2, 5)]]) == :out_of_turn
 }
 
 test "a piece can't arrive twice, or where it started" {
-  expect fault([[pass(0, 1), pass(0, 1)], [pass(1, 2)]], Limits { receives: 2 }) == :out_of_turn
-  expect fault([[pass(0, 1)], [pass(1, 2), pass(0, 1)]]) == :out_of_turn
-  expect fault([[pass(0, 1)], [pass(1, 2)], [pass(1, 0)]]) == :out_of_turn
+  expect fault([[pass(0, 1, 5), pass(0, 1, 5)], [pass(1, 2, 5)]], Limits { receives: 2 })
+    == :out_of_turn
+  expect fault([[pass(0, 1, 5)], [pass(1, 2, 5), pass(0, 1, 5)]]) == :out_of_turn
+  expect fault([[pass(0, 1, 5)], [pass(1, 2, 5)], [pass(1, 0, 5)]]) == :out_of_turn
 }
 
 test "each of the three limits is kept" {
-  expect fault([[pass(0, 1), pass(0, 1, 6)]]) == :over_limit
-  expect fault([[pass(0, 1)], [pass(1, 2)]], Limits { sends: 0 }) == :over_limit
-  expect fault([[pass(0, 1)], [pass(1, 2), pass(0, 1, 6)]], Limits { total: 1 }) == :over_limit
+  expect fault([[pass(0, 1, 5), pass(0, 1, 6)]]) == :over_limit
+  expect fault([[pass(0, 1, 5)], [pass(1, 2, 5)]], Limits { sends: 0 }) == :over_limit
+  expect fault([[pass(0, 1, 5)], [pass(1, 2, 5), pass(0, 1, 6)]], Limits { total: 1 })
+    == :over_limit
 }
 
 test "each of a group's three limits is kept, by the transfers that cross its edge" {
@@ -60,12 +60,12 @@ test "each of a group's three limits is kept, by the transfers that cross its ed
     groups: [Group { members: [3] }, Group { members, limits }],
   }
 
-  rounds: List<List<Transfer>> = [[pass(0, 1)], [pass(1, 2), pass(0, 1, 6)]]
+  rounds: List<List<Transfer>> = [[pass(0, 1, 5)], [pass(1, 2, 5), pass(0, 1, 6)]]
   expect find_fault(problem, rounds, [stranded]) == expected
 }
 
 test "a need has to be met or named, and only a need may be named" {
-  rounds: List<List<Transfer>> = [[pass(0, 1)], [pass(1, 2)]]
+  rounds: List<List<Transfer>> = [[pass(0, 1, 5)], [pass(1, 2, 5)]]
   expect find_fault(three_in_a_line(), rounds, []) == :need_unaccounted
   expect find_fault(three_in_a_line(), rounds, [stranded, Need { party: 3, piece: 6 }])
     == :need_unaccounted
@@ -90,7 +90,7 @@ test "a group only cuts off a need if it's closed in the direction that the piec
 }
 
 test "a transfer has to lead to a need" {
-  expect fault([[pass(0, 1)], [pass(1, 2), pass(0, 1, 6)]]) == :wasted
+  expect fault([[pass(0, 1, 5)], [pass(1, 2, 5), pass(0, 1, 6)]]) == :wasted
 }
 
 test "a piece can't go through a party that doesn't need it, if a link leads around" {
@@ -101,23 +101,23 @@ test "a piece can't go through a party that doesn't need it, if a link leads aro
   )
 
   problem = delivery(3, line(3) + one_way([link]), needers)
-  expect find_fault(problem, [[pass(0, 1, 0)], [pass(1, 2, 0)]], []) == expected
+  expect find_fault(problem, [[pass(0, 1)], [pass(1, 2)]], []) == expected
 }
 
 test "a detour is allowed just if its first sender has no room in the go-between's round" {
   (limits, other, expected) = each<(Limits, Transfer, Fault?)>(
-    (Limits {}, pass(0, 3), none),
-    (Limits { sends: 2 }, pass(0, 3), :detour),
-    (Limits { total: 1 }, pass(3, 0), none),
-    (Limits {}, pass(3, 0), :detour),
+    (Limits {}, pass(0, 3, 5), none),
+    (Limits { sends: 2 }, pass(0, 3, 5), :detour),
+    (Limits { total: 1 }, pass(3, 0, 5), none),
+    (Limits {}, pass(3, 0, 5), :detour),
   )
 
   var problem = delivery(4, complete(4), [2])
   problem.parties[0].limits = limits
   problem.parties[other.from].holds.push(5)
   problem.parties[other.to].needs.push(5)
-  last = [pass(1, 2, 0), other].sorted_by(each => each.from)
-  expect find_fault(problem, [[pass(0, 1, 0)], last], []) == expected
+  last = [pass(1, 2), other].sorted_by(each => each.from)
+  expect find_fault(problem, [[pass(0, 1)], last], []) == expected
 }
 
 test "a detour is allowed just if an uplink has no room for the piece to go straight instead" {
@@ -134,11 +134,11 @@ test "a detour is allowed just if an uplink has no room for the piece to go stra
   var problem = Problem { ..delivery(5, complete(5), [2]), groups: [Group { members, limits }] }
   problem.parties[3] = Party { holds: [5] }
   problem.parties[4] = Party { needs: [5] }
-  expect find_fault(problem, [[pass(0, 1, 0)], [pass(1, 2, 0), pass(3, 4)]], []) == expected
+  expect find_fault(problem, [[pass(0, 1)], [pass(1, 2), pass(3, 4, 5)]], []) == expected
 }
 
 test "no round may be empty" {
-  var rounds: List<List<Transfer>> = [[pass(0, 1)], [pass(1, 2)]]
+  var rounds: List<List<Transfer>> = [[pass(0, 1, 5)], [pass(1, 2, 5)]]
   rounds.insert(each(0..=2), [])
   expect fault(rounds) == :untidy
 }

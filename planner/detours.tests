@@ -1,7 +1,5 @@
 import ../spread { Group, Limits, Party, Problem }
-import ../test/fleets { chain, complete, delivery, line, links, numbers, one_way }
-
-fn pass(from: Int, to: Int, piece: Int = 0) -> Transfer { Transfer { from, to, piece } }
+import ../test/fleets { chain, complete, delivery, line, links, numbers, one_way, pass }
 
 // The problems here number their pieces from 0, as a network does.
 fn cut(problem: Problem, take rounds: List<List<Transfer>>) -> List<List<Transfer>> {

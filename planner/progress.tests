@@ -1,6 +1,6 @@
 import random
 import ../spread { Link }
-import ../test/fleets { broadcast, complete, delivery, line, links }
+import ../test/fleets { broadcast, complete, delivery, line, links, pass }
 
 test "a piece is offered onward once it's delivered, and not while it's booked" {
   network = Network.of(broadcast(3, line(3)))
@@ -57,5 +57,3 @@ test "pruning drops a whole branch that leads to no need" {
   rounds: List<List<Transfer>> = [[pass(0, 3)], [pass(3, 4), pass(0, 1)], [pass(1, 2)]]
   expect progress.prune(rounds) == [[pass(0, 1)], [pass(1, 2)]]
 }
-
-fn pass(from: Int, to: Int) -> Transfer { Transfer { from, to, piece: 0 } }

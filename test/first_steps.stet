@@ -2,12 +2,8 @@
 // and doesn't time, so it's the same on every machine.
 
 import random { Rng }
-import ../spread { Limits, Problem }
-import ../planner/attempt { Attempt }
-import ../planner/budget { Budget }
-import ../planner/network { Network }
-import ../planner/progress { Progress }
-import ../planner/style { Style }
+import ../spread { Limits }
+import ./attempts { first_steps }
 import ./fleets { broadcast, circle, collection, complete, each_way, handout, in_racks, telephone }
 
 fn main() -> u8 {
@@ -59,11 +55,4 @@ fn is_within(name: Str, steps: Int, most_steps: Int) -> Bool {
   }
 
   steps <= most_steps
-}
-
-fn first_steps(problem: Problem) -> Int {
-  network = Network.of(problem) catch _ { panic("the fleets have no unknown party") }
-  var attempt = Attempt.new(network, Progress.new(network), Style {}, 1, Budget.new())
-  _ = attempt.finish()
-  attempt.budget.steps
 }

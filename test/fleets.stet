@@ -5,13 +5,15 @@
 // one.
 
 import random { Rng }
-import ../spread { Group, Limits, Link, Party, Problem }
+import ../spread { Group, Limits, Link, Party, Problem, Transfer }
 
 pub const telephone = Limits { total: 1 }
 
 pub fn each_way(limit: Size) -> Limits { Limits { sends: limit, receives: limit } }
 
 pub fn numbers(count: Size) -> List<Int> { List.filled_by(count, number => Int(number)) }
+
+pub fn pass(from: Int, to: Int, piece: Int = 0) -> Transfer { Transfer { from, to, piece } }
 
 // Links
 

@@ -2,11 +2,7 @@
 // that no retry follows it. It counts and doesn't time, so it's the same on every machine.
 
 import ../spread { Limits, Link, Options, Party, Problem }
-import ../planner/attempt { Attempt }
-import ../planner/budget { Budget }
-import ../planner/network { Network }
-import ../planner/progress { Progress }
-import ../planner/style { Style }
+import ./attempts { first_steps }
 import ./fleets { numbers, telephone }
 
 const piece_count = 25_600
@@ -15,11 +11,9 @@ const client_count = 128
 
 fn main() -> u8 {
   problem = stores_and_a_chain()
-  network = Network.of(problem)
-  var first = Attempt.new(network, Progress.new(network), Style {}, 1, Budget.new())
-  _ = first.finish()
-  if first.budget.steps < Options {}.steps {
-    Console.print("the first schedule only counted {first.budget.steps} steps")
+  steps = first_steps(problem)
+  if steps < Options {}.steps {
+    Console.print("the first schedule only counted {steps} steps")
     return 1
   }
 
