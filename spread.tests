@@ -1,8 +1,8 @@
 import random { Rng }
-import ./planner/drawn { any_errands, any_grouped_problem, any_problem }
+import ./planner/drawn { any_errands, any_grouped_problem, any_groups, any_problem }
 import ./planner/model { fewest_rounds, pieces_to_cross, soonest_arrivals, with_one_cut }
 import ./test/fleets {
-  binary_tree, broadcast, chain, complete, delivery, each_way, grid, in_racks, line, links, numbers,
+  binary_tree, broadcast, chain, complete, delivery, grid, in_racks, line, links, numbers,
   one_piece, one_way, pass, ring, row_of_racks, shipment, star, telephone,
 }
 
@@ -100,19 +100,29 @@ test "any input gets a plan, unless it names a party that isn't there" (problem:
   }
 }
 
-test "a plan keeps every rule" (seed: u32) {
+test "a plan keeps every rule, with or without groups" (seed: u32) {
   var rng = random.new(seed)
   piece_count = if rng.chance(0.1) { 70 } else { rng.between(1, 6) }
   party_count = rng.between(2, if piece_count > 6 { 5 } else { 20 })
-  problem = any_problem(edit rng, party_count, piece_count)
+  var problem = any_problem(edit rng, party_count, piece_count)
   expect_rules(problem, plan(problem))
+
+  problem.groups = any_groups(edit rng, party_count)
+  expect_rules(problem, plan(problem, Options { retries: 50, seed }))
 }
 
-test "the fewest rounds lie between a plan's bound and its length" (seed: u32) {
+test "the fewest rounds lie between a plan's bound and its length, with or without groups" (
+  seed: u32,
+) {
   var rng = random.new(seed)
-  problem = any_problem(edit rng, 4, 2)
-  found = plan(problem)
-  expect found.lower_bound <= fewest_rounds(problem) <= found.rounds.size
+  (party_count, piece_count) = rng.choice([(3, 3), (4, 2), (7, 1)]) else panic("there are three")
+  for problem in [
+    any_grouped_problem(edit rng, party_count, piece_count),
+    any_problem(edit rng, 4, 2),
+  ] {
+    found = plan(problem)
+    expect found.lower_bound <= fewest_rounds(problem) <= found.rounds.size
+  }
 }
 
 // The claims would allow a bound of 0.
@@ -138,10 +148,22 @@ test "the bound is at least what each piece's distances and doubling give" (seed
   }
 }
 
-test "repeats and links to oneself don't change a plan" (seed: u32) {
+test "repeats, links to oneself, and groups of nobody or everybody don't change a plan" (
+  seed: u32,
+) {
   var rng = random.new(seed)
   (party_count, piece_count) = (rng.between(2, 12), rng.between(1, 4))
-  problem = any_problem(edit rng, party_count, piece_count)
+  grouped = any_grouped_problem(edit rng, party_count, piece_count)
+  options = Options { retries: 20, seed }
+  for problem in [Problem { ..grouped, groups: [] }, grouped] {
+    found = plan(problem, options)
+    expect plan(with_repeats(edit rng, problem), options) == found
+    expect plan(with_padded_groups(edit rng, problem), options) == found
+  }
+}
+
+// Repeats some of the links and pieces, and links each party to itself.
+fn with_repeats(edit rng: Rng, problem: Problem) -> Problem {
   var repeated = copy problem
   for link in problem.links {
     if rng.chance(0.5) {
@@ -154,9 +176,23 @@ test "repeats and links to oneself don't change a plan" (seed: u32) {
     party.needs += party.needs.filter(_ => rng.chance(0.5))
   }
 
-  for party in 0..party_count { repeated.links.push(Link { from: party, to: party }) }
-  options = Options { retries: 20, seed }
-  expect plan(repeated, options) == plan(problem, options)
+  for party in 0..problem.parties.size { repeated.links.push(Link { from: party, to: party }) }
+  repeated
+}
+
+// Repeats some of the members, and adds a group of nobody and one of everybody.
+fn with_padded_groups(edit rng: Rng, problem: Problem) -> Problem {
+  var padded = copy problem
+  for edit group in padded.groups {
+    group.members = group.members.filter(_ => rng.chance(0.5)) + group.members
+  }
+
+  for members in [[], numbers(problem.parties.size) + [0]] {
+    limits = Limits { total: rng.below(2) }
+    padded.groups.insert(rng.below(padded.groups.size + 1), Group { members, limits })
+  }
+
+  padded
 }
 
 test "another seed settles ties in another way" {
@@ -259,31 +295,6 @@ test "a transfer counts against every group that it enters, whether they overlap
   expect found.rounds.size == rounds and found.lower_bound == rounds
 }
 
-test "40 pieces reach 10 racks through their narrow uplinks, in one site or two" {
-  fleet = broadcast(200, complete(200), 40)
-  (problem, most_rounds) =
-    each((in_racks(fleet, 20), 60), (in_racks(in_racks(fleet, 20, each_way(2)), 100), 64))
-
-  found = plan(problem)
-  expect found.rounds.size <= most_rounds and found.lower_bound >= 47
-}
-
-test "a plan with groups keeps every rule" (seed: u32) {
-  var rng = random.new(seed)
-  piece_count = if rng.chance(0.1) { 70 } else { rng.between(1, 6) }
-  party_count = rng.between(2, if piece_count > 6 { 5 } else { 20 })
-  problem = any_grouped_problem(edit rng, party_count, piece_count)
-  expect_rules(problem, plan(problem, Options { retries: 50, seed }))
-}
-
-test "with groups too, the fewest rounds lie between a plan's bound and its length" (seed: u32) {
-  var rng = random.new(seed)
-  (party_count, piece_count) = rng.choice([(3, 3), (4, 2), (7, 1)]) else panic("there are three")
-  problem = any_grouped_problem(edit rng, party_count, piece_count)
-  found = plan(problem)
-  expect found.lower_bound <= fewest_rounds(problem) <= found.rounds.size
-}
-
 // The claims would allow a bound of 0.
 test "the bound is at least what each uplink has to carry" (seed: u32) {
   var rng = random.new(seed)
@@ -313,26 +324,6 @@ test "groups that close nothing never lower the bound" (seed: u32) {
   options = Options { retries: 0 }
   expect plan(problem, options).lower_bound
     >= plan(Problem { ..problem, groups: [] }, options).lower_bound
-}
-
-test "repeated members, and groups of nobody or everybody, don't change a plan" (seed: u32) {
-  var rng = random.new(seed)
-  (party_count, piece_count) = (rng.between(2, 12), rng.between(1, 4))
-  var problem = any_grouped_problem(edit rng, party_count, piece_count)
-  if rng.chance(0.3) { problem.groups = [] }
-
-  var padded = copy problem
-  for edit group in padded.groups {
-    group.members = group.members.filter(_ => rng.chance(0.5)) + group.members
-  }
-
-  for members in [[], List.filled_by(party_count + 1, at => at % party_count)] {
-    limits = Limits { total: rng.below(2) }
-    padded.groups.insert(rng.below(padded.groups.size + 1), Group { members, limits })
-  }
-
-  options = Options { retries: 20, seed }
-  expect plan(padded, options) == plan(problem, options)
 }
 
 test "each log goes straight to the collector, even from another rack" {

@@ -123,14 +123,15 @@ test "200 errands cross 10 racks" {
 }
 
 // These are the fleets in README.md's tables that are small enough. Run the benchmark for the rest.
-test "README.md's small fleets take at most 2% more rounds than it says" {
+test "README.md's small fleets take at most 2% more rounds than it says, and have its bounds" {
   set_time_limit(120s)
-  (problem, rounds) = each(
-    (broadcast(64, complete(64), 64), 69),
-    (broadcast(200, mesh(200, 1), 20), 164),
-    (in_racks(broadcast(200, complete(200), 40), 20), 52),
-    (in_racks(in_racks(broadcast(200, complete(200), 40), 20, each_way(2)), 100), 51),
+  (problem, rounds, bound) = each(
+    (broadcast(64, complete(64), 64), 69, 69),
+    (broadcast(200, mesh(200, 1), 20), 164, 86),
+    (in_racks(broadcast(200, complete(200), 40), 20), 52, 47),
+    (in_racks(in_racks(broadcast(200, complete(200), 40), 20, each_way(2)), 100), 51, 47),
   )
 
-  expect spread.plan(problem).rounds.size <= rounds + rounds / 50
+  found = spread.plan(problem)
+  expect found.rounds.size <= rounds + rounds / 50 and found.lower_bound >= bound
 }

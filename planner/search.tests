@@ -1,7 +1,7 @@
 import ../spread { Limits, Problem }
 import ../test/fleets { broadcast, complete }
 import ./bounds { lower_bound }
-import ./drawn { any_grouped_problem, any_problem }
+import ./drawn { any_groups, any_problem }
 import ./model { fewest_rounds }
 
 fn rounds_of(problem: Problem, options: Options = Options {}) -> List<List<Transfer>> {
@@ -13,20 +13,13 @@ test "a fleet gets a file in the fewest rounds" {
   expect rounds_of(broadcast(16, complete(16), 10)).size == 9 + 4
 }
 
-test "the search finds the fewest rounds for each of these small problems" {
+test "the search finds the fewest rounds for each of these small problems, with or without groups" {
+  has_groups = each(false, true)
   (party_count, piece_count) = each((3, 3), (4, 2), (5, 2), (8, 1))
   for seed in 0..350 {
     var rng = random.new(seed)
-    problem = any_problem(edit rng, party_count, piece_count)
-    expect rounds_of(problem).size == fewest_rounds(problem)
-  }
-}
-
-test "the search finds the fewest rounds for each of these small problems with groups" {
-  (party_count, piece_count) = each((3, 3), (4, 2), (5, 2), (8, 1))
-  for seed in 0..350 {
-    var rng = random.new(seed)
-    problem = any_grouped_problem(edit rng, party_count, piece_count)
+    var problem = any_problem(edit rng, party_count, piece_count)
+    if has_groups { problem.groups = any_groups(edit rng, party_count) }
     expect rounds_of(problem).size == fewest_rounds(problem)
   }
 }
