@@ -4,7 +4,6 @@
 
 part matching, displacing
 
-import hint
 import random { Rng }
 import ../spread { Transfer }
 import ./budget { Budget, words_per_step }
@@ -140,8 +139,7 @@ fn Attempt.draw_routes(edit self, piece: Int) {
 
 // `change` is 1 for a transfer that's booked, and -1 for one that's canceled.
 inline fn Attempt.update_stocks(edit self, transfer: Transfer, change: Int) {
-  needs = if @progress.needed.has(transfer.to, transfer.piece) { -change } else { 0 }
-  @stocks.count(transfer.to, transfer.piece, change, needs)
+  @stocks.count_transfer(transfer, change, @progress.needed)
   @count_lane_steps(transfer.from, transfer.to)
 }
 

@@ -40,9 +40,8 @@ pub inline fn Choices.list(
     return
   }
 
-  for index in 0..progress.held.width {
+  for index, on_route in routes.on_route.row(party) {
     open = progress.open(party, index)
-    on_route = routes.on_route.word(party, index)
     pieces = match scope {
       :on_route => open & on_route
       :off_route => open & ~on_route

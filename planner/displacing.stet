@@ -22,17 +22,15 @@ inline fn Attempt.serve_by_displacing(edit self, request: Request, senders: [u32
 
 // Has this sender serve a request, in place of one of its transfers.
 fn Attempt.displace_at(edit self, sender: Int, request: Request) -> Bool {
-  // Most requests never get this far, and inlining it would slow them all.
-  hint.no_inline()
-
   @count_lane_steps(sender, request.party)
   if not @round.takes_full_lanes(sender, request.party) { return false }
   piece = @best_from(sender, request) else return false
   @take_a_slot(Transfer { from: sender, to: request.party, piece }, request)
 }
 
-// The best piece for a request, of those that this sender holds.
-inline fn Attempt.best_from(edit self, sender: Int, request: Request) -> Int? {
+// The best piece for a request, of those that this sender holds. Most requests never get this far,
+// and marking it `inline` would slow them all.
+fn Attempt.best_from(edit self, sender: Int, request: Request) -> Int? {
   @list_requested(request)
   @choices.narrow_supplied(index => @progress.held.word(sender, index))
   if request.pass is some(pass) {

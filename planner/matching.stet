@@ -132,13 +132,13 @@ fn Attempt.best_with_groups(edit self, request: Request) -> Choice? {
   })
 }
 
-fn Attempt.book(edit self, transfer: Transfer) {
+inline fn Attempt.book(edit self, transfer: Transfer) {
   @progress.book(transfer.to, transfer.piece)
   @scorer.update_rarity(@progress, transfer.piece)
   @update_stocks(transfer, 1)
 }
 
-fn Attempt.cancel(edit self, transfer: Transfer) {
+inline fn Attempt.cancel(edit self, transfer: Transfer) {
   @progress.cancel(transfer.to, transfer.piece)
   @scorer.update_rarity(@progress, transfer.piece)
   @update_stocks(transfer, -1)

@@ -8,6 +8,8 @@ pub fn PieceTable.new(row_count: Size, piece_count: Size) -> PieceTable {
   PieceTable { width, words: List.filled(row_count * width, u64(0)) }
 }
 
+pub inline fn PieceTable.row(self, row: Int) -> [u64] { @words[row * @width..][..@width] }
+
 // Pieces `64 * index` and up, with the lowest in the lowest bit.
 pub inline fn PieceTable.word(self, row: Int, index: Int) -> u64 { @words[row * @width + index] }
 

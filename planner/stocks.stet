@@ -80,12 +80,21 @@ pub fn Stocks.new(network: Network) -> Stocks {
   stocks
 }
 
-// Adds to a party's copies of a piece, and to its needs for it.
-pub inline fn Stocks.count(edit self, party: Int, piece: Int, copies: Int, needs: Int) {
-  if not @journeys.is_empty() { @count_in_groups(party, piece, copies, needs) }
+// `change` is 1 for a transfer that's booked, and -1 for one that's canceled. `needed` has a row
+// for each party.
+pub inline fn Stocks.count_transfer(
+  edit self,
+  transfer: Transfer,
+  change: Int,
+  needed: PieceTable,
+) {
+  if @journeys.is_empty() { return }
+  needs = if needed.has(transfer.to, transfer.piece) { -change } else { 0 }
+  @count(transfer.to, transfer.piece, change, needs)
 }
 
-fn Stocks.count_in_groups(edit self, party: Int, piece: Int, copies: Int, needs: Int) {
+// Adds to a party's copies of a piece, and to its needs for it.
+fn Stocks.count(edit self, party: Int, piece: Int, copies: Int, needs: Int) {
   for group in @groups.of_party[party] {
     edit stock = @journeys[piece].stocks[group]
     stock.copies += copies
